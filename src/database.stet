@@ -1,0 +1,25 @@
+// The tables.
+import server/db
+import server/idempotency_sql
+
+pub type Migrations {}
+
+// At startup the server runs any of these that it hasn't run before. To change a table, add a step
+// at the end, and never edit one that has run. Ids are random, so that they don't tell one group
+// how much the others have stored.
+pub Migrations is db.Schema {
+  steps = [
+    db.app_id("c53777c0ff80fac5"),
+    idempotency_sql.create_table,
+    db.step(
+      "create_research_group",
+      """
+        create table research_group (
+          id uuid primary key default gen_random_uuid(),
+          name text not null unique,
+          correlation_threshold float8 not null default 0.99
+            check (correlation_threshold >= 0 and correlation_threshold < 1))
+        """,
+    ),
+  ]
+}
