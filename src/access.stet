@@ -1,37 +1,74 @@
 // Who is calling, and which rows they may reach. A statement takes each table from one of these
 // functions, and the library adds the group's condition, so a handler can't forget it.
 
+import error
+import json { Json }
 import keys
-import sql
+import sql { Row }
 import uuid { Uuid }
 import server/auth
-import server/http { Staff }
+import server/db { Tx }
+import server/http { SignedIn, Staff }
+import server/owned
 import server/row_ids
 import server/tables
+import server/verbs
 
 // ## Callers
 
-// The library knows a caller's rank by its number. Only the archive's admin has this one.
+// The library knows a caller's rank by its number. The archive's admin is in no group.
 pub const admin_rank = 1
+const member_rank = 0
 
-// The admin's token is a setting.
+pub type Role = student | lead
+pub Role is Json, Row
+
+data TokenOwner is Row { id: Uuid }
+
+// The admin's token is a setting. Every other is stored, as its hash.
 pub fn sign_in(request: http.SignInRequest, admin_token: keys.Key) -> auth.SignIn<Text> {
   proof = auth.verify_key("ADMIN_TOKEN", request.bearer(), admin_token) catch e {
     return auth.key_unavailable(e)
   }
 
-  auth.by_proof_lookup(proof, _ => :found("admin", admin_rank))
+  if proof is not none {
+    return auth.by_proof_lookup(proof, _ => :found("admin", admin_rank))
+  }
+
+  auth.by_hash(request.bearer(), hash => {
+    owner = Members.whole().find_by_token<TokenOwner>("token_hash", hash) else return :unknown
+    :found("{owner.id}", member_rank)
+  })
+}
+
+type GroupKind {}
+GroupKind is auth.TenantKind { name = "group" }
+
+// The right to reach one group's rows.
+pub type GroupAccess = owned.TenantOf<GroupKind>
+
+// A member of a group. In a change, their group stays locked until the commit. So a group's writes
+// take turns, and what one of them has read is still true when it commits.
+pub check Member { pub group: GroupAccess, role: Role }
+
+pub Member is verbs.Caller<Text> {
+  checks = ["member"]
+
+  fn admit(take by: SignedIn<Text>, _given: (), edit tx: Tx) -> Member {
+    if by.role == admin_rank { fail error.forbidden("only a group's members may do this") }
+    group_id = tx.one<Text>("select group_id from {Members.rows_naming(by.owner())}")
+      else fail error.new(401, "this member has been removed")
+    (group, membership) = Members.admit_in(edit tx, by.owner(), group_id, lock: true)
+    Member { group, role: membership.role }
+  }
 }
 
 // ## Groups
 
-pub type Group {}
-pub Group is auth.TenantKind { name = "group" }
-
 pub type Groups {}
 
 Groups is tables.OfTenant {
-  Tenant = Group
+  Tenant = GroupKind
   name = "research_group"
   tenant_column = "id"
 }
@@ -43,4 +80,32 @@ pub Groups is row_ids.Table {
 
 pub fn all_groups(admin: Staff<Text>) -> sql.Writable<Groups, sql.Everyone> {
   Groups.whole().for_staff(admin)
+}
+
+pub fn own_group(group: GroupAccess) -> sql.Rows<Groups> { Groups.readable(group) }
+
+pub fn group_to_manage(me: Member) -> sql.Writable<Groups> {
+  if me.role is not :lead { fail error.forbidden("only the group's lead may do this") }
+  Groups.writable(me.group)
+}
+
+// ## Members
+
+pub type Members {}
+
+Members is tables.OfTenant {
+  Tenant = GroupKind
+  name = "member"
+  tenant_column = "group_id"
+}
+
+data Membership is Row { role: Role }
+
+Members is tables.Admits {
+  Row = Membership
+  member_column = "id"
+}
+
+pub fn all_members(admin: Staff<Text>) -> sql.Writable<Members, sql.Everyone> {
+  Members.whole().for_staff(admin)
 }

@@ -21,5 +21,17 @@ pub Migrations is db.Schema {
             check (correlation_threshold >= 0 and correlation_threshold < 1))
         """,
     ),
+    db.step(
+      "create_member",
+      """
+        create table member (
+          id uuid primary key default gen_random_uuid(),
+          group_id uuid not null references research_group,
+          name text not null,
+          role text not null check (role in ('student', 'lead')),
+          token_hash bytea not null unique);
+        create index member_by_group on member (group_id)
+        """,
+    ),
   ]
 }

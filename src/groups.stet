@@ -1,15 +1,22 @@
-// Research groups, which the archive's admin adds.
+// Research groups. The archive's admin adds them, and each one's lead sets its threshold.
 import error
 import json { Json }
 import sql { Row }
-import server/db { Tx }
+import server/db { Page, Tx }
 import server/http { Created, Staff }
+import server/owned
+import server/row
 import server/row_ids { Id }
 import server/verbs { Verbs }
-import ./access { Groups }
+import ./access { Groups, Member }
 import ./names { Name }
 
-pub fn add_routes(edit router: http.Router<Text>) { router.change("POST /groups", add_group) }
+pub fn add_routes(edit router: http.Router<Text>) {
+  router.change("POST /groups", add_group)
+  router.read("GET /groups", list_groups)
+  router.query("GET /group", show_own_group)
+  router.change("PATCH /group", set_threshold)
+}
 
 data Group is Json, Row { id: Id<Groups>, name: Text, correlation_threshold: F64 }
 data NewGroup is Json { name: Name }
@@ -22,4 +29,23 @@ fn add_group(admin: Staff<Text>, edit tx: Tx, new: NewGroup) -> Created<Group> {
     else fail error.conflict("another group has that name", code: "name_taken")
 
   Created(added)
+}
+
+fn list_groups(admin: Staff<Text>, paging: owned.Wanted<100>) -> Page<Group> {
+  db.page<Group>(access.all_groups(admin), "name, id", paging.page())
+}
+
+fn show_own_group(me: Member, edit tx: Tx) -> Group {
+  row.required(tx.one<Group>("select * from {access.own_group(me.group)}"))
+}
+
+// No correlation is above 1, so that threshold would fail every study.
+type Threshold = F64 where 0.0 <= it < 1.0, "must be at least 0 and less than 1"
+data NewThreshold is Json { correlation_threshold: Threshold }
+
+fn set_threshold(me: Member, edit tx: Tx, new: NewThreshold) -> Group {
+  row.required(tx.execute_one<Group>("""
+    update {access.group_to_manage(me)} set correlation_threshold = {new.correlation_threshold}
+    returning *
+    """))
 }

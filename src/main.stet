@@ -11,9 +11,11 @@ import server/http
 import ./access
 import ./database
 import ./groups
+import ./members
 
 fn add_routes(edit router: http.Router<Text>) {
   groups.add_routes(edit router)
+  members.add_routes(edit router)
   router.health("/healthz", () => true)
 }
 
@@ -32,6 +34,7 @@ fn main() {
   // Check the settings first, since a migration can't be undone.
   http_config.validate(host)
 
+  // Each write to a group's studies first locks the group, as access.stet admits it.
   var opened = db.open_from_settings(db.all_read_committed())
   opened.migrate<database.Migrations>()
 
