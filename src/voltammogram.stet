@@ -1,0 +1,134 @@
+// One cyclic sweep: where its potential turns back, and the peak in each half.
+import json { Json }
+
+// These ranges are far wider than a potentiostat's. They keep the arithmetic finite, and catch
+// potentials that were sent in millivolts.
+pub type Volts = F64 where -100.0 <= it <= 100.0, "must be from -100 to 100 volts"
+pub type Amperes = F64 where -1000.0 <= it <= 1000.0, "must be from -1000 to 1000 amperes"
+
+// The forward half is the points up to and including `turn`, and the reverse half is the rest.
+pub type Voltammogram {
+  pub readonly potentials: List<Volts>,
+  pub readonly currents: List<Amperes>,
+  pub readonly turn: Size,
+}
+  claim @currents.size == @potentials.size and turns_back_only_at(@potentials, @turn)
+
+// Returns none unless the potential turns back exactly once.
+pub fn Voltammogram.of(
+  take potentials: List<Volts>,
+  take currents: List<Amperes>,
+) -> Voltammogram? {
+  require potentials.size == currents.size
+
+  claim (result is none)
+    == every at in 0..potentials.size { not turns_back_only_at(potentials, at) }
+  claim if result is some(sweep) {
+    identical(sweep.potentials, potentials) and identical(sweep.currents, currents)
+  }
+
+  turn = try find_turn(potentials)
+  Voltammogram { potentials, currents, turn }
+}
+
+// The potential goes one way until `at`, and only the other way after it. It may pause anywhere.
+spec fn turns_back_only_at(potentials: [Volts], at: Int) -> Bool {
+  if not (0 < at < potentials.size - 1) { return false }
+
+  is_top = potentials[0] < potentials[at]
+    and potentials[at] > potentials[at + 1]
+    and (every i in 0..at { potentials[i] <= potentials[i + 1] })
+    and (every i in at..potentials.size - 1 { potentials[i] >= potentials[i + 1] })
+  is_bottom = potentials[0] > potentials[at]
+    and potentials[at] < potentials[at + 1]
+    and (every i in 0..at { potentials[i] >= potentials[i + 1] })
+    and (every i in at..potentials.size - 1 { potentials[i] <= potentials[i + 1] })
+  is_top or is_bottom
+}
+
+fn find_turn(potentials: [Volts]) -> Size? {
+  claim if result is some(turn) { turns_back_only_at(potentials, turn) }
+  claim if result is none {
+    every at in 0..potentials.size { not turns_back_only_at(potentials, at) }
+  }
+
+  if potentials.is_empty() { return none }
+
+  // Only one of these can get further than the points that repeat the first potential.
+  top = end_of_run(potentials, 0, :rising)
+  bottom = end_of_run(potentials, 0, :falling)
+  turn = max(top, bottom)
+  last = potentials.size - 1
+  if turn == last { return none }
+
+  back: Direction = if top > bottom { :falling } else { :rising }
+  if end_of_run(potentials, turn, back) == last { turn } else { none }
+}
+
+type Direction = rising | falling
+
+fn Direction.allows(self, from: Volts, to: Volts) -> Bool {
+  match self {
+    :rising => from <= to
+    :falling => from >= to
+  }
+}
+
+// Returns the last point that's reached from `start` with no step against `direction`.
+fn end_of_run(potentials: [Volts], start: Size, direction: Direction) -> Size {
+  require start < potentials.size
+
+  claim start <= result < potentials.size
+  claim every i in start..result { direction.allows(potentials[i], potentials[i + 1]) }
+  claim result == potentials.size - 1
+    or not direction.allows(potentials[result], potentials[result + 1])
+  claim every i in start..=result { direction.allows(potentials[i], potentials[result]) }
+
+  var at = start
+  while at + 1 < potentials.size and direction.allows(potentials[at], potentials[at + 1]) {
+    at += 1
+  }
+
+  at
+}
+
+// ## Peaks
+
+pub data Peak { index: Size, potential_v: Volts, current_a: Amperes }
+
+// All that the analysis needs of a sweep. The switching current is the one at the turn.
+pub data Peaks { forward: Peak, reverse: Peak, switching_current_a: Amperes }
+pub Peaks is Json { is_saved = true }
+
+pub fn Voltammogram.peaks(self) -> Peaks {
+  claim @is_peak_of(result.forward, 0, @turn + 1)
+  claim @is_peak_of(result.reverse, @turn + 1, @currents.size)
+  claim identical(result.switching_current_a, @currents[@turn])
+
+  Peaks {
+    forward: @peak_between(0, @turn + 1),
+    reverse: @peak_between(@turn + 1, @currents.size),
+    switching_current_a: @currents[@turn],
+  }
+}
+
+// The peak is one of the points from `start` up to `end`, and none of those has a larger current.
+spec fn Voltammogram.is_peak_of(self, peak: Peak, start: Int, end: Int) -> Bool {
+  0 <= start <= peak.index < end <= @currents.size
+    and identical(peak.potential_v, @potentials[peak.index])
+    and identical(peak.current_a, @currents[peak.index])
+    and every i in start..end { @currents[i].abs() <= peak.current_a.abs() }
+}
+
+fn Voltammogram.peak_between(self, start: Size, end: Size) -> Peak {
+  require start < end <= @currents.size
+
+  claim @is_peak_of(result, start, end)
+
+  var index = start
+  for at in start..end {
+    if @currents[at].abs() > @currents[index].abs() { index = at }
+  }
+
+  Peak { index, potential_v: @potentials[index], current_a: @currents[index] }
+}
