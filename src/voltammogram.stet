@@ -98,6 +98,8 @@ pub data Peak { index: Size, potential_v: Volts, current_a: Amperes }
 
 // All that the analysis needs of a sweep. The switching current is the one at the turn.
 pub data Peaks { forward: Peak, reverse: Peak, switching_current_a: Amperes }
+  where switching_current_a.abs() <= forward.current_a.abs()
+
 pub Peaks is Json { is_saved = true }
 
 pub fn Voltammogram.peaks(self) -> Peaks {

@@ -1,0 +1,48 @@
+// Whether one sweep's peaks are those of a reversible couple.
+import ./voltammogram { Peaks }
+
+pub type Electrons = Int where 1 <= it <= 20
+pub type Kelvins = F64 where 1.0 <= it <= 3000.0, "must be from 1 to 3000 kelvins"
+pub const room_temperature_k = 298.15
+
+// What theory needs to know of a study, apart from its sweeps.
+pub data Conditions { electrons: Electrons, temperature_k: Kelvins }
+
+// ## Peak separation
+
+// It's rounded to a nanovolt, or peaks at 0.20 V and 0.28 V would be just over 80 mV apart.
+pub fn separation_mv(peaks: Peaks) -> F64 {
+  claim (result - (peaks.forward.potential_v - peaks.reverse.potential_v).abs() * 1000.0).abs()
+    <= 1e-6
+
+  ((peaks.forward.potential_v - peaks.reverse.potential_v).abs() * 1e9).round() / 1e6
+}
+
+// Theory gives about 57 mV for one electron at room temperature, in proportion to T/n.
+pub fn has_reversible_separation(peaks: Peaks, conditions: Conditions) -> Bool {
+  warmth = conditions.temperature_k / room_temperature_k
+  electrons = F64(conditions.electrons)
+  50.0 * warmth / electrons <= separation_mv(peaks) <= 80.0 * warmth / electrons
+}
+
+// ## Peak current ratio
+
+// This is a few electrons a second, so a smaller peak is no signal at all.
+const least_peak_a = 1e-18
+
+// The reverse peak's height over the forward one's, or none if the forward half has no current.
+// The reverse peak stands on the forward wave's tail, which this allows for as Nicholson does
+// (Anal. Chem. 1966, 38, 1406). The signs are kept, so that a tail can't pass for a return peak.
+pub fn current_ratio(peaks: Peaks) -> F64? {
+  forward = peaks.forward.current_a
+  if forward.abs() < least_peak_a { return none }
+  0.485 * (peaks.switching_current_a / forward) - peaks.reverse.current_a / forward + 0.086
+}
+
+pub fn has_reversible_ratio(peaks: Peaks) -> Bool {
+  // A sweep never passes unless its current really changes direction.
+  claim if result and peaks.forward.current_a >= 0.0 { peaks.reverse.current_a < 0.0 }
+  claim if result and peaks.forward.current_a <= 0.0 { peaks.reverse.current_a > 0.0 }
+
+  current_ratio(peaks) is some(ratio) and 0.9 <= ratio <= 1.1
+}
