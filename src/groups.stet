@@ -9,6 +9,7 @@ import server/row
 import server/row_ids { Id }
 import server/verbs { Verbs }
 import ./access { Groups, Member }
+import ./analysis { Threshold }
 import ./names { Name }
 
 pub fn add_routes(edit router: http.Router<Text>) {
@@ -39,8 +40,6 @@ fn show_own_group(me: Member, edit tx: Tx) -> Group {
   row.required(tx.one<Group>("select * from {access.own_group(me.group)}"))
 }
 
-// No correlation is above 1, so that threshold would fail every study.
-type Threshold = F64 where 0.0 <= it < 1.0, "must be at least 0 and less than 1"
 data NewThreshold is Json { correlation_threshold: Threshold }
 
 fn set_threshold(me: Member, edit tx: Tx, new: NewThreshold) -> Group {

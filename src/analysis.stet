@@ -1,0 +1,126 @@
+// Judges a study by its sweeps' peaks, and works out its diffusion coefficient if it passes.
+import json { Json }
+import ./line_fit { Line }
+import ./reversibility { Conditions, has_reversible_ratio, has_reversible_separation }
+import ./voltammogram { Peaks }
+
+// These ranges are wider than any experiment's, and keep a coefficient finite and above zero.
+pub type ScanRate = F64 where 1e-9 <= it <= 1e9, "must be from 1e-9 to 1e9 volts a second"
+pub type Area = F64 where 1e-16 <= it <= 1e6, "must be from 1e-16 to 1e6 square centimeters"
+
+pub type Concentration = F64
+  where 1e-12 <= it <= 1e5, "must be from 1e-12 to 1e5 millimoles a liter"
+
+// No correlation is above 1, so that threshold would fail every study.
+pub type Threshold = F64 where 0.0 <= it < 1.0, "must be at least 0 and less than 1"
+
+pub data Measurement {
+  scan_rate_v_per_s: ScanRate,
+  area_cm2: Area,
+  concentration_mmol_per_l: Concentration,
+  peaks: Peaks,
+}
+
+pub type Test = scan_rates | correlation | peak_separation | peak_current_ratio
+pub Test is Json { is_saved = true }
+
+// A study has a coefficient or some failed tests, and never both.
+pub type Outcome {
+  pub readonly line: Line?,
+  pub readonly failed_tests: List<Test>,
+  pub readonly diffusion_cm2_per_s: F64?,
+}
+  claim (@diffusion_cm2_per_s is not none) == @failed_tests.is_empty()
+
+pub fn judge(sweeps: [Measurement], conditions: Conditions, threshold: Threshold) -> Outcome {
+  require every sweep in sweeps {
+    sweep.area_cm2 == sweeps[0].area_cm2
+      and sweep.concentration_mmol_per_l == sweeps[0].concentration_mmol_per_l
+  }
+
+  spec has_three = any_three_differ(sweeps)
+  spec is_linear = result.line is some(line) and line.correlation > threshold
+  spec are_separated = every sweep in sweeps { has_reversible_separation(sweep.peaks, conditions) }
+  spec are_balanced = every sweep in sweeps { has_reversible_ratio(sweep.peaks) }
+
+  claim (result.diffusion_cm2_per_s is not none)
+    == (has_three and is_linear and are_separated and are_balanced)
+  claim result.failed_tests.has(:scan_rates) == not has_three
+  claim result.failed_tests.has(:correlation) == (has_three and not is_linear)
+  claim result.failed_tests.has(:peak_separation) == not are_separated
+  claim result.failed_tests.has(:peak_current_ratio) == not are_balanced
+
+  // A wave that has no return peak never gets a coefficient, however well it fits.
+  claim if result.diffusion_cm2_per_s is not none {
+    every sweep in sweeps {
+      sweep.peaks.forward.current_a > 0.0 > sweep.peaks.reverse.current_a
+        or sweep.peaks.forward.current_a < 0.0 < sweep.peaks.reverse.current_a
+    }
+  }
+
+  var failed_tests = List<Test>(), line: Line? = none
+  if has_three_scan_rates(sweeps) {
+    line = fit_peak_currents(sweeps)
+    if not (line is some(fitted) and fitted.correlation > threshold) {
+      failed_tests.push(:correlation)
+    }
+  } else {
+    failed_tests.push(:scan_rates)
+  }
+
+  if not sweeps.all(sweep => has_reversible_separation(sweep.peaks, conditions)) {
+    failed_tests.push(:peak_separation)
+  }
+
+  if not sweeps.all(sweep => has_reversible_ratio(sweep.peaks)) {
+    failed_tests.push(:peak_current_ratio)
+  }
+
+  diffusion_cm2_per_s: F64? = if failed_tests.is_empty() and line is some(fitted) {
+    diffusion_coefficient(fitted.slope, sweeps[0], conditions)
+  } else {
+    none
+  }
+
+  Outcome { line, failed_tests, diffusion_cm2_per_s }
+}
+
+spec fn any_three_differ(sweeps: [Measurement]) -> Bool {
+  any a in sweeps {
+    any b in sweeps {
+      any c in sweeps {
+        a.scan_rate_v_per_s != b.scan_rate_v_per_s
+          and a.scan_rate_v_per_s != c.scan_rate_v_per_s
+          and b.scan_rate_v_per_s != c.scan_rate_v_per_s
+      }
+    }
+  }
+}
+
+fn has_three_scan_rates(sweeps: [Measurement]) -> Bool {
+  claim result == any_three_differ(sweeps)
+
+  first = sweeps.first()?.scan_rate_v_per_s else return false
+  second = sweeps.first_where(sweep => sweep.scan_rate_v_per_s != first)?.scan_rate_v_per_s
+    else return false
+  sweeps.any(sweep => sweep.scan_rate_v_per_s != first and sweep.scan_rate_v_per_s != second)
+}
+
+// The size of the forward peak's current, against the square root of the scan rate.
+fn fit_peak_currents(sweeps: [Measurement]) -> Line? {
+  line_fit.fit(
+    sweeps.map(sweep => sweep.scan_rate_v_per_s.sqrt()),
+    sweeps.map(sweep => sweep.peaks.forward.current_a.abs()),
+  )
+}
+
+const faraday_c_per_mol = 96485.33212
+const gas_constant_j_per_mol_k = 8.314462618
+
+// Solves the Randles-Ševčík equation, i = 0.4463 nFAC √(nFvD/RT), for D. The slope is i/√v.
+fn diffusion_coefficient(slope: F64, sweep: Measurement, conditions: Conditions) -> F64 {
+  charge = F64(conditions.electrons) * faraday_c_per_mol
+  concentration_mol_per_cm3 = sweep.concentration_mmol_per_l * 1e-6
+  reduced_slope = slope / (0.4463 * charge * sweep.area_cm2 * concentration_mol_per_cm3)
+  reduced_slope * reduced_slope * gas_constant_j_per_mol_k * conditions.temperature_k / charge
+}

@@ -1,0 +1,97 @@
+import ./simulated_cell { Cell }
+import ./voltammogram { Amperes, Peak }
+
+const usual = Conditions { electrons: 1, temperature_k: 298.15 }
+
+fn measure(cell: Cell, scan_rates: [F64]) -> List<Measurement> {
+  scan_rates.map(rate => Measurement {
+    scan_rate_v_per_s: rate,
+    area_cm2: cell.area_cm2,
+    concentration_mmol_per_l: cell.concentration_mmol_per_l,
+    peaks: cell.sweep(rate).peaks(),
+  })
+}
+
+test "a simulated cell's diffusion coefficient is recovered to within 1%" {
+  cell = each(
+    Cell {},
+    Cell { diffusion_cm2_per_s: 7.6e-6, is_reduction: true, concentration_mmol_per_l: 5.0 },
+    Cell { diffusion_cm2_per_s: 3e-7, electrons: 2, temperature_k: 233.0, area_cm2: 0.002 },
+  )
+  conditions = Conditions { electrons: cell.electrons, temperature_k: cell.temperature_k }
+  outcome = judge(measure(cell, [0.5, 0.02, 0.1]), conditions, 0.9999)
+  expect outcome.diffusion_cm2_per_s is some(found)
+    and (found / cell.diffusion_cm2_per_s - 1.0).abs() < 0.01
+}
+
+test "one sweep that isn't reversible fails the study" {
+  cell = Cell { decay_per_s: 0.2 }
+  expect judge(measure(cell, [5.0, 10.0, 20.0]), usual, 0.99).failed_tests == []
+  expect judge(measure(cell, [5.0, 10.0, 0.3, 20.0]), usual, 0.99).failed_tests
+    == [:peak_current_ratio]
+
+  // Slower still, the return peak is smaller than the current just after the turn.
+  expect judge(measure(cell, [5.0, 10.0, 0.1, 20.0]), usual, 0.99).failed_tests
+    == [:peak_separation, :peak_current_ratio]
+}
+
+fn reversible(scan_rate_v_per_s: ScanRate, current_a: Amperes) -> Measurement {
+  Measurement {
+    scan_rate_v_per_s,
+    area_cm2: 0.07,
+    concentration_mmol_per_l: 1.0,
+    peaks: Peaks {
+      forward: Peak { index: 1, potential_v: 0.28, current_a },
+      reverse: Peak { index: 3, potential_v: 0.22, current_a: -0.72 * current_a },
+      switching_current_a: 0.4 * current_a,
+    },
+  }
+}
+
+fn failures(rates: [F64], currents: [F64]) -> List<Test> {
+  judge(
+    List.filled_by(rates.size, i => reversible(rates[i], currents[i])),
+    usual,
+    0.99,
+  ).failed_tests
+}
+
+test failures {
+  [1.0, 4.0, 9.0], [1.0, 2.0, 3.0]           => []
+  [4.0, 4.0, 9.0, 1.0], [2.0, 2.0, 3.0, 1.0] => []
+  [], []                                     => [:scan_rates]
+  [1.0, 4.0, 1.0, 4.0], [1.0, 2.0, 1.0, 2.0] => [:scan_rates]
+  [1.0, 4.0, 9.0], [3.0, 2.0, 1.0]           => [:correlation]
+  [1.0, 4.0, 9.0], [2.0, 2.0, 2.0]           => [:correlation]
+  [1.0, 4.0, 9.0], [1.0, 4.0, 9.0]           => [:correlation]  // as for an adsorbed compound
+  [1.0, 4.0, 9.0], [0.0, 0.0, 0.0]           => [:correlation, :peak_current_ratio]
+}
+
+test "a correlation that only equals the threshold fails" {
+  sweeps = [reversible(1.0, 1.0), reversible(4.0, 2.2), reversible(9.0, 3.0)]
+  correlation = judge(sweeps, usual, 0.0).line?.correlation else panic("there are three rates")
+  expect judge(sweeps, usual, correlation).failed_tests == [:correlation]
+  expect judge(sweeps, usual, correlation.nextafter(0.0)).failed_tests == []
+}
+
+test "every number in an outcome is finite, and a coefficient is above zero" (
+  points: List<(ScanRate, Amperes)>,
+  area_cm2: Area,
+  concentration_mmol_per_l: Concentration,
+) {
+  outcome = judge(
+    points.map(((rate, current)) => Measurement {
+      ..reversible(rate, current),
+      area_cm2,
+      concentration_mmol_per_l,
+    }),
+    usual,
+    0.0,
+  )
+
+  if outcome.line is some(line) {
+    expect line.slope.is_finite() and line.intercept.is_finite() and line.correlation.abs() <= 1.0
+  }
+
+  if outcome.diffusion_cm2_per_s is some(found) { expect found.is_finite() and found > 0.0 }
+}
