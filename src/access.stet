@@ -109,3 +109,21 @@ Members is tables.Admits {
 pub fn all_members(admin: Staff<Text>) -> sql.Writable<Members, sql.Everyone> {
   Members.whole().for_staff(admin)
 }
+
+// ## Studies
+// Every member may read and write all of their group's.
+
+pub type Studies {}
+
+Studies is tables.OfTenant {
+  Tenant = GroupKind
+  name = "study"
+  tenant_column = "group_id"
+}
+
+pub Studies is row_ids.Table {
+  Key = Uuid
+  fn column() -> row_ids.Column { Studies.whole().ids_in("id") }
+}
+
+pub fn studies(group: GroupAccess) -> sql.Writable<Studies> { Studies.writable(group) }

@@ -24,3 +24,14 @@ pub fn add_member(group_id: Str, name: Str, role: Str) -> Person {
 
 // The lead of a new group.
 pub fn new_lead(name: Str) -> TestClient { add_member(add_group(name), name, "lead").client }
+
+// Returns the study's path.
+pub fn add_study(
+  by: TestClient,
+  compound: Str = "ferrocene",
+  solvent: Str = "acetonitrile",
+  date: Str = "2027-02-26",
+) -> Text {
+  body = json.object().put("compound", compound).put("solvent", solvent).put("date", date).finish()
+  "/studies/{by.post("/studies", body).text_at("id")}"
+}

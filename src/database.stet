@@ -33,5 +33,19 @@ pub Migrations is db.Schema {
         create index member_by_group on member (group_id)
         """,
     ),
+    db.step(
+      "create_study",
+      """
+        create table study (
+          id uuid primary key default gen_random_uuid(),
+          group_id uuid not null references research_group,
+          compound text not null,
+          solvent text not null,
+          date date not null,
+          electrons int not null check (electrons >= 1),
+          temperature_k float8 not null check (temperature_k > 0),
+          unique (group_id, id))
+        """,
+    ),
   ]
 }

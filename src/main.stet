@@ -12,10 +12,12 @@ import ./access
 import ./database
 import ./groups
 import ./members
+import ./studies
 
 fn add_routes(edit router: http.Router<Text>) {
   groups.add_routes(edit router)
   members.add_routes(edit router)
+  studies.add_routes(edit router)
   router.health("/healthz", () => true)
 }
 

@@ -1,9 +1,10 @@
 // These tests run the real server beside an empty database, on a simulated network and clock.
 import keys { FakeKeys }
+import server/access_test { Customer }
 import server/db { Schema }
 import server/scenarios { anonymous }
 import server/test_db
-import ./clients { add_group, add_member, admin, admin_token, new_lead, with_token }
+import ./clients { add_group, add_member, add_study, admin, admin_token, new_lead, with_token }
 
 with scenarios
 
@@ -53,5 +54,85 @@ test "only a group's lead sets its threshold" {
     expect lead.client.patch("/group", `{"correlation_threshold":0.995}`).status() == 200
     expect student.client.get("/group").json_at("correlation_threshold") == "0.995"
     expect other.get("/group").json_at("correlation_threshold") == "0.99"
+  })
+}
+
+// ## Studies
+
+test "a group's members share its studies, which no other group can reach" {
+  with_server(() => {
+    (group, stranger) = (add_group("Volta"), new_lead("Faraday"))
+    (ann, bo) = (add_member(group, "ann", "student"), add_member(group, "bo", "student").client)
+    study = add_study(ann.client)
+    expect stranger.get(study).status() == 404 and stranger.delete(study).status() == 404
+    expect stranger.patch(study, `{"solvent":"water"}`).status() == 404
+
+    expect admin().delete("/members/{ann.id}").status() == 204
+    shown = bo.get(study)
+    expect shown.text_at("solvent") == "acetonitrile" and shown.text_at("date") == "2027-02-26"
+    expect shown.int_at("electrons") == 1 and shown.json_at("temperature_k") == "298.15"
+    expect bo.delete(study).status() == 204 and bo.get(study).status() == 404
+  })
+}
+
+test "a correction changes only the fields that it gives, and bad values are refused" {
+  with_server(() => {
+    ann = new_lead("ann")
+    study = add_study(ann)
+    expect ann.patch(study, `{"electrons":2}`).status() == 200
+    for bad in [
+      `{"electrons":0}`,
+      `{"temperature_k":-78}`,
+      `{"compound":""}`,
+      `{"compound":"a\u0000"}`,
+      `{"date":"2027-02-30"}`,
+      `{"diffusion_cm2_per_s":1e-5}`,
+    ] {
+      expect ann.patch(study, bad).status() == 400
+    }
+
+    corrected = ann.patch(study, `{"solvent":"DMF"}`)
+    expect corrected.text_at("solvent") == "DMF" and corrected.text_at("compound") == "ferrocene"
+    expect corrected.int_at("electrons") == 2
+  })
+}
+
+// ## Every route
+
+fn set_up_group(name: Str) -> Customer {
+  group = add_group(name)
+  lead = add_member(group, "{name} lead", "lead").client
+  student = add_member(group, "{name} student", "student").client
+  leaver = add_member(group, "{name} leaver", "lead")
+  for _ in 0..2 { _ = add_study(student, "{name} compound", "{name} solvent") }
+
+  Customer {
+    people: [lead, student],
+    refused: [(student, "PATCH /group")],
+    leavers: [(leaver.client, admin().new_request("DELETE", "/members/{leaver.id}", ""))],
+  }
+}
+
+// This finds each route by itself, and fails if one group can see or change another's data.
+test "each route keeps groups apart" {
+  set_time_limit(5m)
+  access_test.run(with_server, set_up_group, [:untested("/groups/*"), :untested("/members/*")])
+}
+
+// The test above leaves these out, since no member can make them work.
+test "the admin's routes refuse even a lead" {
+  with_server(() => {
+    group = add_group("Volta")
+    ann = add_member(group, "ann", "lead")
+    for (method, path, body) in [
+      ("GET", "/groups", ""),
+      ("POST", "/groups", `{"name":"Faraday"}`),
+      ("GET", "/groups/{group}/members", ""),
+      ("POST", "/groups/{group}/members", `{"name":"bo","role":"lead"}`),
+      ("POST", "/members/{ann.id}/token", ""),
+      ("DELETE", "/members/{ann.id}", ""),
+    ] {
+      expect ann.client.call(method, path, body).status() == 403
+    }
   })
 }

@@ -1,0 +1,68 @@
+// A study is one solution's sweeps. Any member of its group may add, correct or delete one.
+import error
+import json { Json }
+import sql { Row }
+import time { Date }
+import server/db { Tx }
+import server/http { Created }
+import server/row
+import server/row_ids { Id }
+import server/verbs { Verbs }
+import ./access { Member, Studies }
+import ./names { Name }
+import ./reversibility { Electrons, Kelvins }
+
+pub fn add_routes(edit router: http.Router<Text>) {
+  router.change("POST /studies", add_study)
+  router.query("GET /studies/:id", show_study)
+  router.change("PATCH /studies/:id", correct_study)
+  router.change("DELETE /studies/:id", delete_study)
+}
+
+pub data Study is Row {
+  id: Id<Studies>,
+  compound: Text,
+  solvent: Text,
+  date: Date,
+  electrons: Electrons,
+  temperature_k: Kelvins,
+}
+
+pub Study is Json { writes_null = true }
+
+// Another group's study gets 404, as if it didn't exist.
+pub fn find(edit tx: Tx, me: Member, id: Id<Studies>) -> Study {
+  error.found(tx.find<Study>(access.studies(me.group), id))
+}
+
+// What a member says of a study.
+data Details is Json, Row {
+  compound: Name,
+  solvent: Name,
+  date: Date,
+  electrons: Electrons = 1,
+  temperature_k: Kelvins = reversibility.room_temperature_k,
+}
+
+fn add_study(me: Member, edit tx: Tx, new: Details) -> Created<Study> {
+  Created(row.required(tx.execute_one<Study>("""
+    insert into {access.studies(me.group)} (compound, solvent, date, electrons, temperature_k)
+    values ({new.compound}, {new.solvent}, {new.date}, {new.electrons}, {new.temperature_k})
+    returning *
+    """)))
+}
+
+fn show_study(me: Member, edit tx: Tx, id: Id<Studies>) -> Study { find(edit tx, me, id) }
+
+data Editable is Row { id: Id<Studies>, details: Details }
+
+fn correct_study(me: Member, edit tx: Tx, id: Id<Studies>, patch: http.Patch<Details>) -> Study {
+  studies = access.studies(me.group)
+  before = error.found(tx.find<Editable>(studies, id))
+  tx.save(studies, before, Editable { id, details: patch.applied_to(before.details) })
+  find(edit tx, me, id)
+}
+
+fn delete_study(me: Member, edit tx: Tx, id: Id<Studies>) {
+  tx.must_change("delete from {access.studies(me.group)} where id = {id}")
+}
