@@ -10,7 +10,7 @@ import server/auth
 import server/db { Tx }
 import server/http { SignedIn, Staff }
 import server/owned
-import server/row_ids
+import server/row_ids { Id }
 import server/tables
 import server/verbs
 
@@ -110,7 +110,7 @@ pub fn all_members(admin: Staff<Text>) -> sql.Writable<Members, sql.Everyone> {
   Members.whole().for_staff(admin)
 }
 
-// ## Studies
+// ## Studies and sweeps
 // Every member may read and write all of their group's.
 
 pub type Studies {}
@@ -127,3 +127,31 @@ pub Studies is row_ids.Table {
 }
 
 pub fn studies(group: GroupAccess) -> sql.Writable<Studies> { Studies.writable(group) }
+
+pub type Sweeps {}
+
+Sweeps is tables.OfTenant {
+  Tenant = GroupKind
+  name = "sweep"
+  tenant_column = "group_id"
+  fixed = [
+    "study_id",
+    "scan_rate_v_per_s",
+    "area_cm2",
+    "concentration_mmol_per_l",
+    "potentials_v",
+    "currents_a",
+    "turn_index",
+  ]
+}
+
+pub Sweeps is row_ids.Table {
+  Key = Uuid
+  fn column() -> row_ids.Column { Sweeps.whole().ids_in("id") }
+}
+
+pub fn sweeps(group: GroupAccess) -> sql.Writable<Sweeps> { Sweeps.writable(group) }
+
+pub fn sweeps_of(group: GroupAccess, study_id: Id<Studies>) -> sql.Writable<Sweeps> {
+  sweeps(group).where("study_id = {study_id}")
+}

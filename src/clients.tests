@@ -1,6 +1,6 @@
 // The people who call the server in main.tests.
-import json
-import server/scenarios { TestClient, as_user }
+import json { Json }
+import server/scenarios { Reply, TestClient, as_user }
 
 pub const admin_token: Str = "the admin's token for tests"
 
@@ -34,4 +34,29 @@ pub fn add_study(
 ) -> Text {
   body = json.object().put("compound", compound).put("solvent", solvent).put("date", date).finish()
   "/studies/{by.post("/studies", body).text_at("id")}"
+}
+
+pub data Sweep is Json {
+  scan_rate_v_per_s: F64,
+  area_cm2: F64 = 0.07,
+  concentration_mmol_per_l: F64 = 1.0,
+  points: List<(F64, F64)>,
+}
+
+// The outline of a reversible wave, for a coefficient of 2.4e-5 cm²/s if `gain` is 1.
+pub fn wave(scan_rate_v_per_s: F64, gain: F64 = 1.0) -> Sweep {
+  peak = gain * 9.212e-5 * scan_rate_v_per_s.sqrt()
+  Sweep {
+    scan_rate_v_per_s,
+    points: [(0.0, 0.0), (0.28, peak), (0.5, 0.4 * peak), (0.22, -0.72 * peak), (0.0, -0.2 * peak)],
+  }
+}
+
+pub fn upload(by: TestClient, study: Str, sweep: Sweep) -> Reply {
+  by.post("{study}/sweeps", json.encode(sweep))
+}
+
+// Returns the sweep's path.
+pub fn add_sweep(by: TestClient, study: Str, sweep: Sweep) -> Text {
+  "{study}/sweeps/{upload(by, study, sweep).text_at("id")}"
 }

@@ -47,5 +47,22 @@ pub Migrations is db.Schema {
           unique (group_id, id))
         """,
     ),
+    db.step(
+      "create_sweep",
+      """
+        create table sweep (
+          id uuid primary key default gen_random_uuid(),
+          group_id uuid not null,
+          study_id uuid not null,
+          scan_rate_v_per_s float8 not null check (scan_rate_v_per_s > 0),
+          area_cm2 float8 not null check (area_cm2 > 0),
+          concentration_mmol_per_l float8 not null check (concentration_mmol_per_l > 0),
+          potentials_v float8[] not null,
+          currents_a float8[] not null check (cardinality(currents_a) = cardinality(potentials_v)),
+          turn_index int not null,
+          foreign key (group_id, study_id) references study (group_id, id) on delete cascade);
+        create index sweep_by_study on sweep (study_id, scan_rate_v_per_s, id)
+        """,
+    ),
   ]
 }

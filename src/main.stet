@@ -13,11 +13,13 @@ import ./database
 import ./groups
 import ./members
 import ./studies
+import ./sweeps
 
 fn add_routes(edit router: http.Router<Text>) {
   groups.add_routes(edit router)
   members.add_routes(edit router)
   studies.add_routes(edit router)
+  sweeps.add_routes(edit router)
   router.health("/healthz", () => true)
 }
 

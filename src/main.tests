@@ -1,10 +1,15 @@
 // These tests run the real server beside an empty database, on a simulated network and clock.
+import json
 import keys { FakeKeys }
+import tasks
 import server/access_test { Customer }
 import server/db { Schema }
 import server/scenarios { anonymous }
 import server/test_db
-import ./clients { add_group, add_member, add_study, admin, admin_token, new_lead, with_token }
+import ./clients {
+  Sweep, add_group, add_member, add_study, add_sweep, admin, admin_token, new_lead, upload, wave,
+  with_token,
+}
 
 with scenarios
 
@@ -97,6 +102,85 @@ test "a correction changes only the fields that it gives, and bad values are ref
   })
 }
 
+// ## Sweeps
+
+test "a sweep reads back exactly as it was sent, for its group alone" {
+  with_server(() => {
+    ann = new_lead("ann")
+    (study, other_study) = (add_study(ann), add_study(ann))
+    points: List<(F64, F64)> = [
+      (0.1 + 0.2, 5e-324),
+      (1.0 / 3.0, -1.2345678901234567e-7),
+      (-100.0, 1000.0),
+    ]
+    sweep = add_sweep(ann, study, Sweep { scan_rate_v_per_s: 0.1, points })
+    expect ann.get(sweep).json_at("points") == json.encode(points)
+    expect ann.get("{study}/sweeps").int_at("items.0.turn_index") == 1
+
+    stranger = new_lead("bo")
+    for path in [copy sweep, sweep.replace(study, add_study(stranger))] {
+      expect stranger.get(path).status() == 404 and stranger.delete(path).status() == 404
+    }
+
+    misplaced = sweep.replace(study, other_study)
+    expect ann.get(misplaced).status() == 404 and ann.delete(misplaced).status() == 404
+    expect ann.delete(sweep).status() == 204 and ann.get(sweep).status() == 404
+
+    _ = add_sweep(ann, study, wave(0.1))
+    expect ann.delete(study).status() == 204
+    expect test_db.rows("select id from sweep").is_empty()
+  })
+}
+
+test "a sweep is refused if it doesn't turn back exactly once, or a number is out of range" {
+  with_server(() => {
+    ann = new_lead("ann")
+    study = add_study(ann)
+    paths: List<List<F64>> = [[], [0.1, 0.1, 0.1], [0.0, 0.1, 0.2], [0.0, 0.5, -0.5, 0.0]]
+    for potentials in paths {
+      refused = upload(ann, study, Sweep { ..wave(0.1), points: potentials.map(e => (e, 1e-6)) })
+      expect refused.status() == 422 and refused.text_at("code") == "not_one_turn"
+    }
+
+    for bad in [
+      Sweep { ..wave(0.1), scan_rate_v_per_s: 0.0 },
+      Sweep { ..wave(0.1), area_cm2: -0.07 },
+      Sweep { ..wave(0.1), concentration_mmol_per_l: 0.0 },
+      Sweep { ..wave(0.1), points: [(0.0, 0.0), (500.0, 1e-6), (0.0, 0.0)] },
+      Sweep { ..wave(0.1), points: [(0.0, 0.0), (0.5, F64.nan()), (0.0, 0.0)] },
+    ] {
+      expect upload(ann, study, bad).status() == 400
+    }
+
+    expect ann.get("{study}/sweeps").int_at("items.size") == 0
+  })
+}
+
+test "a study's sweeps share one area and concentration, even if they arrive at once" {
+  with_server(() => {
+    ann = new_lead("ann")
+    study = add_study(ann)
+    rivals = [
+      wave(0.1),
+      Sweep { ..wave(0.2), area_cm2: 0.02 },
+      Sweep { ..wave(0.5), concentration_mmol_per_l: 2.0 },
+    ]
+    statuses =
+      simulate(only: [], () => tasks.map_index(3, i => upload(ann, study, rivals[i]).status()))
+    expect statuses.sorted() == [201, 409, 409]
+  })
+}
+
+test "a retry doesn't add a sweep twice, even if a reply is lost" {
+  with_server(() => {
+    ann = new_lead("ann")
+    (study, retrying) = (add_study(ann), ann.with_header("idempotency-key", "k"))
+    _ = simulate(only: [:lost_reply], () => upload(retrying, study, wave(0.1)))
+    expect upload(retrying, study, wave(0.1)).status() == 201
+    expect ann.get("{study}/sweeps").int_at("items.size") == 1
+  })
+}
+
 // ## Every route
 
 fn set_up_group(name: Str) -> Customer {
@@ -104,7 +188,10 @@ fn set_up_group(name: Str) -> Customer {
   lead = add_member(group, "{name} lead", "lead").client
   student = add_member(group, "{name} student", "student").client
   leaver = add_member(group, "{name} leaver", "lead")
-  for _ in 0..2 { _ = add_study(student, "{name} compound", "{name} solvent") }
+  for _ in 0..2 {
+    study = add_study(student, "{name} compound", "{name} solvent")
+    for rate in [0.1, 0.2, 0.5] { _ = add_sweep(student, study, wave(rate)) }
+  }
 
   Customer {
     people: [lead, student],

@@ -63,6 +63,7 @@ fn correct_study(me: Member, edit tx: Tx, id: Id<Studies>, patch: http.Patch<Det
   find(edit tx, me, id)
 }
 
+// Its sweeps go with it.
 fn delete_study(me: Member, edit tx: Tx, id: Id<Studies>) {
   tx.must_change("delete from {access.studies(me.group)} where id = {id}")
 }

@@ -1,0 +1,118 @@
+// Uploading a study's sweeps, and reading them back. A sweep can be deleted, but not changed.
+import error
+import format
+import json { Json }
+import sql { Row }
+import server/db { Page, Tx }
+import server/http { Created }
+import server/owned
+import server/row
+import server/row_ids { Id }
+import server/verbs { Verbs }
+import ./access { Member, Studies, Sweeps }
+import ./analysis { Area, Concentration, ScanRate }
+import ./studies
+import ./voltammogram { Amperes, Voltammogram, Volts }
+
+const max_points = 100_000
+const max_sweeps_per_study = 1000
+
+pub fn add_routes(edit router: http.Router<Text>) {
+  // This has room for `max_points` at full precision, even if they're indented.
+  router.with(http.Options { max_body: 10 << 20, cpu: 2s }, large => {
+    large.change("POST /studies/:study_id/sweeps", upload)
+    large.query("GET /studies/:study_id/sweeps/:id", show_sweep)
+  })
+
+  router.query("GET /studies/:study_id/sweeps", list_sweeps)
+  router.change("DELETE /studies/:study_id/sweeps/:id", delete_sweep)
+}
+
+type Points = List<(Volts, Amperes)> where it.size <= max_points, "can have at most 100,000 points"
+
+data Upload is Json {
+  scan_rate_v_per_s: ScanRate,
+  area_cm2: Area,
+  concentration_mmol_per_l: Concentration,
+  points: Points,
+}
+
+// A sweep without its points, which are too large to read by the way.
+data Summary is Json, Row {
+  id: Id<Sweeps>,
+  scan_rate_v_per_s: F64,
+  area_cm2: F64,
+  concentration_mmol_per_l: F64,
+  turn_index: Int,
+}
+
+const summary_columns: Sql = "id, scan_rate_v_per_s, area_cm2, concentration_mmol_per_l, turn_index"
+
+fn upload(me: Member, edit tx: Tx, study_id: Id<Studies>, new: Upload) -> Created<Summary> {
+  study = studies.find(edit tx, me, study_id)
+  curve = Voltammogram.of(new.points.map(point => point.0), new.points.map(point => point.1))
+    else fail error.new(422, "the potential has to turn back exactly once", code: "not_one_turn")
+
+  require_fit_with_others(edit tx, access.sweeps_of(me.group, study.id), new)
+  Created(row.required(tx.execute_one<Summary>("""
+    insert into {access.sweeps(me.group)} (
+      study_id, scan_rate_v_per_s, area_cm2, concentration_mmol_per_l,
+      potentials_v, currents_a, turn_index)
+    values (
+      {study.id}, {new.scan_rate_v_per_s}, {new.area_cm2}, {new.concentration_mmol_per_l},
+      {curve.potentials}::float8[], {curve.currents}::float8[], {curve.turn})
+    returning {summary_columns}
+    """)))
+}
+
+data Setup is Row { area_cm2: F64, concentration_mmol_per_l: F64, sweeps: Int }
+
+fn require_fit_with_others(edit tx: Tx, others: sql.Writable<Sweeps>, new: Upload) {
+  setup = tx.one<Setup>("""
+    select area_cm2, concentration_mmol_per_l, count(*) as sweeps from {others}
+    group by area_cm2, concentration_mmol_per_l
+    """)
+    else return
+
+  if setup.sweeps >= max_sweeps_per_study {
+    fail error.conflict(
+      "a study can have at most {max_sweeps_per_study} sweeps",
+      code: "study_full",
+    )
+  }
+
+  if new.area_cm2 != setup.area_cm2
+      or new.concentration_mmol_per_l != setup.concentration_mmol_per_l {
+    fail error.conflict(
+      "the study's other sweeps have a different electrode area or concentration",
+      code: "different_setup",
+    )
+  }
+}
+
+fn list_sweeps(
+  me: Member,
+  edit tx: Tx,
+  study_id: Id<Studies>,
+  paging: owned.Wanted<100>,
+) -> Page<Summary> {
+  study = studies.find(edit tx, me, study_id)
+  tx.page<Summary>(access.sweeps_of(me.group, study.id), "scan_rate_v_per_s, id", paging.page())
+}
+
+data Stored is Row { summary: Summary, potentials_v: List<F64>, currents_a: List<F64> }
+data Whole is Json { summary: format.Flat<Summary>, points: List<(F64, F64)> }
+
+fn show_sweep(me: Member, edit tx: Tx, study_id: Id<Studies>, id: Id<Sweeps>) -> Whole {
+  Stored { summary, potentials_v, currents_a } = error.found(tx.one<Stored>("""
+    select {summary_columns}, potentials_v, currents_a
+    from {access.sweeps_of(me.group, study_id)} where id = {id}
+    """))
+
+  points = List.filled_by(potentials_v.size, i => (potentials_v[i], currents_a[i]))
+  Whole { summary: format.Flat(summary), points }
+}
+
+fn delete_sweep(me: Member, edit tx: Tx, study_id: Id<Studies>, id: Id<Sweeps>) {
+  tx.must_change("delete from {access.sweeps_of(me.group, study_id)} where id = {id}")
+}
