@@ -41,8 +41,8 @@ pub fn sign_in(request: http.SignInRequest, admin_token: keys.Key) -> auth.SignI
   })
 }
 
-type GroupKind {}
-GroupKind is auth.TenantKind { name = "group" }
+pub type GroupKind {}
+pub GroupKind is auth.TenantKind { name = "group" }
 
 // The right to reach one group's rows.
 pub type GroupAccess = owned.TenantOf<GroupKind>
@@ -60,6 +60,16 @@ pub Member is verbs.Caller<Text> {
       else fail error.new(401, "this member has been removed")
     (group, membership) = Members.admit_in(edit tx, by.owner(), group_id, lock: true)
     Member { group, role: membership.role }
+  }
+}
+
+// A background job of one group's. Its change locks the group, as a member's does.
+pub check Worker { pub group: GroupAccess }
+
+pub Worker is owned.Worker<GroupAccess> {
+  fn admit(take group: GroupAccess, _work: Str, edit tx: Tx) -> Worker {
+    tx.lock(group)
+    Worker { group }
   }
 }
 

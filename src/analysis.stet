@@ -85,6 +85,17 @@ pub fn judge(sweeps: [Measurement], conditions: Conditions, threshold: Threshold
   Outcome { line, failed_tests, diffusion_cm2_per_s }
 }
 
+// Returns the tests of reversibility that one sweep fails.
+pub fn failed_by(peaks: Peaks, conditions: Conditions) -> List<Test> {
+  claim result.has(:peak_separation) == not has_reversible_separation(peaks, conditions)
+  claim result.has(:peak_current_ratio) == not has_reversible_ratio(peaks)
+
+  var failed = List<Test>()
+  if not has_reversible_separation(peaks, conditions) { failed.push(:peak_separation) }
+  if not has_reversible_ratio(peaks) { failed.push(:peak_current_ratio) }
+  failed
+}
+
 spec fn any_three_differ(sweeps: [Measurement]) -> Bool {
   any a in sweeps {
     any b in sweeps {

@@ -1,6 +1,7 @@
 // The tables.
 import server/db
 import server/idempotency_sql
+import server/jobs_sql
 
 pub type Migrations {}
 
@@ -64,5 +65,7 @@ pub Migrations is db.Schema {
         create index sweep_by_study on sweep (study_id, scan_rate_v_per_s, id)
         """,
     ),
+    jobs_sql.create_calls_table,
+    db.step("add_sweep_peaks", "alter table sweep add column peaks jsonb"),
   ]
 }

@@ -12,6 +12,7 @@ import ./access
 import ./database
 import ./groups
 import ./members
+import ./peak_finding
 import ./studies
 import ./sweeps
 
@@ -20,6 +21,7 @@ fn add_routes(edit router: http.Router<Text>) {
   members.add_routes(edit router)
   studies.add_routes(edit router)
   sweeps.add_routes(edit router)
+  router.background(peak_finding.run)
   router.health("/healthz", () => true)
 }
 

@@ -4,7 +4,7 @@ import keys { FakeKeys }
 import tasks
 import server/access_test { Customer }
 import server/db { Schema }
-import server/scenarios { anonymous }
+import server/scenarios { anonymous, becomes_true }
 import server/test_db
 import ./clients {
   Sweep, add_group, add_member, add_study, add_sweep, admin, admin_token, new_lead, upload, wave,
@@ -178,6 +178,36 @@ test "a retry doesn't add a sweep twice, even if a reply is lost" {
     _ = simulate(only: [:lost_reply], () => upload(retrying, study, wave(0.1)))
     expect upload(retrying, study, wave(0.1)).status() == 201
     expect ann.get("{study}/sweeps").int_at("items.size") == 1
+  })
+}
+
+// ## Peaks
+
+test "a sweep's peaks are found in the background, with the tests that it fails" {
+  with_server(() => {
+    ann = new_lead("ann")
+    study = add_study(ann)
+    points: List<(F64, F64)> = [(0.5, 0.0), (0.2, -4e-6), (0.0, -2e-6), (0.1, 0.0), (0.32, 2.6e-6)]
+    added = upload(ann, study, Sweep { scan_rate_v_per_s: 0.1, points })
+    expect added.json_at("peaks") == "null"
+
+    sweep = "{study}/sweeps/{added.text_at("id")}"
+    expect becomes_true(5s, () => ann.get(sweep).json_at("peaks") != "null")
+    found = ann.get(sweep)
+    expect found.json_at("peaks.forward") == `{"index":1,"potential_v":0.2,"current_a":-0.000004}`
+    expect found.int_at("peaks.reverse.index") == 4 and found.int_at("peaks.separation_mv") == 120
+    expect found.json_at("peaks.current_ratio").starts_with("0.978")
+    expect found.json_at("peaks.failed_tests") == `["peak_separation"]`
+    expect ann.get("{study}/sweeps").json_at("items.0.peaks") == found.json_at("peaks")
+  })
+}
+
+test "a job ends quietly if its sweep is deleted first" {
+  with_server(() => {
+    ann = new_lead("ann")
+    study = add_study(ann)
+    expect simulate(only: [], () => ann.delete(add_sweep(ann, study, wave(0.1))).status()) == 204
+    expect becomes_true(5s, () => test_db.rows("select id from st_jobs").is_empty())
   })
 }
 

@@ -10,7 +10,7 @@ import server/row_ids { Id }
 import server/verbs { Verbs }
 import ./access { Member, Studies }
 import ./names { Name }
-import ./reversibility { Electrons, Kelvins }
+import ./reversibility { Conditions, Electrons, Kelvins }
 
 pub fn add_routes(edit router: http.Router<Text>) {
   router.change("POST /studies", add_study)
@@ -29,6 +29,10 @@ pub data Study is Row {
 }
 
 pub Study is Json { writes_null = true }
+
+pub fn Study.conditions(self) -> Conditions {
+  Conditions { electrons: @electrons, temperature_k: @temperature_k }
+}
 
 // Another group's study gets 404, as if it didn't exist.
 pub fn find(edit tx: Tx, me: Member, id: Id<Studies>) -> Study {

@@ -10,9 +10,11 @@ import server/row
 import server/row_ids { Id }
 import server/verbs { Verbs }
 import ./access { Member, Studies, Sweeps }
-import ./analysis { Area, Concentration, ScanRate }
+import ./analysis { Area, Concentration, ScanRate, Test }
+import ./peak_finding
+import ./reversibility { Conditions }
 import ./studies
-import ./voltammogram { Amperes, Voltammogram, Volts }
+import ./voltammogram { Amperes, Peak, Peaks, Voltammogram, Volts }
 
 const max_points = 100_000
 const max_sweeps_per_study = 1000
@@ -38,23 +40,68 @@ data Upload is Json {
 }
 
 // A sweep without its points, which are too large to read by the way.
-data Summary is Json, Row {
+data Summary is Row {
   id: Id<Sweeps>,
   scan_rate_v_per_s: F64,
   area_cm2: F64,
   concentration_mmol_per_l: F64,
   turn_index: Int,
+  peaks: json.AsText<Peaks>?,
 }
 
-const summary_columns: Sql = "id, scan_rate_v_per_s, area_cm2, concentration_mmol_per_l, turn_index"
+const summary_columns: Sql =
+  "id, scan_rate_v_per_s, area_cm2, concentration_mmol_per_l, turn_index, peaks"
 
-fn upload(me: Member, edit tx: Tx, study_id: Id<Studies>, new: Upload) -> Created<Summary> {
+// `peaks` is null until they've been found.
+data SweepView {
+  id: Id<Sweeps>,
+  scan_rate_v_per_s: F64,
+  area_cm2: F64,
+  concentration_mmol_per_l: F64,
+  turn_index: Int,
+  peaks: PeaksView?,
+}
+
+SweepView is Json { writes_null = true }
+
+data PeaksView {
+  forward: Peak,
+  reverse: Peak,
+  separation_mv: F64,
+  current_ratio: F64?,
+  failed_tests: List<Test>,
+}
+
+PeaksView is Json { writes_null = true }
+
+fn Summary.view(self, conditions: Conditions) -> SweepView {
+  SweepView {
+    id: @id,
+    scan_rate_v_per_s: @scan_rate_v_per_s,
+    area_cm2: @area_cm2,
+    concentration_mmol_per_l: @concentration_mmol_per_l,
+    turn_index: @turn_index,
+    peaks: @peaks.map(saved => view_peaks(saved.value, conditions)),
+  }
+}
+
+fn view_peaks(peaks: Peaks, conditions: Conditions) -> PeaksView {
+  PeaksView {
+    forward: peaks.forward,
+    reverse: peaks.reverse,
+    separation_mv: reversibility.separation_mv(peaks),
+    current_ratio: reversibility.current_ratio(peaks),
+    failed_tests: analysis.failed_by(peaks, conditions),
+  }
+}
+
+fn upload(me: Member, edit tx: Tx, study_id: Id<Studies>, new: Upload) -> Created<SweepView> {
   study = studies.find(edit tx, me, study_id)
   curve = Voltammogram.of(new.points.map(point => point.0), new.points.map(point => point.1))
     else fail error.new(422, "the potential has to turn back exactly once", code: "not_one_turn")
 
   require_fit_with_others(edit tx, access.sweeps_of(me.group, study.id), new)
-  Created(row.required(tx.execute_one<Summary>("""
+  added = row.required(tx.execute_one<Summary>("""
     insert into {access.sweeps(me.group)} (
       study_id, scan_rate_v_per_s, area_cm2, concentration_mmol_per_l,
       potentials_v, currents_a, turn_index)
@@ -62,7 +109,10 @@ fn upload(me: Member, edit tx: Tx, study_id: Id<Studies>, new: Upload) -> Create
       {study.id}, {new.scan_rate_v_per_s}, {new.area_cm2}, {new.concentration_mmol_per_l},
       {curve.potentials}::float8[], {curve.currents}::float8[], {curve.turn})
     returning {summary_columns}
-    """)))
+    """))
+
+  peak_finding.schedule(edit tx, me.group, added.id)
+  Created(added.view(study.conditions()))
 }
 
 data Setup is Row { area_cm2: F64, concentration_mmol_per_l: F64, sweeps: Int }
@@ -95,22 +145,25 @@ fn list_sweeps(
   edit tx: Tx,
   study_id: Id<Studies>,
   paging: owned.Wanted<100>,
-) -> Page<Summary> {
+) -> Page<SweepView> {
   study = studies.find(edit tx, me, study_id)
-  tx.page<Summary>(access.sweeps_of(me.group, study.id), "scan_rate_v_per_s, id", paging.page())
+  sweeps = access.sweeps_of(me.group, study.id)
+  page = tx.page<Summary>(sweeps, "scan_rate_v_per_s, id", paging.page())
+  Page { items: page.items.map(sweep => sweep.view(study.conditions())), next: page.next }
 }
 
 data Stored is Row { summary: Summary, potentials_v: List<F64>, currents_a: List<F64> }
-data Whole is Json { summary: format.Flat<Summary>, points: List<(F64, F64)> }
+data Whole is Json { sweep: format.Flat<SweepView>, points: List<(F64, F64)> }
 
 fn show_sweep(me: Member, edit tx: Tx, study_id: Id<Studies>, id: Id<Sweeps>) -> Whole {
+  study = studies.find(edit tx, me, study_id)
   Stored { summary, potentials_v, currents_a } = error.found(tx.one<Stored>("""
     select {summary_columns}, potentials_v, currents_a
-    from {access.sweeps_of(me.group, study_id)} where id = {id}
+    from {access.sweeps_of(me.group, study.id)} where id = {id}
     """))
 
   points = List.filled_by(potentials_v.size, i => (potentials_v[i], currents_a[i]))
-  Whole { summary: format.Flat(summary), points }
+  Whole { sweep: format.Flat(summary.view(study.conditions())), points }
 }
 
 fn delete_sweep(me: Member, edit tx: Tx, study_id: Id<Studies>, id: Id<Sweeps>) {
