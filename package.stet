@@ -7,4 +7,5 @@ limits src/main.stet
 
   // One file says which rows a statement can reach. Plain SQL could reach any.
   only src/access may use server/tables
+  only src/fitting may use src/access.studies_to_fit
   nobody may use db.unchecked

@@ -138,6 +138,13 @@ pub Studies is row_ids.Table {
 
 pub fn studies(group: GroupAccess) -> sql.Writable<Studies> { Studies.writable(group) }
 
+pub fn study(group: GroupAccess, id: Id<Studies>) -> sql.Writable<Studies> {
+  studies(group).where("id = {id}")
+}
+
+// Every group's, for the job to see which are due. package.stet lets only fitting.stet call this.
+pub fn studies_to_fit() -> owned.Whole<Studies, GroupKind> { Studies.whole() }
+
 pub type Sweeps {}
 
 Sweeps is tables.OfTenant {

@@ -1,6 +1,6 @@
 // The people who call the server in main.tests.
 import json { Json }
-import server/scenarios { Reply, TestClient, as_user }
+import server/scenarios { Reply, TestClient, as_user, becomes_true }
 
 pub const admin_token: Str = "the admin's token for tests"
 
@@ -59,4 +59,27 @@ pub fn upload(by: TestClient, study: Str, sweep: Sweep) -> Reply {
 // Returns the sweep's path.
 pub fn add_sweep(by: TestClient, study: Str, sweep: Sweep) -> Text {
   "{study}/sweeps/{upload(by, study, sweep).text_at("id")}"
+}
+
+// Waits for the study's result.
+pub fn settled(by: TestClient, study: Str) -> Reply {
+  expect becomes_true(2m, () => by.get(study).text_at("status") != "pending")
+  by.get(study)
+}
+
+pub fn has_coefficient(study: Reply, expected: F64) -> Bool {
+  study.text_at("status") == "reported"
+    and study.json_at("failed_tests") == "[]"
+    and study.json_at("diffusion_cm2_per_s").to_float() is some(found)
+    and (found / expected - 1.0).abs() < 0.001
+}
+
+pub fn has_failed(study: Reply, tests: [Text]) -> Bool {
+  study.text_at("status") == "failed"
+    and study.json_at("failed_tests") == json.encode(tests)
+    and study.json_at("diffusion_cm2_per_s") == "null"
+}
+
+pub fn is_pending(study: Reply) -> Bool {
+  study.text_at("status") == "pending" and study.json_at("diffusion_cm2_per_s") == "null"
 }

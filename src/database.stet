@@ -1,5 +1,6 @@
 // The tables.
 import server/db
+import server/db_rules
 import server/idempotency_sql
 import server/jobs_sql
 
@@ -67,5 +68,35 @@ pub Migrations is db.Schema {
     ),
     jobs_sql.create_calls_table,
     db.step("add_sweep_peaks", "alter table sweep add column peaks jsonb"),
+    db.step(
+      "add_study_result",
+      """
+        alter table study
+          add column status text not null default 'pending',
+          add column fit_due_at timestamptz default now(),
+          add column failed_tests text not null default '[]',
+          add column diffusion_cm2_per_s float8,
+          add column correlation float8,
+          add column slope float8,
+          add column intercept_a float8,
+          add constraint status_is_known check (status in ('pending', 'reported', 'failed')),
+          add constraint reported_has_coefficient
+            check ((status = 'reported') = (diffusion_cm2_per_s is not null)),
+          add constraint failed_says_why check ((status = 'failed') = (failed_tests <> '[]'));
+        create index study_to_fit on study (fit_due_at, id) where fit_due_at is not null
+        """,
+    ),
+
+    // This stops a route that forgets to withdraw a coefficient from doing the worst harm.
+    db_rules.always(
+      "coefficient_is_earned",
+      "study",
+      """
+        status <> 'reported' or (
+          correlation > (select correlation_threshold from research_group where id = study.group_id)
+          and (select count(distinct scan_rate_v_per_s) from sweep where study_id = study.id) >= 3
+          and not exists (select 1 from sweep where study_id = study.id and peaks is null))
+        """,
+    ),
   ]
 }

@@ -10,6 +10,7 @@ import server/row_ids { Id }
 import server/verbs { Verbs }
 import ./access { Groups, Member }
 import ./analysis { Threshold }
+import ./fitting
 import ./names { Name }
 
 pub fn add_routes(edit router: http.Router<Text>) {
@@ -43,8 +44,11 @@ fn show_own_group(me: Member, edit tx: Tx) -> Group {
 data NewThreshold is Json { correlation_threshold: Threshold }
 
 fn set_threshold(me: Member, edit tx: Tx, new: NewThreshold) -> Group {
-  row.required(tx.execute_one<Group>("""
+  changed = row.required(tx.execute_one<Group>("""
     update {access.group_to_manage(me)} set correlation_threshold = {new.correlation_threshold}
     returning *
     """))
+
+  fitting.start_over(edit tx, access.studies(me.group))
+  changed
 }

@@ -10,6 +10,7 @@ import server/db { Db }
 import server/http
 import ./access
 import ./database
+import ./fitting
 import ./groups
 import ./members
 import ./peak_finding
@@ -22,6 +23,7 @@ fn add_routes(edit router: http.Router<Text>) {
   studies.add_routes(edit router)
   sweeps.add_routes(edit router)
   router.background(peak_finding.run)
+  router.background(fitting.run)
   router.health("/healthz", () => true)
 }
 

@@ -4,11 +4,11 @@ import keys { FakeKeys }
 import tasks
 import server/access_test { Customer }
 import server/db { Schema }
-import server/scenarios { anonymous, becomes_true }
+import server/scenarios { TestClient, anonymous, becomes_true }
 import server/test_db
 import ./clients {
-  Sweep, add_group, add_member, add_study, add_sweep, admin, admin_token, new_lead, upload, wave,
-  with_token,
+  Sweep, add_group, add_member, add_study, add_sweep, admin, admin_token, has_coefficient,
+  has_failed, is_pending, new_lead, settled, upload, wave, with_token,
 }
 
 with scenarios
@@ -208,6 +208,67 @@ test "a job ends quietly if its sweep is deleted first" {
     study = add_study(ann)
     expect simulate(only: [], () => ann.delete(add_sweep(ann, study, wave(0.1))).status()) == 204
     expect becomes_true(5s, () => test_db.rows("select id from st_jobs").is_empty())
+  })
+}
+
+// ## Results
+
+test "a study's result follows its sweeps, and an old one is never shown" {
+  with_server(() => {
+    ann = new_lead("ann")
+    study = add_study(ann)
+    expect has_failed(settled(ann, study), ["scan_rates"])
+    for rate in [0.1, 0.4, 0.1] { _ = add_sweep(ann, study, wave(rate)) }
+    expect has_failed(settled(ann, study), ["scan_rates"])
+    _ = add_sweep(ann, study, wave(0.9))
+    expect has_coefficient(settled(ann, study), 2.4e-5)
+
+    no_return: List<(F64, F64)> = [(0.0, 0.0), (0.28, 9e-4), (0.5, 4e-4), (0.4, 3e-4)]
+    spoiler = add_sweep(ann, study, Sweep { scan_rate_v_per_s: 0.2, points: no_return })
+    expect is_pending(ann.get(study))
+    expect has_failed(settled(ann, study), ["correlation", "peak_separation", "peak_current_ratio"])
+
+    expect ann.delete(spoiler).status() == 204
+    expect has_coefficient(settled(ann, study), 2.4e-5)
+  })
+}
+
+test "a study is judged again when its conditions change, but not when it's renamed" {
+  with_server(() => {
+    ann = new_lead("ann")
+    study = add_study(ann)
+    for rate in [0.1, 0.4, 0.9] { _ = add_sweep(ann, study, wave(rate)) }
+    expect has_coefficient(settled(ann, study), 2.4e-5)
+    expect has_coefficient(ann.patch(study, `{"compound":"Fc"}`), 2.4e-5)
+
+    expect is_pending(ann.patch(study, `{"temperature_k":273.15}`))
+    expect has_coefficient(settled(ann, study), 2.4e-5 * 273.15 / 298.15)
+    expect is_pending(ann.patch(study, `{"electrons":2}`))
+    expect has_failed(settled(ann, study), ["peak_separation"])
+  })
+}
+
+// Its correlation is 0.9934.
+fn add_scattered_study(by: TestClient) -> Text {
+  study = add_study(by)
+  for sweep in [wave(0.1), wave(0.4, gain: 1.1), wave(0.9)] { _ = add_sweep(by, study, sweep) }
+  study
+}
+
+test "a new threshold applies to all of the group's studies, and to nobody else's" {
+  with_server(() => {
+    (ann, bo) = (new_lead("ann"), new_lead("bo"))
+    (hers, his) = (add_scattered_study(ann), add_scattered_study(bo))
+    expect has_coefficient(settled(ann, hers), 2.4e-5) and has_coefficient(settled(bo, his), 2.4e-5)
+
+    expect ann.patch("/group", `{"correlation_threshold":0.994}`).status() == 200
+    expect ann.get(hers).json_at("diffusion_cm2_per_s") == "null"
+    expect has_coefficient(bo.get(his), 2.4e-5)
+    expect has_failed(settled(ann, hers), ["correlation"])
+    expect ann.get(hers).json_at("correlation").starts_with("0.9933")
+
+    expect ann.patch("/group", `{"correlation_threshold":0.993}`).status() == 200
+    expect has_coefficient(settled(ann, hers), 2.4e-5)
   })
 }
 

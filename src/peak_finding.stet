@@ -5,7 +5,8 @@ import server/db { Tx }
 import server/jobs { Job }
 import server/jobs_sql
 import server/row_ids { Id }
-import ./access { GroupAccess, Sweeps, Worker }
+import ./access { GroupAccess, Studies, Sweeps, Worker }
+import ./fitting
 import ./voltammogram { Amperes, Peaks, Voltammogram, Volts }
 
 // A job holds its sweep's id.
@@ -35,8 +36,11 @@ fn find(worker: Worker, job: Job<Text>) -> Peaks? {
 
 fn save(worker: Worker, edit tx: Tx, sweep_id: Text, found: Peaks?) {
   peaks = found else return
-  tx.execute("""
+  study_id = tx.execute_one<Id<Studies>>("""
     update {access.sweeps(worker.group)} set peaks = {json.AsText(peaks)}
-    where id = {sweep_id}::uuid
+    where id = {sweep_id}::uuid returning study_id
     """)
+    else return
+
+  fitting.start_over(edit tx, access.study(worker.group, study_id))
 }

@@ -1,4 +1,5 @@
 // Whether one sweep's peaks are those of a reversible couple.
+import sql { Row }
 import ./voltammogram { Peaks }
 
 pub type Electrons = Int where 1 <= it <= 20
@@ -7,6 +8,7 @@ pub const room_temperature_k = 298.15
 
 // What theory needs to know of a study, apart from its sweeps.
 pub data Conditions { electrons: Electrons, temperature_k: Kelvins }
+pub Conditions is Row
 
 // ## Peak separation
 

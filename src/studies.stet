@@ -9,6 +9,8 @@ import server/row
 import server/row_ids { Id }
 import server/verbs { Verbs }
 import ./access { Member, Studies }
+import ./analysis { Test }
+import ./fitting { Status }
 import ./names { Name }
 import ./reversibility { Conditions, Electrons, Kelvins }
 
@@ -26,6 +28,12 @@ pub data Study is Row {
   date: Date,
   electrons: Electrons,
   temperature_k: Kelvins,
+  status: Status,
+  diffusion_cm2_per_s: F64?,
+  failed_tests: json.AsText<List<Test>>,
+  correlation: F64?,
+  slope: F64?,  // in A/√(V/s)
+  intercept_a: F64?,
 }
 
 pub Study is Json { writes_null = true }
@@ -63,11 +71,17 @@ data Editable is Row { id: Id<Studies>, details: Details }
 fn correct_study(me: Member, edit tx: Tx, id: Id<Studies>, patch: http.Patch<Details>) -> Study {
   studies = access.studies(me.group)
   before = error.found(tx.find<Editable>(studies, id))
-  tx.save(studies, before, Editable { id, details: patch.applied_to(before.details) })
+  after = Editable { id, details: patch.applied_to(before.details) }
+  tx.save(studies, before, after)
+  if after.details.electrons != before.details.electrons
+      or after.details.temperature_k != before.details.temperature_k {
+    fitting.start_over(edit tx, access.study(me.group, id))
+  }
+
   find(edit tx, me, id)
 }
 
 // Its sweeps go with it.
 fn delete_study(me: Member, edit tx: Tx, id: Id<Studies>) {
-  tx.must_change("delete from {access.studies(me.group)} where id = {id}")
+  tx.must_change("delete from {access.study(me.group, id)}")
 }

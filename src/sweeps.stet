@@ -11,6 +11,7 @@ import server/row_ids { Id }
 import server/verbs { Verbs }
 import ./access { Member, Studies, Sweeps }
 import ./analysis { Area, Concentration, ScanRate, Test }
+import ./fitting
 import ./peak_finding
 import ./reversibility { Conditions }
 import ./studies
@@ -112,6 +113,7 @@ fn upload(me: Member, edit tx: Tx, study_id: Id<Studies>, new: Upload) -> Create
     """))
 
   peak_finding.schedule(edit tx, me.group, added.id)
+  fitting.start_over(edit tx, access.study(me.group, study.id))
   Created(added.view(study.conditions()))
 }
 
@@ -168,4 +170,5 @@ fn show_sweep(me: Member, edit tx: Tx, study_id: Id<Studies>, id: Id<Sweeps>) ->
 
 fn delete_sweep(me: Member, edit tx: Tx, study_id: Id<Studies>, id: Id<Sweeps>) {
   tx.must_change("delete from {access.sweeps_of(me.group, study_id)} where id = {id}")
+  fitting.start_over(edit tx, access.study(me.group, study_id))
 }
