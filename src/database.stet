@@ -98,5 +98,14 @@ pub Migrations is db.Schema {
           and not exists (select 1 from sweep where study_id = study.id and peaks is null))
         """,
     ),
+    db.step(
+      "add_study_search_keys",
+      """
+        alter table study add column compound_key text, add column solvent_key text;
+        update study set compound_key = lower(compound), solvent_key = lower(solvent);
+        alter table study alter compound_key set not null, alter solvent_key set not null;
+        create index study_by_date on study (group_id, date, id)
+        """,
+    ),
   ]
 }

@@ -14,6 +14,7 @@ import ./fitting
 import ./groups
 import ./members
 import ./peak_finding
+import ./search
 import ./studies
 import ./sweeps
 
@@ -21,6 +22,7 @@ fn add_routes(edit router: http.Router<Text>) {
   groups.add_routes(edit router)
   members.add_routes(edit router)
   studies.add_routes(edit router)
+  search.add_routes(edit router)
   sweeps.add_routes(edit router)
   router.background(peak_finding.run)
   router.background(fitting.run)

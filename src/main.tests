@@ -272,6 +272,75 @@ test "a new threshold applies to all of the group's studies, and to nobody else'
   })
 }
 
+// ## Search
+
+fn search_path(filter: Str, sort: Str) -> Text {
+  "/studies?filter={filter.percent_encode()}&sort={sort.percent_encode()}"
+}
+
+// Returns the compounds that a search finds, reading two to a page.
+fn found(by: TestClient, filter: Str, sort: Str = "") -> Text {
+  var compounds = List<Text>(), after = ""
+  loop {
+    page = by.get("{search_path(filter, sort)}&limit=2&after={after}")
+    for i in 0..page.int_at("items.size") { compounds.push(page.text_at("items.{i}.compound")) }
+    after = json.parse(page.body).at("next").opt_text() else return compounds.join(", ")
+  }
+}
+
+test "members search and sort by compound, solvent, date and result" {
+  with_server(() => {
+    (ann, bo) = (new_lead("ann"), new_lead("bo"))
+    _ = add_study(bo, "bo's ferrocene")
+    for (compound, solvent, date, gain) in [
+      ("Ferrocene", "MeCN", "2027-01-10", 1.0),
+      ("ferricyanide", "water", "2026-11-02", 0.5),
+      ("α-Tocopherol", "mecn", "2027-02-01", 0.8),
+      ("Quinone", "DMF", "2026-12-24", 0.0),
+    ] {
+      study = add_study(ann, compound, solvent, date)
+      for rate in [0.1, 0.4, 0.9] { _ = add_sweep(ann, study, wave(rate, gain)) }
+      _ = settled(ann, study)
+    }
+
+    for (filter, sort, compounds) in [
+      ("", "", "α-Tocopherol, Ferrocene, Quinone, ferricyanide"),
+      ("", "compound", "ferricyanide, Ferrocene, Quinone, α-Tocopherol"),
+      ("", "solvent,-date", "Quinone, α-Tocopherol, Ferrocene, ferricyanide"),
+      ("", "diffusion_cm2_per_s", "ferricyanide, α-Tocopherol, Ferrocene, Quinone"),
+      ("", "-diffusion_cm2_per_s", "Ferrocene, α-Tocopherol, ferricyanide, Quinone"),
+      (`compound contains "FERR"`, "date", "ferricyanide, Ferrocene"),
+      (`compound starts_with "Α-toco"`, "", "α-Tocopherol"),
+      (`compound contains "%"`, "", ""),
+      (`solvent = "MECN"`, "", "α-Tocopherol, Ferrocene"),
+      (`solvent in ("Water", "dmf")`, "", "Quinone, ferricyanide"),
+      ("date >= 2026-12-24 and date < 2027-02-01", "", "Ferrocene, Quinone"),
+      (`status = "reported" and diffusion_cm2_per_s < 2e-5`, "", "α-Tocopherol, ferricyanide"),
+      (`failed_tests contains "peak_current_ratio"`, "", "Quinone"),
+    ] {
+      expect found(ann, filter, sort) == compounds
+    }
+
+    expect found(bo, `true or solvent = "water"`) == "bo's ferrocene"
+  })
+}
+
+test "a search follows a corrected name, and refuses what it can't understand" {
+  with_server(() => {
+    ann = new_lead("ann")
+    expect ann.patch(add_study(ann), `{"compound":"TEMPO","solvent":"DCM"}`).status() == 200
+    expect found(ann, `compound = "tempo" and solvent = "dcm"`) == "TEMPO"
+    for (filter, sort) in [
+      ("compound =", ""),
+      ("group_id != null", ""),
+      (`date > "soon"`, ""),
+      ("", "fit_due_at"),
+    ] {
+      expect ann.get(search_path(filter, sort)).status() == 400
+    }
+  })
+}
+
 // ## Every route
 
 fn set_up_group(name: Str) -> Customer {
@@ -284,6 +353,7 @@ fn set_up_group(name: Str) -> Customer {
     for rate in [0.1, 0.2, 0.5] { _ = add_sweep(student, study, wave(rate)) }
   }
 
+  expect found(student, `solvent contains "solvent"`, "-compound").contains(name)
   Customer {
     people: [lead, student],
     refused: [(student, "PATCH /group")],

@@ -1,7 +1,7 @@
 // The names that people type, of groups, members, compounds and solvents.
 import unicode
 
-// The limit leaves room for a long systematic name, and fits in a Postgres index.
+// The limit leaves room for a long systematic name.
 pub type Name = Text
   where not unicode.trim(it).is_empty() and it.char_count() <= 500,
     "must have 1 to 500 characters, and not be blank"

@@ -3,6 +3,7 @@ import error
 import json { Json }
 import sql { Row }
 import time { Date }
+import unicode
 import server/db { Tx }
 import server/http { Created }
 import server/row
@@ -56,25 +57,40 @@ data Details is Json, Row {
   temperature_k: Kelvins = reversibility.room_temperature_k,
 }
 
+// A search compares these keys in place of the names, so that it ignores case.
+data Saved is Row { details: Details, compound_key: Text, solvent_key: Text }
+
+fn Details.with_keys(self) -> Saved {
+  Saved {
+    details: self,
+    compound_key: unicode.name_key(@compound),
+    solvent_key: unicode.name_key(@solvent),
+  }
+}
+
 fn add_study(me: Member, edit tx: Tx, new: Details) -> Created<Study> {
+  Saved { compound_key, solvent_key, .. } = new.with_keys()
   Created(row.required(tx.execute_one<Study>("""
-    insert into {access.studies(me.group)} (compound, solvent, date, electrons, temperature_k)
-    values ({new.compound}, {new.solvent}, {new.date}, {new.electrons}, {new.temperature_k})
+    insert into {access.studies(me.group)} (
+      compound, compound_key, solvent, solvent_key, date, electrons, temperature_k)
+    values (
+      {new.compound}, {compound_key}, {new.solvent}, {solvent_key},
+      {new.date}, {new.electrons}, {new.temperature_k})
     returning *
     """)))
 }
 
 fn show_study(me: Member, edit tx: Tx, id: Id<Studies>) -> Study { find(edit tx, me, id) }
 
-data Editable is Row { id: Id<Studies>, details: Details }
+data Editable is Row { id: Id<Studies>, saved: Saved }
 
 fn correct_study(me: Member, edit tx: Tx, id: Id<Studies>, patch: http.Patch<Details>) -> Study {
   studies = access.studies(me.group)
-  before = error.found(tx.find<Editable>(studies, id))
-  after = Editable { id, details: patch.applied_to(before.details) }
-  tx.save(studies, before, after)
-  if after.details.electrons != before.details.electrons
-      or after.details.temperature_k != before.details.temperature_k {
+  editable = error.found(tx.find<Editable>(studies, id))
+  before = editable.saved.details
+  after = patch.applied_to(before)
+  tx.save(studies, editable, Editable { id, saved: after.with_keys() })
+  if after.electrons != before.electrons or after.temperature_k != before.temperature_k {
     fitting.start_over(edit tx, access.study(me.group, id))
   }
 

@@ -1,0 +1,58 @@
+// Searching and sorting a group's studies, by conditions that the member writes.
+import filters
+import unicode
+import server/db { Page, Tx }
+import server/db_query { column }
+import server/http
+import server/owned
+import server/verbs { Verbs }
+import ./access { Member, Studies }
+import ./studies { Study }
+
+pub fn add_routes(edit router: http.Router<Text>) { router.query("GET /studies", search) }
+
+data Search is http.Query { filter: Text = "", sort: Text = "" }
+
+fn search(me: Member, edit tx: Tx, wanted: Search, paging: owned.Wanted<100>) -> Page<Study> {
+  filter = if wanted.filter.is_blank() {
+    filters.everything()
+  } else {
+    filters.parse(wanted.filter)
+  }
+
+  var sort = filters.parse_sort(if wanted.sort.is_blank() { "-date" } else { wanted.sort })
+
+  // Studies that have no coefficient come last, whichever way it's sorted.
+  for edit key in sort { key.null_is_smallest = key.descending }
+
+  query = db_query.build("studies", filter, sort, _ => searchable_studies(me))
+  query.page_in<Study>(edit tx, paging.page())
+}
+
+// The rows are only the member's group's, so they need no rule. There are no relations to follow.
+fn searchable_studies(me: Member) -> db_query.Table {
+  from constants
+
+  db_query.table(
+    access.studies(me.group).read_only(),
+    fields: [
+      column("id", :uuid),
+      column<Studies>("compound", :text).compared_by(column("compound_key", :text), name_key),
+      column<Studies>("solvent", :text).compared_by(column("solvent_key", :text), name_key),
+      column("date", :date),
+      column("electrons", :int),
+      column("temperature_k", :float),
+      column("status", :text),
+      column("diffusion_cm2_per_s", :float),
+      column("failed_tests", :text),
+      column("correlation", :float),
+      column("slope", :float),
+      column("intercept_a", :float),
+    ],
+    rule: filters.everything(),
+  )
+}
+
+fn name_key(value: filters.Value) -> filters.Value {
+  if value is :text(name) { :text(unicode.name_key(name)) } else { value }
+}
