@@ -4,7 +4,7 @@ import keys { FakeKeys }
 import tasks
 import server/access_test { Customer }
 import server/db { Schema }
-import server/scenarios { TestClient, anonymous, becomes_true }
+import server/scenarios { TestClient, anonymous, becomes_true, kill, set_peer, start, wait }
 import server/test_db
 import ./clients {
   Sweep, add_group, add_member, add_study, add_sweep, admin, admin_token, has_coefficient,
@@ -269,6 +269,83 @@ test "a new threshold applies to all of the group's studies, and to nobody else'
 
     expect ann.patch("/group", `{"correlation_threshold":0.993}`).status() == 200
     expect has_coefficient(settled(ann, hers), 2.4e-5)
+  })
+}
+
+// ## Races and faults
+
+test "a result is right after uploads, a deletion and a new threshold race with the jobs" {
+  set_time_limit(3m)
+  with_server(() => {
+    group = add_group("Volta")
+    (ann, bo) = (add_member(group, "ann", "lead").client, add_member(group, "bo", "student").client)
+    study = add_study(ann)
+    outlier = add_sweep(ann, study, wave(0.2, gain: 3.0))
+    _ = add_sweep(ann, study, wave(0.1))
+    statuses = simulate(only: [], () => tasks.map_index(4, i => match i {
+      0 => upload(ann, study, wave(0.4, gain: 1.1)).status()
+      1 => upload(bo, study, wave(0.9)).status()
+      2 => bo.delete(outlier).status()
+      else => ann.patch("/group", `{"correlation_threshold":0.994}`).status()
+    }))
+
+    expect statuses == [201, 201, 204, 200]
+    judged = settled(ann, study)
+    expect has_failed(judged, ["correlation"])
+      and judged.json_at("correlation").starts_with("0.9933")
+  })
+}
+
+test "an accepted sweep is analyzed after a crash, or an outage of the database" {
+  with_server(() => {
+    ann = new_lead("ann")
+    study = add_study(ann)
+    for rate in [0.1, 0.4, 0.9] { _ = add_sweep(ann, study, wave(rate)) }
+    expect is_pending(ann.get(study))
+    if each(true, false) {
+      kill()
+      start([])
+    } else {
+      set_peer("sql", :down)
+      wait(1m)
+      set_peer("sql", :ok)
+      wait(1m)
+    }
+
+    expect has_coefficient(settled(ann, study), 2.4e-5)
+  })
+}
+
+test "whatever fails during an upload and its jobs, the study ends with the right result" {
+  set_time_limit(5m)
+  with_server(() => {
+    ann = new_lead("ann")
+    (study, retrying) = (add_study(ann), ann.with_header("idempotency-key", "k"))
+    for rate in [0.1, 0.4] { _ = add_sweep(ann, study, wave(rate)) }
+    expect has_failed(settled(ann, study), ["scan_rates"])
+    simulate(() => {
+      _ = upload(retrying, study, wave(0.9))
+      wait(1s)
+    })
+
+    expect becomes_true(2m, () => upload(retrying, study, wave(0.9)).end is :status(201))
+    expect has_coefficient(settled(ann, study), 2.4e-5)
+    expect ann.get("{study}/sweeps").int_at("items.size") == 3
+  })
+}
+
+test "the database refuses a change that would leave a coefficient unearned" {
+  with_server(() => {
+    ann = new_lead("ann")
+    study = add_scattered_study(ann)
+    expect has_coefficient(settled(ann, study), 2.4e-5)
+    with db.Pool = db.new_pool(), db.Db = test_db.of_scene() {
+      expect db.execute("update research_group set correlation_threshold = 0.993") succeeds
+      expect db.execute("update research_group set correlation_threshold = 0.994") fails _
+      expect db.execute("update sweep set peaks = null") fails _
+      expect db.execute("delete from sweep where scan_rate_v_per_s > 0.5") fails _
+      expect db.execute("update study set status = 'failed'") fails _
+    }
   })
 }
 
