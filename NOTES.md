@@ -9,7 +9,8 @@ SPEC.md leaves these open. Each has the answer that the program gives today.
    threshold is its own. A cell with much uncompensated resistance will fail on its separation.
 2. **Is the "largest current" signed?** No, it's the largest in size, so that a reduction peak is
    found and either sign convention works. No background is subtracted, so a solvent wall that's
-   higher than the wave is taken for the peak.
+   higher than the wave is taken for the peak. So is the forward wave's tail just after the turn, if
+   it's larger than the return peak. That sweep fails the ratio test, and usually the separation too.
 3. **How is the peak current ratio measured?** Measured from zero, even an ideal reversible sweep
    has a ratio near 0.75, since the return peak stands on the forward wave's tail. So it has
    Nicholson's correction: −reverse/forward + 0.485 × switching/forward + 0.086.
@@ -36,3 +37,23 @@ SPEC.md leaves these open. Each has the answer that the program gives today.
   potential moves back, and the reverse half has the rest. Indexes count from 0 over the whole sweep.
 - If two currents in a half are equally large, the earlier is the peak.
 - Repeats at one scan rate all go into the fit, but count as one scan rate.
+- With fewer than three scan rates there's no fit, so `scan_rates` is listed and `correlation` isn't.
+  A study with no sweeps fails that way too.
+- If every peak current is the same, there's no correlation, and that test fails. If a forward peak
+  is under 1e-18 A, there's no ratio, and that test fails.
+- Adding or deleting a sweep, changing a study's electrons or temperature, or setting the threshold
+  makes the study `pending` at once, with no coefficient, until it has been judged again.
+- A sweep can't be edited. Delete it and upload it again. Deleting a study deletes its sweeps.
+- A sweep that doesn't turn back once gets 422 `not_one_turn`. One with another area or
+  concentration gets 409 `different_setup`.
+- A sweep has at most 100,000 points in 10 MiB, a study at most 1,000 sweeps (409 `study_full`), and
+  a name at most 500 characters. A group may have any number of studies.
+- A number outside its range gets a 400 that gives the range. Potentials are within ±100 V, currents
+  within ±1,000 A, electrons 1 to 20 and temperatures 1 to 3,000 K. Scan rates, areas and
+  concentrations are above zero, and a threshold is at least 0 and less than 1.
+- Searches ignore the case of compounds and solvents. The newest date comes first unless a sort is
+  given, and studies that lack the value that's sorted by always come last.
+- Another group's study gets 404, as if it didn't exist. The admin is in no group and is shown no
+  studies, but can issue a token for any group.
+- A token belongs to one member of one group. Replacing it, or removing the member, ends it. What a
+  removed member uploaded stays with the group.

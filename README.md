@@ -1,4 +1,83 @@
 # Scan Rate Study Archive
 
-An HTTP service on Postgres that stores each group's cyclic voltammograms, and works out diffusion
-coefficients from them. SPEC.md describes it, and NOTES.md has its rules.
+An HTTP service on Postgres that stores each group's cyclic voltammograms. In the background it
+finds their peaks, fits peak current against the square root of scan rate, and works out a
+diffusion coefficient by the Randles–Ševčík equation. It reports one only if the fit is linear and
+every sweep is reversible, and otherwise says which tests failed. NOTES.md has the limits of
+reversibility, and the other choices that SPEC.md left open.
+
+## Running it
+Build it with `stet build`. It needs Postgres 14 or later, and creates its own tables.
+
+    export DATABASE_URL=postgres://archive@localhost/archive
+    export ADMIN_TOKEN=$(openssl rand -hex 16)
+    tmp/main &
+
+It listens on 127.0.0.1:8080, unless you set HOST or PORT. HOSTS lists the public names that it
+answers to. Several copies can share a database. This adds a group, a member and a study:
+
+    api() { token=$1 path=$2; shift 2; curl -s "127.0.0.1:8080$path" -H "Authorization: Bearer $token" "$@"; }
+    field() { python3 -c "import json, sys; print(json.load(sys.stdin)['$1'])"; }
+
+    group=$(api $ADMIN_TOKEN /groups --json '{"name": "Volta lab"}' | field id)
+    ann=$(api $ADMIN_TOKEN /groups/$group/members --json '{"name": "Ann", "role": "lead"}' | field token)
+    study=$(api $ann /studies --json '{"compound": "Ferrocene", "solvent": "MeCN", "date": "2027-01-07"}' | field id)
+
+    sweep() {
+      api $ann /studies/$study/sweeps --json '{"scan_rate_v_per_s": '$1', "area_cm2": 0.07,
+        "concentration_mmol_per_l": 1, "points": [[0, 0], [0.28, '$2'], [0.5, '$3'], [0.22, '$4'], [0, 0]]}'
+    }
+    sweep 0.1 29e-6 12e-6 -21e-6
+    sweep 0.4 58e-6 23e-6 -42e-6
+    sweep 0.9 87e-6 35e-6 -63e-6
+
+    sleep 3
+    api $ann /studies -G -d sort=-diffusion_cm2_per_s --data-urlencode 'filter=solvent = "mecn" and status = "reported"'
+
+## Routes
+Each takes a bearer token, apart from `GET /healthz`. A list returns `items`, up to `limit` of them
+(at most 100), and a `next` to pass as `after`. An upload that repeats an `Idempotency-Key` header
+is saved once.
+
+| Route | Who | Body or query |
+|-|-|-|
+| `POST`, `GET /groups` | admin | `name` |
+| `POST`, `GET /groups/:id/members` | admin | `name`, and `role`, which is `student` or `lead`. A new member's `token` is shown once |
+| `POST /members/:id/token`, `DELETE /members/:id` | admin | |
+| `GET /group` | member | |
+| `PATCH /group` | lead | `correlation_threshold`, which starts at 0.99 |
+| `POST /studies` | member | `compound`, `solvent` and `date`. `electrons` is 1 and `temperature_k` is 298.15, unless they're given |
+| `GET`, `PATCH`, `DELETE /studies/:id` | member | any of those |
+| `GET /studies` | member | `filter` and `sort` |
+| `POST`, `GET /studies/:id/sweeps` | member | `scan_rate_v_per_s`, `area_cm2`, `concentration_mmol_per_l`, and `points` as `[volts, amperes]` pairs |
+| `GET`, `DELETE /studies/:id/sweeps/:id` | member | This is the only reply that has the points |
+
+**A study's `status`** is `pending`, `reported` with a `diffusion_cm2_per_s`, or `failed` with
+`failed_tests`, which are among `scan_rates`, `correlation`, `peak_separation` and
+`peak_current_ratio`. It also shows the fit's `correlation`, `slope` in A/√(V/s) and `intercept_a`.
+Each sweep's `peaks` has its two peaks, their separation and ratio, and the tests that it failed.
+
+**A search** can use any field of a study. A filter has `=`, `!=`, `<`, `<=`, `>`, `>=`, `in (…)`,
+`contains`, `starts_with`, `and`, `or` and `not`, as in `compound contains "ferro" and date >=
+2027-01-01`, `diffusion_cm2_per_s > 1e-5` or `failed_tests contains "correlation"`. A sort is a list
+such as `solvent,-date`, where a minus sign means descending.
+
+## What's proved and what's tested
+Proved, for every input:
+- The check on a sweep passes it exactly when its potential turns back once, and keeps its points.
+- Each peak is a point inside its half, and no current in that half is larger in size.
+- Judging a study gives a coefficient exactly when it has three different scan rates, the fit's
+  correlation is above the threshold, and every sweep passes the separation and ratio tests.
+  Otherwise it names exactly the tests that failed.
+- A study never gets a coefficient unless each sweep's two peaks have opposite signs.
+
+Only tested:
+- The arithmetic of the fit, the two reversibility tests and the coefficient. They're compared with
+  a simulated electrode, whose coefficient is recovered to within 1%.
+- That the routes and jobs give the proved code the right rows, and save and show its answers.
+- That groups are kept apart, on every member's route, and that searches find the right studies.
+- That results stay current and uploads get analyzed through races, crashes and database outages,
+  and that two copies of the built server handle the largest sweep and the largest study.
+
+Checked by the database at each commit: a study that has a coefficient has three scan rates, no
+sweep waiting for its peaks, and a correlation above its group's current threshold.

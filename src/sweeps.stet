@@ -40,7 +40,7 @@ data Upload is Json {
   points: Points,
 }
 
-// A sweep without its points, which are too large to read by the way.
+// A sweep without its points, which are large, so only `show_sweep` reads them.
 data Summary is Row {
   id: Id<Sweeps>,
   scan_rate_v_per_s: F64,
