@@ -37,6 +37,8 @@ SPEC.md leaves these open. Each has the answer that the program gives today.
   potential moves back, and the reverse half has the rest. Indexes count from 0 over the whole sweep.
 - If two currents in a half are equally large, the earlier is the peak.
 - Repeats at one scan rate all go into the fit, but count as one scan rate.
+- So that rounding can't fail a sweep that's exactly at a reversible limit, the separation may pass
+  its limits by about a nanovolt, and the ratio by 1e-9.
 - With fewer than three scan rates there's no fit, so `scan_rates` is listed and `correlation` isn't.
   A study with no sweeps fails that way too.
 - If every peak current is the same, there's no correlation, and that test fails. If a forward peak

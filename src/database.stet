@@ -107,5 +107,15 @@ pub Migrations is db.Schema {
         create index study_by_date on study (group_id, date, id)
         """,
     ),
+
+    // Rounding used to fail some sweeps that were exactly at a reversible limit.
+    db.step(
+      "judge_irreversible_studies_again",
+      """
+        update study set status = 'pending', fit_due_at = now(), failed_tests = '[]',
+          correlation = null, slope = null, intercept_a = null
+        where failed_tests like '%peak%'
+        """,
+    ).ignorable(),
   ]
 }

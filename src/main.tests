@@ -1,6 +1,7 @@
 // These tests run the real server beside an empty database, on a simulated network and clock.
 import json
 import keys { FakeKeys }
+import sql
 import tasks
 import server/access_test { Customer }
 import server/db { Schema }
@@ -269,6 +270,35 @@ test "a new threshold applies to all of the group's studies, and to nobody else'
 
     expect ann.patch("/group", `{"correlation_threshold":0.993}`).status() == 200
     expect has_coefficient(settled(ann, hers), 2.4e-5)
+  })
+}
+
+test "a study that an earlier release failed at the ratio's very limit is judged again" {
+  inserts: [Sql] = [
+    "insert into research_group (name) values ('Volta')",
+    """
+      insert into study (group_id, compound, compound_key, solvent, solvent_key, date, electrons,
+        temperature_k, status, failed_tests, fit_due_at)
+      select id, 'Fc', 'fc', 'DMF', 'dmf', '2027-01-07', 1, 298.15, 'failed',
+        '["peak_current_ratio"]', null
+      from research_group
+      """,
+    """
+      insert into sweep (group_id, study_id, scan_rate_v_per_s, area_cm2, concentration_mmol_per_l,
+        potentials_v, currents_a, turn_index, peaks)
+      select group_id, id, n * n, 0.07, 1, array[0, 0.28, 0.5, 0.22],
+        array[0, n * 1e-5, n * 4e-6, n * -6.2e-6], 2, jsonb_build_object(
+          'forward', jsonb_build_object('index', 1, 'potential_v', 0.28, 'current_a', n * 1e-5),
+          'reverse', jsonb_build_object('index', 3, 'potential_v', 0.22, 'current_a', n * -6.2e-6),
+          'switching_current_a', n * 4e-6)
+      from study, generate_series(1, 3) n
+      """,
+  ]
+  test_db.run(main, database.Migrations.steps[..11], inserts: inserts, () => {
+    expect becomes_true(
+      1m,
+      () => test_db.rows("select 1 from study where status = 'reported'").size == 1,
+    )
   })
 }
 

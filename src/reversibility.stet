@@ -10,9 +10,14 @@ pub const room_temperature_k = 298.15
 pub data Conditions { electrons: Electrons, temperature_k: Kelvins }
 pub Conditions is Row
 
+// A sweep that's exactly at a limit is within it, but floats can put it just outside. So the limits
+// have some slack, which is far less than an instrument can measure.
+const separation_slack_mv = 1e-6
+const ratio_slack = 1e-9
+
 // ## Peak separation
 
-// It's rounded to a nanovolt, or peaks at 0.20 V and 0.28 V would be just over 80 mV apart.
+// It's rounded to a nanovolt, or peaks at 0.20 V and 0.28 V would show as just over 80 mV apart.
 pub fn separation_mv(peaks: Peaks) -> F64 {
   claim (result - (peaks.forward.potential_v - peaks.reverse.potential_v).abs() * 1000.0).abs()
     <= 1e-6
@@ -22,9 +27,8 @@ pub fn separation_mv(peaks: Peaks) -> F64 {
 
 // Theory gives about 57 mV for one electron at room temperature, in proportion to T/n.
 pub fn has_reversible_separation(peaks: Peaks, conditions: Conditions) -> Bool {
-  warmth = conditions.temperature_k / room_temperature_k
-  electrons = F64(conditions.electrons)
-  50.0 * warmth / electrons <= separation_mv(peaks) <= 80.0 * warmth / electrons
+  scale = conditions.temperature_k / room_temperature_k / F64(conditions.electrons)
+  50.0 * scale - separation_slack_mv <= separation_mv(peaks) <= 80.0 * scale + separation_slack_mv
 }
 
 // ## Peak current ratio
@@ -46,5 +50,5 @@ pub fn has_reversible_ratio(peaks: Peaks) -> Bool {
   claim if result and peaks.forward.current_a >= 0.0 { peaks.reverse.current_a < 0.0 }
   claim if result and peaks.forward.current_a <= 0.0 { peaks.reverse.current_a > 0.0 }
 
-  current_ratio(peaks) is some(ratio) and 0.9 <= ratio <= 1.1
+  current_ratio(peaks) is some(ratio) and 0.9 - ratio_slack <= ratio <= 1.1 + ratio_slack
 }

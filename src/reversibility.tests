@@ -23,6 +23,21 @@ test passes_separation {
   0.26, 0.2, 1, 195.0     => false
 }
 
+// Each of these is exactly at a limit on paper, and floats put some of them just outside it.
+test "both ends of the separation's limits are within them, at any temperature" {
+  for percent in 1..=1000 {
+    temperature_k = F64(29_815 * percent) / 1e4
+    for electrons in 1..=20 {
+      low_v = F64(50 * percent) / F64(100_000 * electrons)
+      high_v = F64(80 * percent) / F64(100_000 * electrons)
+      expect passes_separation(0.2 + low_v, 0.2, electrons, temperature_k)
+      expect passes_separation(-1.3 - high_v, -1.3, electrons, temperature_k)
+      expect not passes_separation(0.2 + low_v - 1e-8, 0.2, electrons, temperature_k)
+      expect not passes_separation(-1.3 - high_v - 1e-8, -1.3, electrons, temperature_k)
+    }
+  }
+}
+
 fn passes_ratio(forward: Amperes, switching: Amperes, back: Amperes) -> Bool {
   has_reversible_ratio(Peaks {
     forward: Peak { index: 1, potential_v: 0.28, current_a: forward },
@@ -34,13 +49,29 @@ fn passes_ratio(forward: Amperes, switching: Amperes, back: Amperes) -> Bool {
 // With 0.4 at the turn, the correction is 0.28.
 test passes_ratio {
   1.0, 0.4, -0.619      => false
+  1.0, 0.4, -0.62       => true
+  1e-5, 4e-6, -6.2e-6   => true  // Floats make this 0.8999999999999999.
   1.0, 0.4, -0.621      => true
   1.0, 0.4, -0.819      => true
+  1.0, 0.4, -0.82       => true
   1.0, 0.4, -0.821      => false
   -2e-9, -8e-10, 14e-10 => true
   1.0, 0.6, 0.59        => false  // The reverse half's largest current is the forward wave's tail.
   0.0, 0.0, 0.0         => false
   1e-320, 0.0, -1000.0  => false
+}
+
+test "both ends of the ratio's limits are within them, for any size of current" {
+  for forward in [1.0, 1e-5, 2.5e-5, -4e-6, -7e-12] {
+    for percent in -100..=100 {
+      switching = forward * F64(percent) / 100.0
+      at_low = forward * F64(485 * percent - 81_400) / 1e5
+      at_high = forward * F64(485 * percent - 101_400) / 1e5
+      expect passes_ratio(forward, switching, at_low) and passes_ratio(forward, switching, at_high)
+      expect not passes_ratio(forward, switching, at_low + forward * 1e-8)
+      expect not passes_ratio(forward, switching, at_high - forward * 1e-8)
+    }
+  }
 }
 
 test "a simulated reversible couple has the textbook's separation, and a ratio of one" {
