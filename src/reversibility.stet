@@ -27,6 +27,16 @@ pub fn separation_mv(peaks: Peaks) -> F64 {
 
 // Theory gives about 57 mV for one electron at room temperature, in proportion to T/n.
 pub fn has_reversible_separation(peaks: Peaks, conditions: Conditions) -> Bool {
+  // The limits are 50/n to 80/n mV at 298.15 K. Their ends pass, and 2 nV beyond them fails.
+  spec apart_mv = (peaks.forward.potential_v - peaks.reverse.potential_v).abs() * 1000.0
+  spec low_mv = 50.0 / F64(conditions.electrons) * (conditions.temperature_k / 298.15)
+  spec high_mv = 80.0 / F64(conditions.electrons) * (conditions.temperature_k / 298.15)
+  claim if low_mv - 1e-7 <= apart_mv <= high_mv + 1e-7 { result }
+  claim if result { low_mv - 2e-6 <= apart_mv <= high_mv + 2e-6 }
+
+  // One peak that's counted twice, as at the turn of a sweep with no wave, never passes.
+  claim if result { peaks.forward.potential_v != peaks.reverse.potential_v }
+
   scale = conditions.temperature_k / room_temperature_k / F64(conditions.electrons)
   50.0 * scale - separation_slack_mv <= separation_mv(peaks) <= 80.0 * scale + separation_slack_mv
 }
@@ -46,6 +56,14 @@ pub fn current_ratio(peaks: Peaks) -> F64? {
 }
 
 pub fn has_reversible_ratio(peaks: Peaks) -> Bool {
+  // The limits are 0.9 to 1.1, with Nicholson's correction. Their ends pass, and 2e-9 beyond fails.
+  spec forward = peaks.forward.current_a
+  spec has_signal = forward.abs() >= 1e-18
+  spec from_zero = -(peaks.reverse.current_a / forward)
+  spec corrected = from_zero + 0.485 * (peaks.switching_current_a / forward) + 0.086
+  claim if has_signal and 0.9 - 1e-10 <= corrected <= 1.1 + 1e-10 { result }
+  claim if result { has_signal and 0.9 - 2e-9 <= corrected <= 1.1 + 2e-9 }
+
   // A sweep never passes unless its current really changes direction.
   claim if result and peaks.forward.current_a >= 0.0 { peaks.reverse.current_a < 0.0 }
   claim if result and peaks.forward.current_a <= 0.0 { peaks.reverse.current_a > 0.0 }
