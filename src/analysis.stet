@@ -1,8 +1,10 @@
 // Judges a study by its sweeps' peaks, and works out its diffusion coefficient if it passes.
 import json { Json }
 import ./line_fit { Line }
-import ./reversibility { Conditions, has_reversible_ratio, has_reversible_separation }
+import ./reversibility { Conditions, Kelvins, has_reversible_ratio, has_reversible_separation }
 import ./voltammogram { Peaks }
+
+part proofs/analysis
 
 // These ranges are wider than any experiment's, and keep a coefficient finite and above zero.
 pub type ScanRate = F64 where 1e-9 <= it <= 1e9, "must be from 1e-9 to 1e9 volts a second"
@@ -49,6 +51,19 @@ pub fn judge(sweeps: [Measurement], conditions: Conditions, threshold: Threshold
   claim result.failed_tests.has(:correlation) == (has_three and not is_linear)
   claim result.failed_tests.has(:peak_separation) == not are_separated
   claim result.failed_tests.has(:peak_current_ratio) == not are_balanced
+
+  // The line is fitted to every one of these sweeps' forward peaks, and to nothing else.
+  spec root_rates = sweeps.map(sweep => sweep.scan_rate_v_per_s.sqrt())
+  spec heights = sweeps.map(sweep => sweep.peaks.forward.current_a.abs())
+  claim if has_three { identical(result.line, line_fit.fit(root_rates, heights)) }
+  claim if not has_three { result.line is none }
+
+  // The coefficient is the one that accounts for that line's slope, with any sweep's setup.
+  claim if result.diffusion_cm2_per_s is some(found) {
+    result.line is some(line)
+      and line.slope >= 0.0
+      and every sweep in sweeps { explains_slope(found, line.slope, sweep, conditions) }
+  }
 
   // A wave that has no return peak never gets a coefficient, however well it fits.
   claim if result.diffusion_cm2_per_s is not none {
@@ -130,8 +145,27 @@ const gas_constant_j_per_mol_k = 8.314462618
 
 // Solves the Randles-Ševčík equation, i = 0.4463 nFAC √(nFvD/RT), for D. The slope is i/√v.
 fn diffusion_coefficient(slope: F64, sweep: Measurement, conditions: Conditions) -> F64 {
+  claim explains_slope(result, slope, sweep, conditions)
+
   charge = F64(conditions.electrons) * faraday_c_per_mol
   concentration_mol_per_cm3 = sweep.concentration_mmol_per_l * 1e-6
-  reduced_slope = slope / (0.4463 * charge * sweep.area_cm2 * concentration_mol_per_cm3)
+  gain = 0.4463 * charge * sweep.area_cm2 * concentration_mol_per_cm3
+  reduced_slope = slope / gain
+  proof rounding_is_small(slope, gain, charge, conditions.temperature_k)
   reduced_slope * reduced_slope * gas_constant_j_per_mol_k * conditions.temperature_k / charge
+}
+
+// Putting the coefficient back in the equation gives the slope, to 12 digits. This leaves out only
+// slopes that stand for a coefficient under 1e-40 or over 1e30 cm²/s. Real ones are near 1e-5.
+spec fn explains_slope(
+  diffusion: F64,
+  slope: F64,
+  sweep: Measurement,
+  conditions: Conditions,
+) -> Bool {
+  nf = F64(conditions.electrons) * 96485.33212
+  rt = 8.314462618 * conditions.temperature_k
+  gain = 0.4463 * nf * sweep.area_cm2 * (sweep.concentration_mmol_per_l * 1e-6)
+  if not (1e-20 <= slope / gain <= 1e20) { return true }
+  (gain * (nf * diffusion / rt).sqrt() - slope).abs() <= 1e-12 * slope
 }

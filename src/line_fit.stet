@@ -8,6 +8,9 @@ pub data Line { slope: F64, intercept: F64, correlation: F64 }
 pub fn fit(xs: [F64], ys: [F64]) -> Line? {
   require xs.size == ys.size
 
+  // A falling line never has a positive correlation.
+  claim if result is some(line) and line.correlation > 0.0 { line.slope >= 0.0 }
+
   if xs.is_empty() { return none }
   (mean_x, mean_y) = (mean(xs), mean(ys))
   (dx, dy) = (xs.map(x => x - mean_x), ys.map(y => y - mean_y))
