@@ -45,6 +45,7 @@ pub fn judge(sweeps: [Measurement], conditions: Conditions, threshold: Threshold
   spec are_separated = every sweep in sweeps { has_reversible_separation(sweep.peaks, conditions) }
   spec are_balanced = every sweep in sweeps { has_reversible_ratio(sweep.peaks) }
 
+  claim never panics
   claim (result.diffusion_cm2_per_s is not none)
     == (has_three and is_linear and are_separated and are_balanced)
   claim result.failed_tests.has(:scan_rates) == not has_three

@@ -21,6 +21,7 @@ pub fn Voltammogram.of(
 ) -> Voltammogram? {
   require potentials.size == currents.size
 
+  claim never panics
   claim (result is none)
     == every at in 0..potentials.size { not turns_back_only_at(potentials, at) }
   claim if result is some(sweep) {
@@ -103,6 +104,7 @@ pub data Peaks { forward: Peak, reverse: Peak, switching_current_a: Amperes }
 pub Peaks is Json { is_saved = true }
 
 pub fn Voltammogram.peaks(self) -> Peaks {
+  claim never panics
   claim @is_peak_of(result.forward, 0, @turn + 1)
   claim @is_peak_of(result.reverse, @turn + 1, @currents.size)
   claim identical(result.switching_current_a, @currents[@turn])
@@ -115,11 +117,13 @@ pub fn Voltammogram.peaks(self) -> Peaks {
 }
 
 // The peak is one of the points from `start` up to `end`, and none of those has a larger current.
+// It's the earliest that's so large.
 spec fn Voltammogram.is_peak_of(self, peak: Peak, start: Int, end: Int) -> Bool {
   0 <= start <= peak.index < end <= @currents.size
     and identical(peak.potential_v, @potentials[peak.index])
     and identical(peak.current_a, @currents[peak.index])
     and every i in start..end { @currents[i].abs() <= peak.current_a.abs() }
+    and every i in start..peak.index { @currents[i].abs() < peak.current_a.abs() }
 }
 
 fn Voltammogram.peak_between(self, start: Size, end: Size) -> Peak {
