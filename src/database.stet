@@ -117,5 +117,17 @@ pub Migrations is db.Schema {
         where failed_tests like '%peak%'
         """,
     ).ignorable(),
+
+    // Judging a study requires this. An upload tests it first, to refuse with its own code.
+    db_rules.always(
+      "sweeps_share_setup",
+      "study",
+      """
+        (select count(*) = 0
+            or min(area_cm2) = max(area_cm2)
+              and min(concentration_mmol_per_l) = max(concentration_mmol_per_l)
+          from sweep where study_id = study.id)
+        """,
+    ),
   ]
 }

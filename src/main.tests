@@ -364,6 +364,27 @@ test "whatever fails during an upload and its jobs, the study ends with the righ
   })
 }
 
+// ## The database's own rules
+// These send the statements that a faulty route might.
+
+// Runs the statements as one transaction. Returns the rule that they broke, or "" if they commit.
+fn broken_rule(statements: [sql.Statement]) -> Text {
+  with db.Pool = db.new_pool(), db.Db = test_db.of_scene() {
+    db.transaction(tx => for statement in statements { tx.execute(statement) }) catch e {
+      return "{e.detail()}".trim_prefix("it broke the rule ")
+    }
+  }
+
+  ""
+}
+
+fn withdraw() -> sql.Statement {
+  """
+    update study set status = 'pending', fit_due_at = now(), failed_tests = '[]',
+      diffusion_cm2_per_s = null, correlation = null, slope = null, intercept_a = null
+    """
+}
+
 test "the database refuses a change that would leave a coefficient unearned" {
   with_server(() => {
     ann = new_lead("ann")
@@ -376,6 +397,30 @@ test "the database refuses a change that would leave a coefficient unearned" {
       expect db.execute("delete from sweep where scan_rate_v_per_s > 0.5") fails _
       expect db.execute("update study set status = 'failed'") fails _
     }
+  })
+}
+
+// Adds a copy of the slowest sweep, with this area and concentration.
+fn copy_sweep(area_cm2: F64, concentration_mmol_per_l: F64) -> sql.Statement {
+  """
+    insert into sweep (group_id, study_id, scan_rate_v_per_s, area_cm2, concentration_mmol_per_l,
+      potentials_v, currents_a, turn_index, peaks)
+    select group_id, study_id, scan_rate_v_per_s, {area_cm2}, {concentration_mmol_per_l},
+      potentials_v, currents_a, turn_index, peaks
+    from sweep order by scan_rate_v_per_s limit 1
+    """
+}
+
+test "the database keeps a study's sweeps at one area and concentration" {
+  with_server(() => {
+    _ = add_scattered_study(new_lead("ann"))
+    expect broken_rule([withdraw(), copy_sweep(0.08, 1.0)]) == "sweeps_share_setup"
+    expect broken_rule([withdraw(), copy_sweep(0.07, 0.5)]) == "sweeps_share_setup"
+    expect broken_rule([withdraw(), "update sweep set area_cm2 = 1 where scan_rate_v_per_s = 0.1"])
+      == "sweeps_share_setup"
+
+    expect broken_rule([withdraw(), copy_sweep(0.07, 1.0)]) == ""
+    expect broken_rule([withdraw(), "update sweep set area_cm2 = 1"]) == ""
   })
 }
 
