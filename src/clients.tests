@@ -52,6 +52,14 @@ pub fn wave(scan_rate_v_per_s: F64, gain: F64 = 1.0) -> Sweep {
   }
 }
 
+// Like `wave`, but with this separation, and this ratio after Nicholson's correction.
+pub fn shaped_wave(scan_rate_v_per_s: F64, separation_mv: F64, ratio: F64) -> Sweep {
+  var sweep = wave(scan_rate_v_per_s)
+  (potential_v, peak) = sweep.points[1]
+  sweep.points[3] = (potential_v - separation_mv / 1000.0, (0.28 - ratio) * peak)
+  sweep
+}
+
 pub fn upload(by: TestClient, study: Str, sweep: Sweep) -> Reply {
   by.post("{study}/sweeps", json.encode(sweep))
 }

@@ -129,5 +129,33 @@ pub Migrations is db.Schema {
           from sweep where study_id = study.id)
         """,
     ),
+
+    // This adds the reversible limits. They have more slack than in reversibility.stet, so that
+    // rounding can't refuse a right result, and use `numeric`, since a float's underflow is an
+    // error here. It's one rule because each that reads `status` slows every change of it.
+    db_rules.always(
+      "coefficient_passes_every_test",
+      "study",
+      """
+        status <> 'reported' or (
+          correlation > (select correlation_threshold from research_group where id = study.group_id)
+          and (
+            select count(distinct scan_rate_v_per_s) >= 3 and bool_and(coalesce(
+              1000 * abs(
+                  (peaks -> 'forward' ->> 'potential_v')::numeric
+                  - (peaks -> 'reverse' ->> 'potential_v')::numeric)
+                between 50 * study.temperature_k::numeric / 298.15 / study.electrons - 0.00001
+                and 80 * study.temperature_k::numeric / 298.15 / study.electrons + 0.00001
+              and abs((peaks -> 'forward' ->> 'current_a')::numeric) >= 1e-18
+              and 0.086 + (
+                  0.485 * (peaks ->> 'switching_current_a')::numeric
+                  - (peaks -> 'reverse' ->> 'current_a')::numeric)
+                / nullif((peaks -> 'forward' ->> 'current_a')::numeric, 0)
+                between 0.89999999 and 1.10000001,
+              false))
+            from sweep where study_id = study.id))
+        """,
+    ),
+    db_rules.drop("coefficient_is_earned"),
   ]
 }

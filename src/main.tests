@@ -9,7 +9,7 @@ import server/scenarios { TestClient, anonymous, becomes_true, kill, set_peer, s
 import server/test_db
 import ./clients {
   Sweep, add_group, add_member, add_study, add_sweep, admin, admin_token, has_coefficient,
-  has_failed, is_pending, new_lead, settled, upload, wave, with_token,
+  has_failed, is_pending, new_lead, settled, shaped_wave, upload, wave, with_token,
 }
 
 with scenarios
@@ -273,6 +273,39 @@ test "a new threshold applies to all of the group's studies, and to nobody else'
   })
 }
 
+// The database checks these limits too, and a study would stay pending if it disagreed.
+test "a study whose sweeps are at the very ends of the reversible limits gets its coefficient" {
+  with_server(() => {
+    ann = new_lead("ann")
+    for (electrons, temperature_k) in [(1, 298.15), (3, 298.15), (2, 193.7975)] {
+      study = add_study(ann)
+      conditions = json.object().put("electrons", electrons).put("temperature_k", temperature_k)
+      expect ann.patch(study, conditions.finish()).status() == 200
+      scale = temperature_k / 298.15 / F64(electrons)
+      _ = add_sweep(ann, study, shaped_wave(0.1, 50.0 * scale, 0.9))
+      _ = add_sweep(ann, study, shaped_wave(0.4, 80.0 * scale, 1.1))
+
+      // This is as far out as the slack allows.
+      _ = add_sweep(ann, study, shaped_wave(0.9, 80.0 * scale + 4e-7, 0.9 - 9e-10))
+      expect has_coefficient(settled(ann, study), 2.4e-5 * scale / F64(electrons * electrons))
+    }
+  })
+}
+
+test "a study gets its coefficient from reductions, and with the least current at the turn" {
+  with_server(() => {
+    ann = new_lead("ann")
+    study = add_study(ann)
+    for rate in [1.0, 4.0, 9.0] {
+      peak = -3.0 * rate.sqrt()
+      points: List<(F64, F64)> = [(0.5, 0.0), (0.22, peak), (5e-324, 5e-324), (0.28, -0.9 * peak)]
+      _ = add_sweep(ann, study, Sweep { scan_rate_v_per_s: rate, points })
+    }
+
+    expect has_coefficient(settled(ann, study), 2.4e-5 * (3.0 / 9.212e-5).powi(2))
+  })
+}
+
 test "a study that an earlier release failed at the ratio's very limit is judged again" {
   inserts: [Sql] = [
     "insert into research_group (name) values ('Volta')",
@@ -397,6 +430,40 @@ test "the database refuses a change that would leave a coefficient unearned" {
       expect db.execute("delete from sweep where scan_rate_v_per_s > 0.5") fails _
       expect db.execute("update study set status = 'failed'") fails _
     }
+  })
+}
+
+fn report(correlation: F64) -> sql.Statement {
+  """
+    update study set status = 'reported', fit_due_at = null, failed_tests = '[]',
+      diffusion_cm2_per_s = 1e-5, correlation = {correlation}, slope = 1e-4, intercept_a = 0
+    """
+}
+
+test "the database refuses a coefficient if one sweep is outside the reversible limits" {
+  with_server(() => {
+    ann = new_lead("ann")
+    study = add_scattered_study(ann)
+    for odd in [
+      shaped_wave(0.2, 49.9999, 1.0),
+      shaped_wave(0.2, 80.0001, 1.0),
+      shaped_wave(0.2, 60.0, 0.8999999),
+      shaped_wave(0.2, 60.0, 1.1000001),
+      wave(0.2, gain: 1e-15),
+    ] {
+      added = add_sweep(ann, study, odd)
+      expect settled(ann, study).text_at("status") == "failed"
+      expect broken_rule([report(0.999)]) == "coefficient_passes_every_test"
+      expect ann.delete(added).status() == 204
+    }
+
+    for conditions in [`{"electrons":2}`, `{"electrons":1,"temperature_k":200}`] {
+      expect is_pending(ann.patch(study, conditions))
+      expect broken_rule([report(0.999)]) == "coefficient_passes_every_test"
+    }
+
+    expect is_pending(ann.patch(study, `{"temperature_k":298.15}`))
+    expect broken_rule([report(0.999)]) == ""
   })
 }
 
