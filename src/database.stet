@@ -157,5 +157,64 @@ pub Migrations is db.Schema {
         """,
     ),
     db_rules.drop("coefficient_is_earned"),
+
+    // A change to anything that a result depends on has to leave the study pending and due at the
+    // commit, so a route can't forget `fitting.start_over`. The group's lock keeps a job from
+    // running meanwhile. Rules of db_rules' would also run whenever a status changes, which made
+    // uploads and judging a third slower. 23R01 is their code, which gets a 500 and logs the name.
+    db.step(
+      "require_withdrawal",
+      """
+        create function require_withdrawal() returns trigger language plpgsql as $$
+        declare
+          is_stale boolean;
+        begin
+          if tg_table_name = 'research_group' then
+            is_stale = exists (select 1 from study where group_id = new.id
+              and (status <> 'pending' or fit_due_at is null));
+          elsif tg_table_name = 'study' then
+            is_stale = exists (select 1 from study where id = new.id
+              and (status <> 'pending' or fit_due_at is null));
+          else
+            is_stale = exists (select 1 from study where id in (old.study_id, new.study_id)
+              and (status <> 'pending' or fit_due_at is null));
+          end if;
+
+          if is_stale then
+            raise 'a result is out of date' using errcode = '23R01', constraint = tg_name;
+          end if;
+          return null;
+        end $$
+        """,
+    ),
+    db.step(
+      "sweeps_withdraw_result",
+      """
+        create constraint trigger sweeps_withdraw_result
+          after insert or delete
+            or update of study_id, scan_rate_v_per_s, area_cm2, concentration_mmol_per_l, peaks
+          on sweep initially deferred for each row execute function require_withdrawal()
+        """,
+    ),
+    db.step(
+      "conditions_withdraw_result",
+      """
+        create constraint trigger conditions_withdraw_result
+          after update on study initially deferred for each row
+          when (new.electrons <> old.electrons or new.temperature_k <> old.temperature_k)
+          execute function require_withdrawal();
+        alter table study add constraint pending_has_no_fit
+          check (status <> 'pending' or coalesce(correlation, slope, intercept_a) is null)
+        """,
+    ),
+    db.step(
+      "threshold_withdraws_results",
+      """
+        create constraint trigger threshold_withdraws_results
+          after update on research_group initially deferred for each row
+          when (new.correlation_threshold <> old.correlation_threshold)
+          execute function require_withdrawal()
+        """,
+    ),
   ]
 }

@@ -1,8 +1,8 @@
 // The background job that judges a study, and saves its result.
 //
-// Whatever changes something that a result depends on calls `start_over` in the same transaction.
-// The job reads its inputs and saves the result in one transaction too, with the group locked. So
-// a saved result is never out of date.
+// Whatever changes something that a result depends on calls `start_over` in the same transaction,
+// or the database refuses it. The job reads its inputs and saves the result in one transaction too,
+// with the group locked. So a saved result is never out of date.
 import json { Json }
 import sql { Row }
 import server/db { Tx }

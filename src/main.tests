@@ -418,26 +418,92 @@ fn withdraw() -> sql.Statement {
     """
 }
 
-test "the database refuses a change that would leave a coefficient unearned" {
-  with_server(() => {
-    ann = new_lead("ann")
-    study = add_scattered_study(ann)
-    expect has_coefficient(settled(ann, study), 2.4e-5)
-    with db.Pool = db.new_pool(), db.Db = test_db.of_scene() {
-      expect db.execute("update research_group set correlation_threshold = 0.993") succeeds
-      expect db.execute("update research_group set correlation_threshold = 0.994") fails _
-      expect db.execute("update sweep set peaks = null") fails _
-      expect db.execute("delete from sweep where scan_rate_v_per_s > 0.5") fails _
-      expect db.execute("update study set status = 'failed'") fails _
-    }
-  })
-}
-
 fn report(correlation: F64) -> sql.Statement {
   """
     update study set status = 'reported', fit_due_at = null, failed_tests = '[]',
       diffusion_cm2_per_s = 1e-5, correlation = {correlation}, slope = 1e-4, intercept_a = 0
     """
+}
+
+test "the database refuses a coefficient that isn't earned" {
+  with_server(() => {
+    ann = new_lead("ann")
+    expect has_coefficient(settled(ann, add_scattered_study(ann)), 2.4e-5)
+    expect broken_rule([report(0.991)]) == ""
+    expect broken_rule([report(0.99)]) == "coefficient_passes_every_test"
+    expect broken_rule(["update study set status = 'failed'"]).contains("failed_says_why")
+
+    expect broken_rule([withdraw(), "update research_group set correlation_threshold = 0.994"])
+      == ""
+    expect broken_rule([report(0.993)]) == "coefficient_passes_every_test"
+
+    // It has three sweeps, but two scan rates.
+    expect broken_rule([
+      withdraw(),
+      copy_sweep(0.07, 1.0),
+      "delete from sweep where scan_rate_v_per_s > 0.5",
+    ]) == ""
+    expect broken_rule([report(0.999)]) == "coefficient_passes_every_test"
+  })
+}
+
+test "the database refuses a coefficient while a sweep waits for its peaks" {
+  with_server(() => {
+    ann = new_lead("ann")
+    expect has_coefficient(settled(ann, add_scattered_study(ann)), 2.4e-5)
+    expect broken_rule([withdraw(), "update sweep set peaks = null"]) == ""
+    expect broken_rule([report(0.999)]) == "coefficient_passes_every_test"
+  })
+}
+
+// Each leaves a study of four sweeps fit for a coefficient, but perhaps not for the one it has.
+fn changes_to_inputs() -> List<(sql.Statement, Text)> {
+  [
+    (copy_sweep(0.07, 1.0), "sweeps_withdraw_result"),
+    ("delete from sweep where scan_rate_v_per_s = 0.2", "sweeps_withdraw_result"),
+    ("update sweep set area_cm2 = 0.08", "sweeps_withdraw_result"),
+    ("update study set temperature_k = 300", "conditions_withdraw_result"),
+    ("update study set electrons = 11", "conditions_withdraw_result"),
+    ("update research_group set correlation_threshold = 0.98", "threshold_withdraws_results"),
+  ]
+}
+
+test "the database refuses to change what a result depends on, unless it's withdrawn" {
+  with_server(() => {
+    ann = new_lead("ann")
+    for (gain, status) in [(1.0, "reported"), (3.0, "failed")] {
+      for (change, rule) in changes_to_inputs() {
+        expect ann.patch("/group", `{"correlation_threshold":0.99}`).status() == 200
+        study = add_study(ann)
+        expect ann.patch(study, `{"electrons":10}`).status() == 200
+        for rate in [0.1, 0.4, 0.9] { _ = add_sweep(ann, study, shaped_wave(rate, 6.0, 1.0)) }
+        _ = add_sweep(ann, study, Sweep {
+          ..shaped_wave(0.2 * gain, 6.0, 1.0),
+          scan_rate_v_per_s: 0.2,
+        })
+
+        expect settled(ann, study).text_at("status") == status
+        expect broken_rule([copy change]) == rule
+        expect broken_rule([change, withdraw()]) == ""
+        expect ann.delete(study).status() == 204
+      }
+    }
+  })
+}
+
+test "the database refuses a withdrawal that's only half done" {
+  with_server(() => {
+    ann = new_lead("ann")
+    expect has_coefficient(settled(ann, add_scattered_study(ann)), 2.4e-5)
+    slips: List<sql.Statement> = [
+      "update study set correlation = 0.999",
+      "update study set slope = 1e-4",
+      "update study set intercept_a = 0",
+    ]
+    for slip in slips {
+      expect broken_rule([withdraw(), slip]).contains("pending_has_no_fit")
+    }
+  })
 }
 
 test "the database refuses a coefficient if one sweep is outside the reversible limits" {
