@@ -75,6 +75,11 @@ pub fn settled(by: TestClient, study: Str) -> Reply {
   by.get(study)
 }
 
+// Whether a number in the reply is within a millionth of what's expected.
+pub fn is_near(reply: Reply, path: Str, expected: F64) -> Bool {
+  reply.json_at(path).to_float() is some(found) and (found / expected - 1.0).abs() < 1e-6
+}
+
 pub fn has_coefficient(study: Reply, expected: F64) -> Bool {
   study.text_at("status") == "reported"
     and study.json_at("failed_tests") == "[]"

@@ -9,7 +9,7 @@ import server/scenarios { TestClient, anonymous, becomes_true, kill, set_peer, s
 import server/test_db
 import ./clients {
   Sweep, add_group, add_member, add_study, add_sweep, admin, admin_token, has_coefficient,
-  has_failed, is_pending, new_lead, settled, shaped_wave, upload, wave, with_token,
+  has_failed, is_near, is_pending, new_lead, settled, shaped_wave, upload, wave, with_token,
 }
 
 with scenarios
@@ -246,6 +246,64 @@ test "a study is judged again when its conditions change, but not when it's rena
     expect has_coefficient(settled(ann, study), 2.4e-5 * 273.15 / 298.15)
     expect is_pending(ann.patch(study, `{"electrons":2}`))
     expect has_failed(settled(ann, study), ["peak_separation"])
+  })
+}
+
+// The roots of the rates are 1, 2 and 3, and the forward peaks are 31, 49 and 71 µA. By hand, the
+// line is 20 µA × √v + 10⅓ µA. The reverse peaks would give another, since the ratios differ.
+test "a study shows the line through its forward peaks, and the coefficient for its setup" {
+  with_server(() => {
+    ann = new_lead("ann")
+    study = add_study(ann)
+    expect ann.patch(study, `{"electrons":2,"temperature_k":310}`).status() == 200
+    for (rate, peak, back) in [(9.0, -71e-6, 0.8), (1.0, -31e-6, 0.65), (4.0, -49e-6, 0.72)] {
+      _ = add_sweep(ann, study, Sweep {
+        scan_rate_v_per_s: rate,
+        area_cm2: 0.02,
+        concentration_mmol_per_l: 0.5,
+        points: [(0.5, 0.0), (0.22, peak), (0.0, 0.4 * peak), (0.25, -back * peak)],
+      })
+    }
+
+    shown = settled(ann, study)
+    expect is_near(shown, "slope", 20e-6) and is_near(shown, "intercept_a", 31e-6 / 3.0)
+    expect is_near(shown, "correlation", 0.99833749)
+    expect is_near(shown, "diffusion_cm2_per_s", 7.2032456e-06)
+
+    wanted = "slope > 1.9e-5 and intercept_a < 1.1e-5 and correlation > 0.998 and electrons = 2"
+    listed = ann.get(search_path("{wanted} and temperature_k = 310", ""))
+    expect listed.json_at("items") == "[{shown.body}]"
+
+    // A study that fails still shows its line.
+    expect ann.patch("/group", `{"correlation_threshold":0.999}`).status() == 200
+    failed = settled(ann, study)
+    expect has_failed(failed, ["correlation"])
+    expect is_near(failed, "slope", 20e-6) and is_near(failed, "intercept_a", 31e-6 / 3.0)
+  })
+}
+
+test "a sweep shows its setup, and is tested under its study's conditions as they are now" {
+  with_server(() => {
+    ann = new_lead("ann")
+    study = add_study(ann)
+    sent = Sweep { ..wave(0.25), area_cm2: 0.02, concentration_mmol_per_l: 5.0 }
+    added = upload(ann, study, sent)
+    sweep = "{study}/sweeps/{added.text_at("id")}"
+    _ = settled(ann, study)
+    for (reply, at) in [
+      (added, ""),
+      (ann.get(sweep), ""),
+      (ann.get("{study}/sweeps"), "items.0."),
+    ] {
+      expect reply.json_at("{at}scan_rate_v_per_s") == "0.25"
+      expect reply.json_at("{at}area_cm2") == "0.02"
+      expect reply.json_at("{at}concentration_mmol_per_l") == "5"
+    }
+
+    expect ann.get(sweep).json_at("peaks.failed_tests") == "[]"
+    expect ann.patch(study, `{"electrons":2}`).status() == 200
+    expect ann.get(sweep).json_at("peaks.failed_tests") == `["peak_separation"]`
+    expect ann.get("{study}/sweeps").json_at("items.0.peaks") == ann.get(sweep).json_at("peaks")
   })
 }
 
