@@ -21,9 +21,13 @@ SPEC.md leaves these open. Each has the answer that the program gives today.
 6. **Does a new threshold apply to old studies?** Yes, they're all judged again.
 7. **Who may change what?** The archive's admin manages groups and members. A group's lead sets its
    threshold. Any member may add, correct or delete any of the group's studies and sweeps.
+8. **Must a group be unable to tell that another is busy?** No. All groups share the background
+   workers, so how long a study stays `pending` depends on the others' work. Nothing else of theirs
+   shows.
 
 ## Rules that must always hold
-1. Nobody outside my group can see, count or change our studies.
+1. Nobody outside my group can see, count or change our studies. Apart from timing, nothing that
+   they're sent depends on our data.
 2. A peak is the largest current in its half of the sweep, and its index lies inside that half.
 3. A sweep whose potential doesn't turn back exactly once is refused.
 4. I'm given a diffusion coefficient only when at least three scan rates fit with a correlation

@@ -5,8 +5,9 @@ import sql
 import tasks
 import server/access_test { Customer }
 import server/db { Schema }
-import server/scenarios { TestClient, anonymous, becomes_true, kill, set_peer, start, wait }
+import server/scenarios { Reply, TestClient, anonymous, becomes_true, kill, set_peer, start, wait }
 import server/test_db
+import server/two_worlds
 import ./clients {
   Sweep, add_group, add_member, add_study, add_sweep, admin, admin_token, has_coefficient,
   has_failed, is_near, is_pending, new_lead, settled, shaped_wave, upload, wave, with_token,
@@ -681,6 +682,144 @@ test "a search follows a corrected name, and refuses what it can't understand" {
     ] {
       expect ann.get(search_path(filter, sort)).status() == 400
     }
+  })
+}
+
+// ## What another group can tell
+
+// Returns the sweep. `two_worlds` tries each word of a scene in each input, so this has few.
+fn add_small_study(by: TestClient, area_cm2: F64) -> Reply {
+  points: List<(F64, F64)> = [(0.0, 0.0), (1.0, 1.0), (0.0, 0.0)]
+  sweep = add_sweep(by, add_study(by), Sweep { scan_rate_v_per_s: 1.0, area_cm2, points })
+  wait(2s)
+  by.get(sweep)
+}
+
+// Jobs are looked for at random moments, so one of Bo's could end before a request of his in one
+// world, and after it in the other. How long a study is pending isn't hidden (NOTES.md).
+fn postpone_new_jobs() {
+  with db.Pool = db.new_pool(), db.Db = test_db.of_scene() {
+    _ = db.execute("""
+      create function postpone() returns trigger language plpgsql as $$
+      begin
+        if tg_table_name = 'study' then new.fit_due_at = new.fit_due_at + interval '1 day';
+        else new.next = new.next + 24 * 3600 * 1000;
+        end if;
+        return new;
+      end $$
+      """)
+    _ = db.execute(
+      "create trigger postpone before insert or update on study for each row execute function postpone()"
+    )
+    _ = db.execute(
+      "create trigger postpone before insert on st_call for each row execute function postpone()"
+    )
+  }
+}
+
+// This plays the scene with Ann's study and without it. Bo then tries every route, including any
+// that's added later, and has to be sent the same bytes in both worlds.
+test "no route's reply depends on whether another group has a study" {
+  set_time_limit(10m)
+  two_worlds.run(with_server, worlds => {
+    (ann, bo) = (new_lead("ann"), new_lead("bo"))
+    _ = (add_small_study(bo, 1.0), add_study(bo))
+    _ = worlds.secretly(owner: ann, outsiders: [bo], () => add_small_study(ann, 2.0))
+    worlds.also_get(["/studies?limit=1"])
+    postpone_new_jobs()
+  })
+}
+
+fn add_judged_study(by: TestClient, compound: Str, date: Str, gain: F64) -> Text {
+  study = add_study(by, compound, date: date)
+  for rate in [0.1, 0.4, 0.9] { _ = add_sweep(by, study, wave(rate, gain)) }
+  _ = settled(by, study)
+  study
+}
+
+// Returns each page of a list, with one item to a page, so that every `next` is in it.
+fn pages(by: TestClient, path: Str) -> List<Reply> {
+  var replies = List<Reply>(), after = ""
+  loop {
+    page = by.get("{path}&limit=1&after={after}")
+    next = json.parse(page.body).at("next").opt_text()
+    replies.push(page)
+    after = next else return replies
+  }
+}
+
+// Returns what Bo can learn from searches and refusals. `hers` is the path of Ann's sweep.
+fn snoop(bo: TestClient, his: Str, hers: Str) -> List<Text> {
+  var replies = [bo.get("/group")] + pages(bo, "{his}/sweeps?")
+  for sort in ["", "compound", "status,solvent", "-diffusion_cm2_per_s"] {
+    replies.append(pages(bo, search_path("", sort)))
+  }
+
+  her_study = hers.cut_text("/sweeps").0
+  for filter in [
+    `compound = "cobaltocene"`,
+    `true or status = "reported"`,
+    `not (compound contains "benz")`,
+    "id = {json.quote(her_study.trim_prefix("/studies/"))}",
+    "electrons > 99999999999",
+  ] {
+    replies.append(pages(bo, search_path(filter, "")))
+  }
+
+  for path in [copy her_study, copy hers, hers.replace(her_study, his)] {
+    replies.append([bo.get(path), bo.delete(path)])
+  }
+
+  replies.append([bo.get("{her_study}/sweeps"), bo.patch(her_study, `{"electrons":0}`)])
+  for study in [her_study, his] {
+    replies.push(upload(bo, study, Sweep { ..wave(0.2), area_cm2: 0.02 }))
+    replies.push(upload(bo, study, Sweep { ..wave(0.2), points: [] }))
+  }
+
+  replies.map(reply => "{reply.status()} {reply.body}")
+}
+
+test "Bo's lists, pages and refusals stay the same, whatever another group does" {
+  with_server(() => {
+    (ann, bo) = (new_lead("ann"), new_lead("bo"))
+    his = add_scattered_study(bo)
+    _ = add_judged_study(bo, "benzoquinone", "2027-01-10", 0.5)
+    hers = add_study(ann, "viologen")
+    her_sweep = add_sweep(ann, hers, Sweep { ..wave(0.2), area_cm2: 0.02 })
+    before = snoop(bo, his, her_sweep)
+
+    // These sort before, between and after his, by name, by date and by coefficient.
+    _ = add_judged_study(ann, "anthracene", "2027-01-01", 0.1)
+    _ = add_judged_study(ann, "cobaltocene", "2027-01-15", 0.7)
+    _ = add_judged_study(ann, "TEMPO", "2027-02-28", 2.0)
+    expect snoop(bo, his, her_sweep) == before
+
+    // He's still judged by his own threshold, when it's done again.
+    expect ann.patch("/group", `{"correlation_threshold":0.9999}`).status() == 200
+    expect snoop(bo, his, her_sweep) == before
+    expect bo.patch("/group", `{"correlation_threshold":0.99}`).status() == 200
+    wait(5s)
+    expect snoop(bo, his, her_sweep) == before
+
+    // So nothing above told him that these ever existed.
+    expect ann.delete(her_sweep).status() == 204
+    expect snoop(bo, his, her_sweep) == before
+    expect ann.delete(hers).status() == 204
+    expect snoop(bo, his, her_sweep) == before
+  })
+}
+
+test "another group's `next` or idempotency key brings nothing of theirs" {
+  with_server(() => {
+    (ann, bo) = (new_lead("ann"), new_lead("bo"))
+    for date in ["2027-01-01", "2027-01-02"] { _ = add_study(ann, "hers", date: date) }
+    _ = add_study(bo, "his", date: "2026-01-01")
+    page = bo.get("/studies?after={ann.get("/studies?limit=1").text_at("next")}")
+    expect page.int_at("items.size") == 1 and page.text_at("items.0.compound") == "his"
+
+    hers = add_study(ann.with_header("idempotency-key", "k"))
+    his = add_study(bo.with_header("idempotency-key", "k"))
+    expect his != hers and bo.get(his).status() == 200
   })
 }
 
