@@ -8,6 +8,7 @@ import system
 import server/config
 import server/db { Db }
 import server/http
+import server/request_ids
 import ./access
 import ./database
 import ./fitting
@@ -39,7 +40,12 @@ fn main() {
     fail config.invalid("ADMIN_TOKEN", "it's under 16 bytes, so it could be guessed")
   }
 
-  http_config = http.Config { max_body: 65_536, staff_role: access.admin_rank }
+  // These ids are random. The usual one on a 5xx is a count of every group's requests.
+  http_config = http.Config {
+    max_body: 65_536,
+    staff_role: access.admin_rank,
+    request_ids: request_ids.Options {},
+  }
 
   // Check the settings first, since a migration can't be undone.
   http_config.validate(host)

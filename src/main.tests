@@ -3,6 +3,7 @@ import json
 import keys { FakeKeys }
 import sql
 import tasks
+import uuid
 import server/access_test { Customer }
 import server/db { Schema }
 import server/scenarios { Reply, TestClient, anonymous, becomes_true, kill, set_peer, start, wait }
@@ -820,6 +821,15 @@ test "another group's `next` or idempotency key brings nothing of theirs" {
     hers = add_study(ann.with_header("idempotency-key", "k"))
     his = add_study(bo.with_header("idempotency-key", "k"))
     expect his != hers and bo.get(his).status() == 200
+  })
+}
+
+test "the id on a failed request doesn't count other groups' requests" {
+  with_server(() => {
+    bo = new_lead("bo")
+    set_peer("sql", :down)
+    failed = bo.get("/group")
+    expect failed.status() >= 500 and uuid.parse(failed.header("x-request-id")) is not none
   })
 }
 
