@@ -9,3 +9,7 @@ limits src/main.stet
   only src/access may use server/tables
   only src/fitting may use src/access.studies_to_fit
   nobody may use db.unchecked
+
+  // Reaching another group's rows takes an opt-out, and only the job that finds due studies has one.
+  only src/fitting may use jobs_sql.Times.when_due_as_owner
+  nobody may use other opt-outs
