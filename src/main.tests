@@ -6,6 +6,7 @@ import tasks
 import uuid
 import server/access_test { Customer }
 import server/db { Schema }
+import server/request_search
 import server/scenarios { Reply, TestClient, anonymous, becomes_true, kill, set_peer, start, wait }
 import server/test_db
 import server/two_worlds
@@ -875,4 +876,10 @@ test "the admin's routes refuse even a lead" {
       expect ann.client.call(method, path, body).status() == 403
     }
   })
+}
+
+// The database refuses a route that breaks one of its rules with a 500, which this looks for.
+test "no sequence of requests breaks a rule, panics or gets a 500" (seed: request_search.Seed) {
+  set_time_limit(10m)
+  request_search.run(with_server, seed, set_up_group, requests: 250)
 }
