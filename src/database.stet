@@ -216,5 +216,22 @@ pub Migrations is db.Schema {
           execute function require_withdrawal()
         """,
     ),
+
+    // Peaks are proved for a curve, and this ties them to the sweep that they're saved with. SQL's
+    // arrays count from 1.
+    db.step(
+      "peaks_are_in_their_halves",
+      """
+        alter table sweep add constraint peaks_are_in_their_halves check (peaks is null or coalesce(
+          (peaks -> 'forward' ->> 'index')::int <= turn_index
+          and (peaks -> 'reverse' ->> 'index')::int > turn_index
+          and (peaks -> 'forward' ->> 'current_a')::float8
+            = currents_a[(peaks -> 'forward' ->> 'index')::int + 1]
+          and (peaks -> 'reverse' ->> 'current_a')::float8
+            = currents_a[(peaks -> 'reverse' ->> 'index')::int + 1],
+          false)) not valid
+        """,
+    ),
+    db.step("validate_peaks", "alter table sweep validate constraint peaks_are_in_their_halves"),
   ]
 }

@@ -618,6 +618,28 @@ test "the database keeps a study's sweeps at one area and concentration" {
   })
 }
 
+test "the database refuses a peak that isn't one of its own half's points" {
+  with_server(() => {
+    ann = new_lead("ann")
+    study = add_study(ann)
+    points: List<(F64, F64)> = [(0.0, 5e-324), (0.5, -0.0), (0.2, 5e-324), (0.0, -0.0)]
+    _ = add_sweep(ann, study, Sweep { scan_rate_v_per_s: 0.1, points })
+    expect settled(ann, study).text_at("status") == "failed"
+
+    slips: List<sql.Statement> = [
+      "update sweep set peaks = jsonb_set(peaks, array['forward', 'index'], '2')",
+      "update sweep set peaks = jsonb_set(peaks, array['reverse', 'index'], '0')",
+      "update sweep set peaks = jsonb_set(peaks, array['forward', 'index'], '-1')",
+      "update sweep set peaks = jsonb_set(peaks, array['reverse', 'index'], '4')",
+      "update sweep set peaks = jsonb_set(peaks, array['forward', 'current_a'], '1')",
+      "update sweep set peaks = jsonb_set(peaks, array['reverse', 'current_a'], '1')",
+    ]
+    for slip in slips {
+      expect broken_rule([withdraw(), slip]).contains("peaks_are_in_their_halves")
+    }
+  })
+}
+
 // ## Search
 
 fn search_path(filter: Str, sort: Str) -> Text {
