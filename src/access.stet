@@ -68,6 +68,8 @@ pub check Worker { pub group: GroupAccess }
 
 pub Worker is owned.Worker<GroupAccess> {
   fn admit(take group: GroupAccess, _work: Str, edit tx: Tx) -> Worker {
+    claim if succeeds { Tx.lock called }
+
     tx.lock(group)
     Worker { group }
   }
