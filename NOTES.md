@@ -35,6 +35,7 @@ SPEC.md leaves these open. Each has the answer that the program gives today.
    which tests failed.
 5. The result that I see is for the sweeps, the conditions and the threshold as they are now.
 6. A sweep that was accepted is kept as I sent it and gets analyzed, even if the server crashes.
+7. A study's sweeps all have the same electrode area and concentration.
 
 ## Other rules
 - A potential that's repeated isn't a turn. The forward half ends with the last point before the

@@ -63,21 +63,46 @@ Each sweep's `peaks` has its two peaks, their separation and ratio, and the test
 such as `solvent,-date`, where a minus sign means descending.
 
 ## What's proved and what's tested
-Proved, for every input:
+**Proved, for every input.** These proofs are about the calculations. They don't see the database.
 - The check on a sweep passes it exactly when its potential turns back once, and keeps its points.
-- Each peak is a point inside its half, and no current in that half is larger in size.
+- Each peak is a point inside its half, and the earliest whose current is the largest there in size.
+- A sweep passes the separation and ratio tests if it's within NOTES.md's limits, ends included. It
+  fails if it's more than 2 nV or 2e-9 outside them.
 - Judging a study gives a coefficient exactly when it has three different scan rates, the fit's
   correlation is above the threshold, and every sweep passes the separation and ratio tests.
   Otherwise it names exactly the tests that failed.
-- A study never gets a coefficient unless each sweep's two peaks have opposite signs.
+- The points that are fitted are the sizes of all the sweeps' forward peaks, against the square roots
+  of their scan rates. That the line is their least-squares line is only tested.
+- Put back in the Randles–Ševčík equation, a coefficient gives that line's slope to 12 digits. This
+  leaves out slopes that stand for a coefficient under 1e-40 or over 1e30 cm²/s.
+- A study never gets a coefficient from a falling line, or unless each sweep's two peaks have
+  opposite signs.
+- Checking a sweep, finding its peaks, and judging sweeps that share a setup never panic.
 
-Only tested:
-- The arithmetic of the fit, the two reversibility tests and the coefficient. They're compared with
-  a simulated electrode, whose coefficient is recovered to within 1%.
-- That the routes and jobs give the proved code the right rows, and save and show its answers.
-- That groups are kept apart, on every member's route, and that searches find the right studies.
+It's also proved that a background job asks for its group's lock when it's admitted.
+
+**Checked by the database at each commit,** whichever route or job made the change:
+- A study that has a coefficient has three scan rates, a correlation above its group's threshold,
+  and every sweep within the reversible limits, give or take 10 nV and 1e-8.
+- Adding, deleting or changing a sweep, or changing the electrons, the temperature or the threshold,
+  leaves each study that it affects pending, with no result, and due to be judged again.
+- A study's sweeps have one area and one concentration.
+- Each saved peak has the index and the current of a point in its own half of that sweep.
+
+The database doesn't work out the fit or the coefficient again.
+
+**Checked by the compiler:** a statement only gets a table from src/access.stet, and no code may use
+the library's opt-outs, such as reading another group's rows, apart from the job that finds due
+studies. That the rows which src/access.stet gives are the caller's is only tested.
+
+**Only tested:**
+- The fit's sums, against exact ones on generated points. The whole calculation is also compared
+  with a simulated electrode, whose coefficient is recovered to within 1%.
+- That the routes and jobs give the proved code the right rows, and save and show its answers, and
+  that searches find the right studies.
+- That groups are kept apart. Every member's route is tried on another group's ids. A member's
+  replies are also compared byte for byte with and without another group's data, on every route and
+  on chosen searches, pages and refusals. Timing isn't compared, and isn't hidden (NOTES.md).
 - That results stay current and uploads get analyzed through races, crashes and database outages,
-  and that two copies of the built server handle the largest sweep and the largest study.
-
-Checked by the database at each commit: a study that has a coefficient has three scan rates, no
-sweep waiting for its peaks, and a correlation above its group's current threshold.
+  and that generated requests get no 500.
+- That two copies of the built server handle the largest sweep and the largest study.
