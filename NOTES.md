@@ -64,4 +64,4 @@ SPEC.md leaves these open. Each has the answer that the program gives today.
   studies, but can issue a token for any group.
 - A token belongs to one member of one group. Replacing it, or removing the member, ends it. What a
   removed member uploaded stays with the group.
-- Every reply has a random `x-request-id`, by which a failure can be found in the log.
+- A route that takes a token replies with a random `x-request-id`, to find a failure in the log by.

@@ -3,12 +3,13 @@
 
 import cores
 import keys
+import serving
 import settings
 import system
+import uuid
 import server/config
 import server/db { Db }
 import server/http
-import server/request_ids
 import ./access
 import ./database
 import ./fitting
@@ -30,6 +31,13 @@ fn add_routes(edit router: http.Router<Text>) {
   router.health("/healthz", () => true)
 }
 
+// The id that a 5xx would otherwise have is a count of every group's requests.
+fn use_random_request_id() {
+  id = "{uuid.v4(Random.bytes(16))}"
+  serving.set_request_id(id)
+  http.add_response_header("x-request-id", id)
+}
+
 // HOSTS lists the names that the server answers to, and DATABASE_URL names the database.
 fn main() {
   system.private_file_modes()  // so that this machine's other users can't read what it saves
@@ -40,12 +48,7 @@ fn main() {
     fail config.invalid("ADMIN_TOKEN", "it's under 16 bytes, so it could be guessed")
   }
 
-  // These ids are random. The usual one on a 5xx is a count of every group's requests.
-  http_config = http.Config {
-    max_body: 65_536,
-    staff_role: access.admin_rank,
-    request_ids: request_ids.Options {},
-  }
+  http_config = http.Config { max_body: 65_536, staff_role: access.admin_rank }
 
   // Check the settings first, since a migration can't be undone.
   http_config.validate(host)
@@ -56,14 +59,10 @@ fn main() {
 
   cores.each(config.core_count(port), _ => {
     with Db = opened {
-      http.serve(
-        host,
-        port,
-        http_config,
-        request => access.sign_in(request, admin_token),
-        http.json_errors,
-        add_routes,
-      )
+      http.serve(host, port, http_config, request => {
+        use_random_request_id()
+        access.sign_in(request, admin_token)
+      }, http.json_errors, add_routes)
     }
   })
 }

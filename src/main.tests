@@ -7,7 +7,9 @@ import uuid
 import server/access_test { Customer }
 import server/db { Schema }
 import server/request_search
-import server/scenarios { Reply, TestClient, anonymous, becomes_true, kill, set_peer, start, wait }
+import server/scenarios {
+  Reply, TestClient, anonymous, becomes_true, checkpoint, kill, set_peer, start, wait,
+}
 import server/test_db
 import server/two_worlds
 import ./clients {
@@ -850,9 +852,16 @@ test "another group's `next` or idempotency key brings nothing of theirs" {
 test "the id on a failed request doesn't count other groups' requests" {
   with_server(() => {
     bo = new_lead("bo")
+    study = add_study(bo)
+    expect broken_rule(["update study set temperature_k = 1e6"]) == ""  // It can't be read now.
+    since = checkpoint()
+    failed = bo.get(study)
+    expect failed.status() == 500 and uuid.parse(failed.header("x-request-id")) is not none
+    expect since.was_logged(failed.header("x-request-id"))
+
     set_peer("sql", :down)
-    failed = bo.get("/group")
-    expect failed.status() >= 500 and uuid.parse(failed.header("x-request-id")) is not none
+    refused = bo.get("/group")
+    expect refused.status() == 503 and uuid.parse(refused.header("x-request-id")) is not none
   })
 }
 
