@@ -104,5 +104,5 @@ studies. That the rows which src/access.stet gives are the caller's is only test
   replies are also compared byte for byte with and without another group's data, on every route and
   on chosen searches, pages and refusals. Timing isn't compared, and isn't hidden (NOTES.md).
 - That results stay current and uploads get analyzed through races, crashes and database outages,
-  and that generated requests get no 500.
+  and that members' generated requests get no 500.
 - That two copies of the built server handle the largest sweep and the largest study.

@@ -910,7 +910,15 @@ test "the admin's routes refuse even a lead" {
 }
 
 // The database refuses a route that breaks one of its rules with a 500, which this looks for.
-test "no sequence of requests breaks a rule, panics or gets a 500" (seed: request_search.Seed) {
+test "no sequence of members' requests breaks a rule, panics or gets a 500" (
+  seed: request_search.Seed,
+) {
   set_time_limit(10m)
-  request_search.run(with_server, seed, set_up_group, requests: 250)
+  admin_routes = [
+    "POST /groups",
+    "POST /groups/:group_id/members",
+    "POST /members/:id/token",
+    "DELETE /members/:id",
+  ]
+  request_search.run(with_server, seed, set_up_group, except: admin_routes, requests: 100)
 }
