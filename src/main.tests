@@ -55,6 +55,24 @@ test "only the admin manages members, and an old or a removed member's token sto
   })
 }
 
+test "a request that has begun can't use a token that has since been replaced" {
+  with_server(() => {
+    group = add_group("Volta")
+    (ann, bo) = (add_member(group, "ann", "student"), add_member(group, "bo", "student").client)
+    study = add_study(bo)
+    (begun, replaced) = tasks.all(
+      () => ann.client.with_slow_body(1s).patch(study, `{"solvent":"water"}`),
+      () => {
+        wait(300ms)
+        admin().post("/members/{ann.id}/token", "")
+      },
+    )
+
+    expect replaced.status() == 201 and begun.status() == 401
+    expect bo.get(study).text_at("solvent") == "acetonitrile"
+  })
+}
+
 test "only a group's lead sets its threshold" {
   with_server(() => {
     (group, other) = (add_group("Volta"), new_lead("Faraday"))
