@@ -8,7 +8,8 @@ import server/access_test { Customer }
 import server/db { Schema }
 import server/request_search
 import server/scenarios {
-  Reply, TestClient, anonymous, becomes_true, checkpoint, kill, set_peer, start, wait,
+  Call, Reply, TestClient, anonymous, becomes_true, checkpoint, fill_in_path, kill, served_routes,
+  set_peer, start, wait,
 }
 import server/test_db
 import server/two_worlds
@@ -475,6 +476,87 @@ test "whatever fails during an upload and its jobs, the study ends with the righ
     expect becomes_true(2m, () => upload(retrying, study, wave(0.9)).end is :status(201))
     expect has_coefficient(settled(ann, study), 2.4e-5)
     expect ann.get("{study}/sweeps").int_at("items.size") == 3
+  })
+}
+
+// ## Requests that wait
+
+// A statement takes none of a test's time, so this has a trigger wait for a lock that it holds.
+fn make_change_slow(time: Duration) {
+  with db.Pool = db.new_pool(), db.Db = test_db.of_scene() {
+    _ = db.execute("""
+      create function be_slow() returns trigger language plpgsql as $$
+      begin perform pg_advisory_xact_lock(1); return new; end $$
+      """)
+    _ = db.execute("""
+      create trigger be_slow before update on study for each row when (new.solvent = 'slow')
+      execute function be_slow()
+      """)
+
+    // A transaction's function can't wait, so the lock is the session's. This pool has only one.
+    _ = db.execute("create view take_lock as select 1 as n from pg_advisory_lock(1)")
+    _ = db.all<Int?>("select n from take_lock")
+    wait(time)
+    expect db.one<Bool>("select pg_advisory_unlock(1)") == some(true)
+  }
+}
+
+// Runs `meanwhile` as a change to the study begins to keep its group locked for ten seconds.
+fn during_slow_change(by: TestClient, study: Str, meanwhile: fn()) {
+  _ = tasks.all(
+    () => {
+      wait(1s)
+      meanwhile()
+    },
+    () => make_change_slow(10.5s),
+    () => {
+      wait(500ms)
+      began = Clock.monotonic()
+      expect by.patch(study, `{"solvent":"slow"}`).status() == 200
+      expect Clock.monotonic() - began > 9s
+    },
+  )
+}
+
+// The method and path of each route that's for members, including any that's added later.
+fn member_routes(id: Text) -> List<(Text, Text)> {
+  others = ["/groups", "/members", "/healthz"]
+  served_routes()
+    .filter(((_, pattern)) => not others.any(other => pattern.starts_with(other)))
+    .map(((method, pattern)) => (method, fill_in_path(pattern, [id])[0]))
+}
+
+// Calls every route at once, and ends the caller's token while those calls wait.
+fn expect_all_refused(by: TestClient, routes: [(Text, Text)], end_token: Call) {
+  (statuses, ended) = tasks.all(
+    () => tasks.map(routes, ((method, path)) => by.call(method, path, "\{}").status()),
+    () => {
+      wait(300ms)
+      end_token.send().status()
+    },
+  )
+
+  expect ended is 201 | 204
+  expect not routes.is_empty() and statuses == routes.map(_ => 401)
+}
+
+test "once a token has ended, every request that was waiting with it is refused" {
+  with_server(() => {
+    group = add_group("Volta")
+    (ann, bo) = (add_member(group, "ann", "lead"), add_member(group, "bo", "student").client)
+    study = add_study(bo)
+    routes = member_routes(settled(bo, study).text_at("id"))
+    end_token = each(
+      admin().new_request("POST", "/members/{ann.id}/token", ""),
+      admin().new_request("DELETE", "/members/{ann.id}", ""),
+    )
+
+    if each("for its body", "for the group's lock") == "for its body" {
+      expect_all_refused(ann.client.with_slow_body(1s), routes, end_token)
+    } else {
+      writes = routes.filter(((method, _)) => method != "GET")
+      during_slow_change(bo, study, () => expect_all_refused(ann.client, writes, end_token))
+    }
   })
 }
 
