@@ -62,6 +62,6 @@ SPEC.md leaves these open. Each has the answer that the program gives today.
   given, and studies that lack the value that's sorted by always come last.
 - Another group's study gets 404, as if it didn't exist. The admin is in no group and is shown no
   studies, but can issue a token for any group.
-- A token belongs to one member of one group. Replacing it, or removing the member, ends it. What a
-  removed member uploaded stays with the group.
+- A token belongs to one member of one group. Replacing it, or removing the member, ends it, even for
+  requests that are already waiting. What a removed member uploaded stays with the group.
 - A route that takes a token replies with a random `x-request-id`, to find a failure in the log by.

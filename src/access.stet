@@ -23,22 +23,32 @@ const member_rank = 0
 pub type Role = student | lead
 pub Role is Json, Row
 
-data TokenOwner is Row { id: Uuid }
+// Whose token a request came with. Only a member's is stored.
+pub type Bearer { id: Text, stored: StoredToken? }
+data StoredToken { group_id: Text, hash: [u8; 32] }
+
+data TokenOwner is Row { id: Text, group_id: Text }
 
 // The admin's token is a setting. Every other is stored, as its hash.
-pub fn sign_in(request: http.SignInRequest, admin_token: keys.Key) -> auth.SignIn<Text> {
+pub fn sign_in(request: http.SignInRequest, admin_token: keys.Key) -> auth.SignIn<Bearer> {
   proof = auth.verify_key("ADMIN_TOKEN", request.bearer(), admin_token) catch e {
     return auth.key_unavailable(e)
   }
 
   if proof is not none {
-    return auth.by_proof_lookup(proof, _ => :found("admin", admin_rank))
+    admin = Bearer { id: "admin", stored: none }
+    return auth.by_proof_lookup_with_id(proof, _ => :found(admin, admin_rank), it => it.id)
   }
 
-  auth.by_hash(request.bearer(), hash => {
-    owner = Members.whole().find_by_token<TokenOwner>("token_hash", hash) else return :unknown
-    :found("{owner.id}", member_rank)
-  })
+  auth.by_hash_with_id(request.bearer(), find_member, it => it.id)
+}
+
+fn find_member(take hash: [u8; 32]) -> auth.LookupResult<Bearer> {
+  owner = Members.whole().find_by_token<TokenOwner>("token_hash", hash) else return :unknown
+  :found(
+    Bearer { id: owner.id, stored: StoredToken { group_id: owner.group_id, hash } },
+    member_rank,
+  )
 }
 
 pub type GroupKind {}
@@ -51,14 +61,25 @@ pub type GroupAccess = owned.TenantOf<GroupKind>
 // take turns, and what one of them has read is still true when it commits.
 pub check Member { pub group: GroupAccess, role: Role }
 
-pub Member is verbs.Caller<Text> {
+pub Member is verbs.Caller<Bearer> {
   checks = ["member"]
 
-  fn admit(take by: SignedIn<Text>, _given: (), edit tx: Tx) -> Member {
-    if by.role == admin_rank { fail error.forbidden("only a group's members may do this") }
-    group_id = tx.one<Text>("select group_id from {Members.rows_naming(by.owner())}")
-      else fail error.new(401, "this member has been removed")
-    (group, membership) = Members.admit_in(edit tx, by.owner(), group_id, lock: true)
+  fn admit(take by: SignedIn<Bearer>, _given: (), edit tx: Tx) -> Member {
+    token = by.id.stored else fail error.forbidden("only a group's members may do this")
+    (group, membership) = Members.admit_in(
+      edit tx,
+      by.owner(),
+      token.group_id,
+      lock: true,
+    ) catch error.Error { status: 404, .. } {
+      fail error.new(401, "this member has been removed")
+    }
+
+    // The request may have waited a long time since it signed in, above all for that lock.
+    own_row = Members.rows_naming(by.owner())
+    _ = tx.one<Uuid>("select id from {own_row} where token_hash = {token.hash}")
+      else fail error.new(401, "this token has been replaced")
+
     Member { group, role: membership.role }
   }
 }
@@ -90,7 +111,7 @@ pub Groups is row_ids.Table {
   fn column() -> row_ids.Column { Groups.whole().ids_in("id") }
 }
 
-pub fn all_groups(admin: Staff<Text>) -> sql.Writable<Groups, sql.Everyone> {
+pub fn all_groups(admin: Staff<Bearer>) -> sql.Writable<Groups, sql.Everyone> {
   Groups.whole().for_staff(admin)
 }
 
@@ -118,7 +139,7 @@ Members is tables.Admits {
   member_column = "id"
 }
 
-pub fn all_members(admin: Staff<Text>) -> sql.Writable<Members, sql.Everyone> {
+pub fn all_members(admin: Staff<Bearer>) -> sql.Writable<Members, sql.Everyone> {
   Members.whole().for_staff(admin)
 }
 

@@ -8,12 +8,12 @@ import server/owned
 import server/row
 import server/row_ids { Id }
 import server/verbs { Verbs }
-import ./access { Groups, Member }
+import ./access { Bearer, Groups, Member }
 import ./analysis { Threshold }
 import ./fitting
 import ./names { Name }
 
-pub fn add_routes(edit router: http.Router<Text>) {
+pub fn add_routes(edit router: http.Router<Bearer>) {
   router.change("POST /groups", add_group)
   router.read("GET /groups", list_groups)
   router.query("GET /group", show_own_group)
@@ -23,7 +23,7 @@ pub fn add_routes(edit router: http.Router<Text>) {
 data Group is Json, Row { id: Id<Groups>, name: Text, correlation_threshold: F64 }
 data NewGroup is Json { name: Name }
 
-fn add_group(admin: Staff<Text>, edit tx: Tx, new: NewGroup) -> Created<Group> {
+fn add_group(admin: Staff<Bearer>, edit tx: Tx, new: NewGroup) -> Created<Group> {
   added = tx.execute_one<Group>("""
     insert into {access.all_groups(admin)} (name) values ({new.name})
     on conflict (name) do nothing returning *
@@ -33,7 +33,7 @@ fn add_group(admin: Staff<Text>, edit tx: Tx, new: NewGroup) -> Created<Group> {
   Created(added)
 }
 
-fn list_groups(admin: Staff<Text>, paging: owned.Wanted<100>) -> Page<Group> {
+fn list_groups(admin: Staff<Bearer>, paging: owned.Wanted<100>) -> Page<Group> {
   db.page<Group>(access.all_groups(admin), "name, id", paging.page())
 }
 

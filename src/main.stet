@@ -10,7 +10,7 @@ import uuid
 import server/config
 import server/db { Db }
 import server/http
-import ./access
+import ./access { Bearer }
 import ./database
 import ./fitting
 import ./groups
@@ -20,7 +20,7 @@ import ./search
 import ./studies
 import ./sweeps
 
-fn add_routes(edit router: http.Router<Text>) {
+fn add_routes(edit router: http.Router<Bearer>) {
   groups.add_routes(edit router)
   members.add_routes(edit router)
   studies.add_routes(edit router)

@@ -9,10 +9,10 @@ import server/http { Staff }
 import server/owned
 import server/row
 import server/verbs { Verbs }
-import ./access { Role }
+import ./access { Bearer, Role }
 import ./names { Name }
 
-pub fn add_routes(edit router: http.Router<Text>) {
+pub fn add_routes(edit router: http.Router<Bearer>) {
   router.query("GET /groups/:group_id/members", list_members)
   router.change("DELETE /members/:id", remove_member)
 
@@ -24,12 +24,12 @@ pub fn add_routes(edit router: http.Router<Text>) {
 data Profile is Json, Row { id: Uuid, name: Text, role: Role }
 data NewMember is Json { name: Name, role: Role }
 
-fn require_group(admin: Staff<Text>, edit tx: Tx, id: Uuid) {
+fn require_group(admin: Staff<Bearer>, edit tx: Tx, id: Uuid) {
   _ = error.found(tx.one<Uuid>("select id from {access.all_groups(admin)} where id = {id}"))
 }
 
 fn list_members(
-  admin: Staff<Text>,
+  admin: Staff<Bearer>,
   edit tx: Tx,
   group_id: Uuid,
   paging: owned.Wanted<100>,
@@ -39,7 +39,7 @@ fn list_members(
   tx.page<Profile>(members, "name, id", paging.page())
 }
 
-fn add_member(admin: Staff<Text>, edit tx: Tx, group_id: Uuid, new: NewMember) -> http.Response {
+fn add_member(admin: Staff<Bearer>, edit tx: Tx, group_id: Uuid, new: NewMember) -> http.Response {
   require_group(admin, edit tx, group_id)
   token = auth.new_token()
   added = row.required(tx.execute_one<Profile>("""
@@ -51,13 +51,13 @@ fn add_member(admin: Staff<Text>, edit tx: Tx, group_id: Uuid, new: NewMember) -
 }
 
 // The member's last token stops working.
-fn replace_token(admin: Staff<Text>, edit tx: Tx, id: Uuid) -> http.Response {
+fn replace_token(admin: Staff<Bearer>, edit tx: Tx, id: Uuid) -> http.Response {
   token = auth.new_token()
   tx.must_change("update {access.all_members(admin)} set token_hash = {token.hash} where id = {id}")
   http.json_with_token(201, "token", token)
 }
 
 // What they uploaded stays with the group.
-fn remove_member(admin: Staff<Text>, edit tx: Tx, id: Uuid) {
+fn remove_member(admin: Staff<Bearer>, edit tx: Tx, id: Uuid) {
   tx.must_change("delete from {access.all_members(admin)} where id = {id}")
 }

@@ -6,10 +6,10 @@ import server/db_query { column }
 import server/http
 import server/owned
 import server/verbs { Verbs }
-import ./access { Member, Studies }
+import ./access { Bearer, Member, Studies }
 import ./studies { Study }
 
-pub fn add_routes(edit router: http.Router<Text>) { router.query("GET /studies", search) }
+pub fn add_routes(edit router: http.Router<Bearer>) { router.query("GET /studies", search) }
 
 data Search is http.Query { filter: Text = "", sort: Text = "" }
 

@@ -9,13 +9,13 @@ import server/http { Created }
 import server/row
 import server/row_ids { Id }
 import server/verbs { Verbs }
-import ./access { Member, Studies }
+import ./access { Bearer, Member, Studies }
 import ./analysis { Test }
 import ./fitting { Status }
 import ./names { Name }
 import ./reversibility { Conditions, Electrons, Kelvins }
 
-pub fn add_routes(edit router: http.Router<Text>) {
+pub fn add_routes(edit router: http.Router<Bearer>) {
   router.change("POST /studies", add_study)
   router.query("GET /studies/:id", show_study)
   router.change("PATCH /studies/:id", correct_study)

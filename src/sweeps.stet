@@ -9,7 +9,7 @@ import server/owned
 import server/row
 import server/row_ids { Id }
 import server/verbs { Verbs }
-import ./access { Member, Studies, Sweeps }
+import ./access { Bearer, Member, Studies, Sweeps }
 import ./analysis { Area, Concentration, ScanRate, Test }
 import ./fitting
 import ./peak_finding
@@ -20,7 +20,7 @@ import ./voltammogram { Amperes, Peak, Peaks, Voltammogram, Volts }
 const max_points = 100_000
 const max_sweeps_per_study = 1000
 
-pub fn add_routes(edit router: http.Router<Text>) {
+pub fn add_routes(edit router: http.Router<Bearer>) {
   // This has room for `max_points` at full precision, even if they're indented.
   router.with(http.Options { max_body: 10 << 20, cpu: 2s }, large => {
     large.change("POST /studies/:study_id/sweeps", upload)
