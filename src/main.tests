@@ -560,6 +560,29 @@ test "once a token has ended, every request that was waiting with it is refused"
   })
 }
 
+// A write holds one of the database's connections while it waits for its group's lock.
+test "another group doesn't wait for a whole class's uploads" {
+  with_server(() => {
+    (group, bo) = (add_group("Volta"), new_lead("bo"))
+    class = List.filled_by(80, i => add_member(group, "student {i}", "student").client)
+    (theirs, his) = (add_study(class[0]), add_study(bo))
+    began = Clock.monotonic()
+    (their_ends, his_end) = tasks.all(
+      () => tasks.map(class, student => {
+        expect upload(student, theirs, wave(0.1)).status() == 201
+        Clock.monotonic() - began
+      }),
+      () => {
+        wait(200ms)
+        expect upload(bo, his, wave(0.1)).status() == 201
+        Clock.monotonic() - began
+      },
+    )
+
+    expect their_ends.count(end => end < his_end) < class.size / 4
+  })
+}
+
 // ## The database's own rules
 // These send the statements that a faulty route might.
 
