@@ -22,8 +22,10 @@ SPEC.md leaves these open. Each has the answer that the program gives today.
 7. **Who may change what?** The archive's admin manages groups and members. A group's lead sets its
    threshold. Any member may add, correct or delete any of the group's studies and sweeps.
 8. **Must a group be unable to tell that another is busy?** No. All groups share the background
-   workers, so how long a study stays `pending` depends on the others' work. Nothing else of theirs
-   shows.
+   workers and the database's connections, so how long a study stays `pending` or a request takes
+   depends on the others' work. Groups take turns at the connections, but nothing limits how much
+   one sends or stores. A lead who sets the threshold over and over, in a group of 5,000 studies, can
+   keep another group's study pending for ten seconds or more. Nothing else of theirs shows.
 
 ## Rules that must always hold
 1. Nobody outside my group can see, count or change our studies. Apart from timing, nothing that

@@ -40,7 +40,10 @@ pub fn sign_in(request: http.SignInRequest, admin_token: keys.Key) -> auth.SignI
     return auth.by_proof_lookup_with_id(proof, _ => :found(admin, admin_rank), it => it.id)
   }
 
-  auth.by_hash_with_id(request.bearer(), find_member, it => it.id)
+  // Groups take turns at a busy server, or a large one would get a turn for each of its members.
+  auth
+    .by_hash_with_id(request.bearer(), find_member, it => it.id)
+    .limit_by_tenant(it => it.stored?.group_id else "")
 }
 
 fn find_member(take hash: [u8; 32]) -> auth.LookupResult<Bearer> {
