@@ -67,6 +67,12 @@ test failures {
   [1.0, 4.0, 9.0], [0.0, 0.0, 0.0]           => [:correlation, :peak_current_ratio]
 }
 
+// A line fits any two points, and these currents aren't in proportion to the roots of their rates.
+test "a scan rate that's written in two ways counts once" {
+  (typed, exported) = each((0.3, 0.1 + 0.2), (0.1, 0.10000000149011612), (0.1, 0.0999998))
+  expect failures([typed, exported, 0.9], [1.0, 1.0, 5.0]) == [:scan_rates]
+}
+
 test "a correlation that only equals the threshold fails" {
   sweeps = [reversible(1.0, 1.0), reversible(4.0, 2.2), reversible(9.0, 3.0)]
   correlation = judge(sweeps, usual, 0.0).line?.correlation else panic("there are three rates")
