@@ -112,13 +112,13 @@ pub fn failed_by(peaks: Peaks, conditions: Conditions) -> List<Test> {
   failed
 }
 
+// Each is over 0.01% faster than the one before, which is more than rounding can account for.
 spec fn any_three_differ(sweeps: [Measurement]) -> Bool {
   any a in sweeps {
     any b in sweeps {
       any c in sweeps {
-        a.scan_rate_v_per_s != b.scan_rate_v_per_s
-          and a.scan_rate_v_per_s != c.scan_rate_v_per_s
-          and b.scan_rate_v_per_s != c.scan_rate_v_per_s
+        a.scan_rate_v_per_s * 1.0001 < b.scan_rate_v_per_s
+          and b.scan_rate_v_per_s * 1.0001 < c.scan_rate_v_per_s
       }
     }
   }
