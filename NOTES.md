@@ -43,7 +43,8 @@ SPEC.md leaves these open. Each has the answer that the program gives today.
 - A potential that's repeated isn't a turn. The forward half ends with the last point before the
   potential moves back, and the reverse half has the rest. Indexes count from 0 over the whole sweep.
 - If two currents in a half are equally large, the earlier is the peak.
-- Repeats at one scan rate all go into the fit, but count as one scan rate.
+- Repeats at one scan rate all go into the fit, but count as one scan rate. So do rates within 0.01%
+  of each other, such as 0.1 and an instrument's 0.0999998.
 - So that rounding can't fail a sweep that's exactly at a reversible limit, the separation may pass
   its limits by about a nanovolt, and the ratio by 1e-9.
 - With fewer than three scan rates there's no fit, so `scan_rates` is listed and `correlation` isn't.

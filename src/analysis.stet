@@ -124,13 +124,15 @@ spec fn any_three_differ(sweeps: [Measurement]) -> Bool {
   }
 }
 
+// Rates that are closer than this are one rate, written with different rounding.
+const least_rate_step = 1.0001
+
 fn has_three_scan_rates(sweeps: [Measurement]) -> Bool {
   claim result == any_three_differ(sweeps)
 
-  first = sweeps.first()?.scan_rate_v_per_s else return false
-  second = sweeps.first_where(sweep => sweep.scan_rate_v_per_s != first)?.scan_rate_v_per_s
-    else return false
-  sweeps.any(sweep => sweep.scan_rate_v_per_s != first and sweep.scan_rate_v_per_s != second)
+  rates = sweeps.map(sweep => sweep.scan_rate_v_per_s)
+  (slowest, fastest) = (rates.min() else return false, rates.max() else return false)
+  rates.any(rate => slowest * least_rate_step < rate and rate * least_rate_step < fastest)
 }
 
 // The size of the forward peak's current, against the square root of the scan rate.

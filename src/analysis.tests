@@ -61,6 +61,9 @@ test failures {
   [4.0, 4.0, 9.0, 1.0], [2.0, 2.0, 3.0, 1.0] => []
   [], []                                     => [:scan_rates]
   [1.0, 4.0, 1.0, 4.0], [1.0, 2.0, 1.0, 2.0] => [:scan_rates]
+  [4.0, 1.0, 1.00009], [2.0, 1.0, 1.0]       => [:scan_rates]
+  [4.0, 1.0, 1.00011], [2.0, 1.0, 1.0]       => []
+  [4.0, 1.0, 3.9999], [2.0, 1.0, 2.0]        => [:scan_rates]
   [1.0, 4.0, 9.0], [3.0, 2.0, 1.0]           => [:correlation]
   [1.0, 4.0, 9.0], [2.0, 2.0, 2.0]           => [:correlation]
   [1.0, 4.0, 9.0], [1.0, 4.0, 9.0]           => [:correlation]  // as for an adsorbed compound

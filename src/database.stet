@@ -233,5 +233,20 @@ pub Migrations is db.Schema {
         """,
     ),
     db.step("validate_peaks", "alter table sweep validate constraint peaks_are_in_their_halves"),
+
+    // Scan rates that differed only by rounding used to count separately.
+    db.step(
+      "judge_close_scan_rates_again",
+      """
+        update study set status = 'pending', fit_due_at = now(), failed_tests = '[]',
+          diffusion_cm2_per_s = null, correlation = null, slope = null, intercept_a = null
+        where id in (
+          select study_id from (
+            select study_id, scan_rate_v_per_s as rate, lag(scan_rate_v_per_s)
+              over (partition by study_id order by scan_rate_v_per_s) as slower
+            from sweep) steps
+          where slower < rate and rate <= slower * 1.0001)
+        """,
+    ).ignorable(),
   ]
 }

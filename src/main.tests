@@ -417,6 +417,37 @@ test "a study that an earlier release failed at the ratio's very limit is judged
   })
 }
 
+test "a coefficient that an earlier release gave for two scan rates is withdrawn" {
+  inserts: [Sql] = [
+    "insert into research_group (name) values ('Volta')",
+    """
+      insert into study (group_id, compound, compound_key, solvent, solvent_key, date, electrons,
+        temperature_k)
+      select id, 'Fc', 'fc', 'DMF', 'dmf', '2027-01-07', 1, 298.15 from research_group
+      """,
+    """
+      insert into sweep (group_id, study_id, scan_rate_v_per_s, area_cm2, concentration_mmol_per_l,
+        potentials_v, currents_a, turn_index, peaks)
+      select group_id, id, rate, 0.07, 1, array[0, 0.28, 0.5, 0.22],
+        array[0, rate, 0.4 * rate, -0.72 * rate], 2, jsonb_build_object(
+          'forward', jsonb_build_object('index', 1, 'potential_v', 0.28, 'current_a', rate),
+          'reverse', jsonb_build_object('index', 3, 'potential_v', 0.22, 'current_a', -0.72 * rate),
+          'switching_current_a', 0.4 * rate)
+      from study, unnest(array[0.1, 0.10000000149, 0.4]) rate
+      """,
+    """
+      update study set status = 'reported', fit_due_at = null, diffusion_cm2_per_s = 1e-5,
+        correlation = 1, slope = 1, intercept_a = 0
+      """,
+  ]
+  test_db.run(main, database.Migrations.steps[..21], inserts: inserts, () => {
+    expect becomes_true(
+      1m,
+      () => test_db.rows("select failed_tests from study") == [[`["scan_rates"]`]],
+    )
+  })
+}
+
 // ## Races and faults
 
 test "a result is right after uploads, a deletion and a new threshold race with the jobs" {
