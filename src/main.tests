@@ -849,6 +849,16 @@ test "members search and sort by compound, solvent, date and result" {
   })
 }
 
+test "a space at the end of a search's text counts" {
+  with_server(() => {
+    ann = new_lead("ann")
+    _ = add_study(ann, "methyl viologen", "50% ethanol")
+    _ = add_study(ann, "methylene blue", "methanol")
+    expect found(ann, `compound starts_with "methyl "`) == "methyl viologen"
+    expect found(ann, `solvent contains " ethanol"`) == "methyl viologen"
+  })
+}
+
 test "a search follows a corrected name, and refuses what it can't understand" {
   with_server(() => {
     ann = new_lead("ann")
