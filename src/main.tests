@@ -3,6 +3,7 @@ import json
 import keys { FakeKeys }
 import sql
 import tasks
+import unicode
 import uuid
 import server/access_test { Customer }
 import server/db { Schema }
@@ -856,6 +857,38 @@ test "a space at the end of a search's text counts" {
     _ = add_study(ann, "methylene blue", "methanol")
     expect found(ann, `compound starts_with "methyl "`) == "methyl viologen"
     expect found(ann, `solvent contains " ethanol"`) == "methyl viologen"
+  })
+}
+
+// Every text of up to three of these characters.
+fn short_texts() -> List<Text> {
+  parts: List<Text> = ["", "a", "É", " "]
+  Set.of(parts.flat_map(a => parts.flat_map(b => parts.map(c => a + b + c)))).keys()
+}
+
+test "a search for any short text finds the names that a plain comparison does" {
+  with_server(() => {
+    ann = new_lead("ann")
+    names: List<Text> = [" A ", "a A", "a é", "aé", "É", "é A", "éa"]  // in the order of their keys
+    for name in names { _ = add_study(ann, name) }
+    for text in short_texts() {
+      (quoted, part) = (json.quote(text), unicode.lower(text))
+      for comparison in ["contains", "starts_with", "=", "in"] {
+        expected = names.filter(name => {
+          whole = unicode.lower(name.trim())
+          match comparison {
+            "contains" => whole.contains(part)
+            "starts_with" => whole.starts_with(part)
+            else => whole == part.trim()
+          }
+        })
+
+        // The comparison is nested, as a longer filter's would be.
+        value = if comparison == "in" { "({quoted})" } else { copy quoted }
+        expect found(ann, "not (false or not compound {comparison} {value})", "compound")
+          == expected.join(", ")
+      }
+    }
   })
 }
 
