@@ -61,8 +61,10 @@ SPEC.md leaves these open. Each has the answer that the program gives today.
 - A number outside its range gets a 400 that gives the range. Potentials are within ±100 V, currents
   within ±1,000 A, electrons 1 to 20 and temperatures 1 to 3,000 K. Scan rates, areas and
   concentrations are above zero, and a threshold is at least 0 and less than 1.
-- Searches ignore the case of compounds and solvents. The newest date comes first unless a sort is
-  given, and studies that lack the value that's sorted by always come last.
+- Searches ignore the case of compounds and solvents, and spaces at the ends of a whole name. Spaces
+  count in a part of one, so `contains " ethanol"` doesn't find methanol.
+- The newest date comes first unless a sort is given, and studies that lack the value that's sorted
+  by always come last.
 - Another group's study gets 404, as if it didn't exist. The admin is in no group and is shown no
   studies, but can issue a token for any group.
 - A token belongs to one member of one group. Replacing it, or removing the member, ends it, even for

@@ -14,11 +14,13 @@ pub fn add_routes(edit router: http.Router<Bearer>) { router.query("GET /studies
 data Search is http.Query { filter: Text = "", sort: Text = "" }
 
 fn search(me: Member, edit tx: Tx, wanted: Search, paging: owned.Wanted<100>) -> Page<Study> {
-  filter = if wanted.filter.is_blank() {
+  var filter = if wanted.filter.is_blank() {
     filters.everything()
   } else {
     filters.parse(wanted.filter)
   }
+
+  prepare(edit filter)
 
   var sort = filters.parse_sort(if wanted.sort.is_blank() { "-date" } else { wanted.sort })
 
@@ -53,6 +55,29 @@ fn searchable_studies(me: Member) -> db_query.Table {
   )
 }
 
+// Spaces at the ends of a whole name are ignored, as they are in a saved one. In a part of a name
+// they count, so that " ethanol" doesn't find methanol.
+fn prepare(edit filter: filters.Filter) {
+  match edit filter {
+    :all_of(parts) | :any_of(parts) | :none_of(parts) => for edit part in parts {
+      prepare(edit part)
+    }
+    :compare(_, :contains | :starts_with | :like, _) => {}
+    :compare(left, _, right) => {
+      if edit left is :value(value) { trim(edit value) }
+      if edit right is :value(value) { trim(edit value) }
+    }
+    :one_of(_, values) => for edit value in values { trim(edit value) }
+    :is_null(_) | :exists(_, _) => {}
+  }
+}
+
+fn trim(edit value: filters.Value) {
+  if value is :text(text) { value = :text(unicode.trim(text)) }
+}
+
+// The bars keep `unicode.name_key` from trimming the text.
 fn name_key(value: filters.Value) -> filters.Value {
-  if value is :text(name) { :text(unicode.name_key(name)) } else { value }
+  :text(text) = value else return value
+  :text(unicode.name_key("|{text}|").trim_prefix("|").trim_suffix("|"))
 }
