@@ -892,6 +892,14 @@ test "a search for any short text finds the names that a plain comparison does" 
   })
 }
 
+test "a search for studies whose failed tests equal a test's name is refused" {
+  with_server(() => {
+    ann = new_lead("ann")
+    expect has_failed(settled(ann, add_study(ann)), ["scan_rates"])
+    expect ann.get(search_path(`failed_tests = "scan_rates"`, "")).status() == 400
+  })
+}
+
 test "a search follows a corrected name, and refuses what it can't understand" {
   with_server(() => {
     ann = new_lead("ann")
