@@ -900,6 +900,40 @@ test "a search for studies whose failed tests equal a test's name is refused" {
   })
 }
 
+// This goes by the fields that a study shows, so it covers any that's added later.
+test "a search by any value that a study shows either finds it or is refused" {
+  with_server(() => {
+    ann = new_lead("ann")
+    _ = (add_study(ann, "empty"), add_judged_study(ann, "reported", "2027-01-10", 1.0))
+    for study in json.parse(ann.get("/studies").body).at("items").items() {
+      name = study.at("compound").text()
+      this = "compound = {json.quote(name)}"
+      for entry in study.entries() {
+        (field, value) = (entry.name, entry.value)
+        if value.as_list() is some(items) {
+          for item in items {
+            expect found(ann, "{this} and {field} contains {item.json()}") == name
+            for wrong in [
+              "{field} = {item.json()}",
+              "{field} != {item.json()}",
+              "{field} in ({item.json()})",
+              "{field} starts_with {item.json()}",
+              "{item.json()} = {field}",
+              "{field} = null",
+            ] {
+              expect ann.get(search_path("{this} and {wrong}", "")).status() == 400
+            }
+          }
+        } else {
+          written = if field == "date" { value.text() } else { value.json() }
+          expect found(ann, "{this} and {field} = {written}") == name
+          expect found(ann, "{this} and {field} != {written}") == ""
+        }
+      }
+    }
+  })
+}
+
 test "a search follows a corrected name, and refuses what it can't understand" {
   with_server(() => {
     ann = new_lead("ann")
