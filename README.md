@@ -59,8 +59,9 @@ Each sweep's `peaks` has its two peaks, their separation and ratio, and the test
 
 **A search** can use any field of a study. A filter has `=`, `!=`, `<`, `<=`, `>`, `>=`, `in (…)`,
 `contains`, `starts_with`, `and`, `or` and `not`, as in `compound contains "ferro" and date >=
-2027-01-01`, `diffusion_cm2_per_s > 1e-5` or `failed_tests contains "correlation"`. A sort is a list
-such as `solvent,-date`, where a minus sign means descending.
+2027-01-01`, `diffusion_cm2_per_s > 1e-5` or `failed_tests contains "correlation"`. That list can
+only be searched with `contains`. A sort is a list such as `solvent,-date`, where a minus sign means
+descending.
 
 ## What's proved and what's tested
 **Proved, for every input.** These proofs are about the calculations. They don't see the database.

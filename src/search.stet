@@ -1,4 +1,5 @@
 // Searching and sorting a group's studies, by conditions that the member writes.
+import error
 import filters
 import unicode
 import server/db { Page, Tx }
@@ -62,13 +63,26 @@ fn prepare(edit filter: filters.Filter) {
     :all_of(parts) | :any_of(parts) | :none_of(parts) => for edit part in parts {
       prepare(edit part)
     }
-    :compare(_, :contains | :starts_with | :like, _) => {}
-    :compare(left, _, right) => {
+    :compare(_, :contains, _) | :exists(_, _) => {}
+    :compare(left, comparison, right) => {
+      refuse_list(left)
+      refuse_list(right)
+      if comparison is :starts_with | :like { return }
       if edit left is :value(value) { trim(edit value) }
       if edit right is :value(value) { trim(edit value) }
     }
-    :one_of(_, values) => for edit value in values { trim(edit value) }
-    :is_null(_) | :exists(_, _) => {}
+    :one_of(operand, values) => {
+      refuse_list(operand)
+      for edit value in values { trim(edit value) }
+    }
+    :is_null(operand) => refuse_list(operand)
+  }
+}
+
+// The failed tests are saved as JSON, and comparing that whole text would quietly find nothing.
+fn refuse_list(operand: filters.Operand) {
+  if operand is :field(name) and name.text == "failed_tests" {
+    fail error.bad_request(`failed_tests is a list, so write failed_tests contains "correlation"`)
   }
 }
 
