@@ -274,6 +274,24 @@ test "a study is judged again when its conditions change, but not when it's rena
   })
 }
 
+test "a retried correction is saved once, and doesn't show a coefficient that's been withdrawn" {
+  with_server(() => {
+    ann = new_lead("ann")
+    (study, retrying) = (add_scattered_study(ann), ann.with_header("idempotency-key", "k"))
+    _ = settled(ann, study)
+    expect has_coefficient(retrying.patch(study, `{"solvent":"DMF"}`), 2.4e-5)
+
+    expect ann.patch(study, `{"solvent":"water","electrons":2}`).status() == 200
+    expect has_failed(settled(ann, study), ["peak_separation"])
+    retried = retrying.patch(study, `{"solvent":"DMF"}`)
+    expect has_failed(retried, ["peak_separation"])
+    expect retried.text_at("solvent") == "water"
+
+    expect ann.delete(study).status() == 204
+    expect retrying.patch(study, `{"solvent":"DMF"}`).text_at("code") == "already_done"
+  })
+}
+
 // The roots of the rates are 1, 2 and 3, and the forward peaks are 31, 49 and 71 µA. By hand, the
 // line is 20 µA × √v + 10⅓ µA. The reverse peaks would give another, since the ratios differ.
 test "a study shows the line through its forward peaks, and the coefficient for its setup" {
