@@ -36,8 +36,9 @@ answers to. Several copies can share a database. This adds a group, a member and
 
 ## Routes
 Each takes a bearer token, apart from `GET /healthz`. A list returns `items`, up to `limit` of them
-(at most 100), and a `next` to pass as `after`. An upload that repeats an `Idempotency-Key` header
-is saved once.
+(at most 100), and a `next` to pass as `after`. A member's write that repeats an `Idempotency-Key`
+header within a day is saved once. A repeated correction shows the study as it is now, and any other
+repeat gets its first reply.
 
 | Route | Who | Body or query |
 |-|-|-|

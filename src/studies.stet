@@ -18,8 +18,10 @@ import ./reversibility { Conditions, Electrons, Kelvins }
 pub fn add_routes(edit router: http.Router<Bearer>) {
   router.change("POST /studies", add_study)
   router.query("GET /studies/:id", show_study)
-  router.change("PATCH /studies/:id", correct_study)
   router.change("DELETE /studies/:id", delete_study)
+
+  // A retry isn't sent the first reply, whose result may have been withdrawn since.
+  router.change_then("PATCH /studies/:id", correct_study, show_corrected)
 }
 
 pub data Study is Row {
@@ -84,7 +86,12 @@ fn show_study(me: Member, edit tx: Tx, id: Id<Studies>) -> Study { find(edit tx,
 
 data Editable is Row { id: Id<Studies>, saved: Saved }
 
-fn correct_study(me: Member, edit tx: Tx, id: Id<Studies>, patch: http.Patch<Details>) -> Study {
+fn correct_study(
+  me: Member,
+  edit tx: Tx,
+  id: Id<Studies>,
+  patch: http.Patch<Details>,
+) -> http.Noted<(), Id<Studies>> {
   studies = access.studies(me.group)
   editable = error.found(tx.find<Editable>(studies, id))
   before = editable.saved.details
@@ -94,7 +101,11 @@ fn correct_study(me: Member, edit tx: Tx, id: Id<Studies>, patch: http.Patch<Det
     fitting.start_over(edit tx, access.study(me.group, id))
   }
 
-  find(edit tx, me, id)
+  http.Noted { note: (), reply: id }
+}
+
+fn show_corrected(me: Member, edit tx: Tx, id: Id<Studies>) -> Study? {
+  tx.find<Study>(access.studies(me.group), id)
 }
 
 // Its sweeps go with it.
