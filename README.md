@@ -70,11 +70,12 @@ descending.
 - Each peak is a point inside its half, and the earliest whose current is the largest there in size.
 - A sweep passes the separation and ratio tests if it's within NOTES.md's limits, ends included. It
   fails if it's more than 2 nV or 2e-9 outside them.
-- Judging a study gives a coefficient exactly when it has three different scan rates, the fit's
-  correlation is above the threshold, and every sweep passes the separation and ratio tests.
-  Otherwise it names exactly the tests that failed.
+- Judging a study gives a coefficient exactly when it has three scan rates that are over 0.01% apart,
+  the fit's correlation is above the threshold, and every sweep passes the separation and ratio
+  tests. Otherwise it names exactly the tests that failed.
 - The points that are fitted are the sizes of all the sweeps' forward peaks, against the square roots
-  of their scan rates. That the line is their least-squares line is only tested.
+  of their scan rates. That the line and the correlation are right for those points is only tested,
+  and rounding decides a correlation that equals the threshold on paper.
 - Put back in the Randles–Ševčík equation, a coefficient gives that line's slope to 12 digits. This
   leaves out slopes that stand for a coefficient under 1e-40 or over 1e30 cm²/s.
 - A study never gets a coefficient from a falling line, or unless each sweep's two peaks have
@@ -84,14 +85,16 @@ descending.
 It's also proved that a background job asks for its group's lock when it's admitted.
 
 **Checked by the database at each commit,** whichever route or job made the change:
-- A study that has a coefficient has three scan rates, a correlation above its group's threshold,
-  and every sweep within the reversible limits, give or take 10 nV and 1e-8.
-- Adding, deleting or changing a sweep, or changing the electrons, the temperature or the threshold,
-  leaves each study that it affects pending, with no result, and due to be judged again.
+- A study that has a coefficient has three unequal scan rates, a correlation above its group's
+  threshold, and every sweep within the reversible limits, give or take 10 nV and 1e-8.
+- Adding or deleting a sweep, changing its scan rate, setup or peaks, or changing the electrons, the
+  temperature or the threshold, leaves each study that it affects pending, with no result, and due to
+  be judged again.
 - A study's sweeps have one area and one concentration.
 - Each saved peak has the index and the current of a point in its own half of that sweep.
 
-The database doesn't work out the fit or the coefficient again.
+The database doesn't work out the fit or the coefficient again, and doesn't withdraw a result if a
+sweep's points are edited by hand.
 
 **Checked by the compiler:** a statement only gets a table from src/access.stet, and no code may use
 the library's opt-outs, such as reading another group's rows, apart from the job that finds due
@@ -105,6 +108,8 @@ studies. That the rows which src/access.stet gives are the caller's is only test
 - That groups are kept apart. Every member's route is tried on another group's ids. A member's
   replies are also compared byte for byte with and without another group's data, on every route and
   on chosen searches, pages and refusals. Timing isn't compared, and isn't hidden (NOTES.md).
+- That a token which has ended is refused on every member's route, even if its request was already
+  waiting, and that a busy group doesn't keep another waiting for its whole queue.
 - That results stay current and uploads get analyzed through races, crashes and database outages,
   and that members' generated requests get no 500.
 - That two copies of the built server handle the largest sweep and the largest study.
