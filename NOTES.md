@@ -1,46 +1,15 @@
 # Notes
 
 ## Open questions
-SPEC.md leaves these open. Each has the answer that the program gives today.
+The ticket answers these, and each gives what the program does until it's mended.
 
-1. **What are the reversible limits?** The peaks are 50/n to 80/n mV apart at 298.15 K, for n
-   electrons, and both ends scale with the absolute temperature. The peak current ratio is 0.9 to
-   1.1. The ends count as within. Every group has the same limits, and only the correlation
-   threshold is its own. A cell with much uncompensated resistance will fail on its separation.
-   The separation has no sign, so a return peak on the wrong side of the forward one passes too.
-2. **Is the "largest current" signed?** No, it's the largest in size, so that a reduction peak is
-   found and either sign convention works. No background is subtracted, so a solvent wall that's
-   higher than the wave is taken for the peak. So is the forward wave's tail just after the turn, if
-   it's larger than the return peak. That sweep fails the ratio test, and usually the separation too.
-   **So an ideal reversible couple fails if it's turned back 90 mV or less past its peak** (for one
-   electron). The return peak could instead be the largest current of the opposite sign, but it then
-   wouldn't always be the largest current in its half, as SPEC.md asks.
-3. **How is the peak current ratio measured?** Measured from zero, even an ideal reversible sweep
-   has a ratio near 0.75, since the return peak stands on the forward wave's tail. So it has
-   Nicholson's correction: −reverse/forward + 0.485 × switching/forward + 0.086.
-4. **Which peak is fitted?** The forward one, whose baseline is zero. The line has a free intercept,
-   and the correlation is Pearson's r, not r². **So charging current raises the coefficient with no
-   warning.** For 1 mM at 0.07 cm² and 0.05 to 0.5 V/s, 3 µF adds 6% and 10 µF adds 22%. A baseline
-   taken from the start of each sweep would remove that.
-5. **May a study's sweeps differ in area or concentration?** No, since their currents wouldn't lie
-   on one line. A sweep that differs from those already there is refused.
-6. **Does a new threshold apply to old studies?** Yes, they're all judged again.
-7. **Who may change what?** The archive's admin manages groups and members. A group's lead sets its
-   threshold. Any member may add, correct or delete any of the group's studies and sweeps, and a
-   deletion can't be undone. The admin can issue a token for any group, and so can see its studies.
-8. **Must a group be unable to tell that another is busy?** No. All groups share the background
-   workers and the database's connections, so how long a study stays `pending` or a request takes
-   depends on the others' work. Groups take turns at the connections, but nothing limits how much
-   one sends or stores. A lead who sets the threshold over and over, in a group of 5,000 studies, can
-   keep another group's study pending for about ten seconds. Nothing else of theirs shows.
-9. **How far apart must the three scan rates be?** Each is over 0.01% faster than the last, which
-   only rules out rounding. So 0.1, 0.101 and 0.4 V/s count as three, though almost any rising
-   currents fit them. At 0.05, 0.1 and 0.2 V/s, even currents that are in proportion to the rate
-   itself have a correlation of 0.996, and pass at the starting threshold. The rule could ask for
-   more rates, or wider steps.
-10. **Is a result refused if it can't be real?** No, only SPEC.md's tests are made. Currents that
-    are sent in microamperes give 2.4e7 cm²/s for ferrocene, and sweeps whose peaks are a volt
-    apart, or that mix oxidations with reductions, are fitted together.
+1. **Has the separation a sign?** No, so a return peak on the wrong side of the forward one passes.
+2. **Are different couples told apart?** No. Sweeps whose peaks are a volt apart, or that mix
+   oxidations with reductions, are fitted together.
+3. **How far apart must the three scan rates be?** Each is over 0.01% faster than the last, so 0.1,
+   0.101 and 0.4 V/s count as three.
+4. **Is a result refused if it can't be real?** No. Currents that are sent in microamperes give
+   2.4e7 cm²/s for ferrocene.
 
 ## Rules that must always hold
 1. Nobody outside my group can see, count or change our studies. Apart from timing, nothing that
@@ -58,7 +27,17 @@ SPEC.md leaves these open. Each has the answer that the program gives today.
 - A potential that's repeated isn't a turn, but any step back is, however small. The forward half
   ends with the last point before the potential moves back, and the reverse half has the rest.
   Indexes count from 0 over the whole sweep.
+- A peak is the largest current in size, with no background taken off, so either sign convention
+  works. A solvent wall that's higher than the wave is taken for the peak, and so is the forward
+  wave's tail just after the turn, if it's larger than the return peak.
 - If two currents in a half are equally large, the earlier is the peak.
+- The reversible limits are the same for every group, and include their ends. The peaks are 50/n to
+  80/n mV apart at 298.15 K, for n electrons, and both ends scale with the absolute temperature. The
+  peak current ratio is 0.9 to 1.1.
+- The ratio has Nicholson's correction, since the return peak stands on the forward wave's tail:
+  −reverse/forward + 0.485 × switching/forward + 0.086.
+- The forward peak is the one that's fitted, measured from zero. The line has a free intercept, and
+  the correlation is Pearson's r, not r². Rounding may decide one that equals the threshold.
 - Repeats at one scan rate all go into the fit, but count as one scan rate, even if they're rounded
   differently, as 0.1 and an instrument's 0.0999998 are.
 - So that rounding can't fail a sweep that's exactly at a reversible limit, the separation may pass
@@ -68,7 +47,8 @@ SPEC.md leaves these open. Each has the answer that the program gives today.
 - If every peak current is the same, there's no correlation, and that test fails. If a forward peak
   is under 1e-18 A, there's no ratio, and that test fails.
 - Adding or deleting a sweep, changing a study's electrons or temperature, or setting the threshold
-  makes the study `pending` at once, with no coefficient, until it has been judged again.
+  makes the study `pending` at once, with no coefficient, until it has been judged again. A new
+  threshold applies to all of the group's studies.
 - A sweep can't be edited. Delete it and upload it again. Deleting a study deletes its sweeps.
 - A sweep that doesn't turn back once gets 422 `not_one_turn`. One with another area or
   concentration gets 409 `different_setup`.
@@ -81,6 +61,11 @@ SPEC.md leaves these open. Each has the answer that the program gives today.
   count in a part of one, so `contains " ethanol"` doesn't find methanol.
 - The newest date comes first unless a sort is given, and studies that lack the value that's sorted
   by always come last.
+- The archive's admin manages groups and members, and can issue a token for any group. A group's
+  lead sets its threshold. Any member may add, correct or delete any of the group's studies and
+  sweeps, and a deletion can't be undone.
+- Timing may show that another group is busy, since all groups share the background workers and take
+  turns at the database's connections. There are no quotas on what a group sends or stores.
 - Another group's study gets 404, as if it didn't exist. The admin is in no group and is shown no
   studies.
 - A token belongs to one member of one group. Replacing it, or removing the member, ends it, even for

@@ -6,6 +6,15 @@ diffusion coefficient by the Randles–Ševčík equation. It reports one only i
 every sweep is reversible, and otherwise says which tests failed. NOTES.md has the limits of
 reversibility, and the other choices that SPEC.md left open.
 
+## Recording sweeps
+- **Sweep at least 150/n mV past the forward peak before you turn back,** for n electrons at room
+  temperature. A peak is the largest current in its half, so after an early turn the forward wave's
+  tail is taken for the return peak. Even an ideal couple fails if it's turned back 90/n mV or less
+  past its peak. But stop short of the solvent wall, or that's taken for the forward peak.
+- **Charging current raises the coefficient, with no warning,** since no background is taken off.
+  For 1 mM at 0.07 cm² and 0.05 to 0.5 V/s, 3 µF adds 6% and 10 µF adds 22%. Subtract a blank sweep
+  before you upload.
+
 ## Running it
 Build it with `stet build`. It needs Postgres 14 or later, and creates its own tables.
 

@@ -83,6 +83,15 @@ test "a simulated reversible couple has the textbook's separation, and a ratio o
   expect has_reversible_ratio(peaks)
 }
 
+// The forward peak is 1.109 RT/nF beyond the couple's potential, and RT/F is 25.69 mV.
+test "an ideal couple passes if it's swept as far past its peak as README.md says" {
+  (past_peak_mv, passes) = each((90.0, false), (150.0, true), (400.0, true))
+  electrons = each(1, 2)
+  peaks = Cell { electrons, turn_at: 1.109 + past_peak_mv / 25.69 }.sweep(0.1).peaks()
+  conditions = Conditions { electrons, temperature_k: 298.15 }
+  expect (has_reversible_separation(peaks, conditions) and has_reversible_ratio(peaks)) == passes
+}
+
 test "a product that reacts away fails the ratio, unless the sweep outruns it" {
   cell = Cell { decay_per_s: 0.2 }
   expect not has_reversible_ratio(cell.sweep(each(0.001, 0.1)).peaks())

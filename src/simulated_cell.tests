@@ -10,25 +10,27 @@ pub data Cell {
   temperature_k: F64 = 298.15,
   is_reduction: Bool = false,
   decay_per_s: F64 = 0.0,  // how fast the product reacts away
+  turn_at: F64 = 12.0,     // how far beyond the couple's potential it turns back, in RT/nF
 }
 
 const steps_each_way = 600
 const boxes = 140
 const mixing = 0.4  // D·dt/dx², which has to be under 0.5
 
-// Sweeps from 12 RT/nF before the couple's potential, which is 0.25 V, to as far beyond, and back.
+// Sweeps from 12 RT/nF before the couple's potential, which is 0.25 V, to `turn_at`, and back.
 pub fn Cell.sweep(self, scan_rate_v_per_s: F64) -> Voltammogram {
   charge = F64(@electrons) * 96485.33
   thermal_v = 8.31446 * @temperature_k / charge
   sign = if @is_reduction { -1.0 } else { 1.0 }
-  dt = 24.0 * thermal_v / F64(steps_each_way) / scan_rate_v_per_s
+  span = 12.0 + @turn_at
+  dt = span * thermal_v / F64(steps_each_way) / scan_rate_v_per_s
   dx = (@diffusion_cm2_per_s * dt / mixing).sqrt()
   amperes = sign * charge * @area_cm2 * @diffusion_cm2_per_s * @concentration_mmol_per_l * 1e-6
 
   var reactant = List.filled(boxes, 1.0), product = List.filled(boxes, 0.0)
   var potentials = List<Volts>(), currents = List<Amperes>()
   for step in 0..=2 * steps_each_way {
-    drive = 12.0 - 24.0 * F64((step - steps_each_way).abs()) / F64(steps_each_way)
+    drive = @turn_at - span * F64((step - steps_each_way).abs()) / F64(steps_each_way)
     diffuse(edit reactant, 1.0)
     diffuse(edit product, (-@decay_per_s * dt).exp())
 
