@@ -60,6 +60,27 @@ pub fn shaped_wave(scan_rate_v_per_s: F64, separation_mv: F64, ratio: F64) -> Sw
   sweep
 }
 
+// A reversible wave whose forward peak is `k` times 29 µA.
+pub fn base_sweep(k: F64, scan_rate_v_per_s: F64) -> Sweep {
+  Sweep {
+    scan_rate_v_per_s,
+    points: [(0.0, 0.0), (0.28, k * 29e-6), (0.5, k * 12e-6), (0.22, k * -21e-6), (0.0, 0.0)],
+  }
+}
+
+// These are reported as 2.378e-5 cm²/s.
+pub fn base_sweeps() -> List<Sweep> {
+  [base_sweep(1.0, 0.1), base_sweep(2.0, 0.4), base_sweep(3.0, 0.9)]
+}
+
+pub fn Sweep.with_potentials(self, change: fn(F64) -> F64) -> Sweep {
+  Sweep { ..self, points: @points.map(((potential, current)) => (change(potential), current)) }
+}
+
+pub fn Sweep.with_currents(self, change: fn(F64) -> F64) -> Sweep {
+  Sweep { ..self, points: @points.map(((potential, current)) => (potential, change(current))) }
+}
+
 pub fn upload(by: TestClient, study: Str, sweep: Sweep) -> Reply {
   by.post("{study}/sweeps", json.encode(sweep))
 }
@@ -67,6 +88,13 @@ pub fn upload(by: TestClient, study: Str, sweep: Sweep) -> Reply {
 // Returns the sweep's path.
 pub fn add_sweep(by: TestClient, study: Str, sweep: Sweep) -> Text {
   "{study}/sweeps/{upload(by, study, sweep).text_at("id")}"
+}
+
+// Returns the study's path.
+pub fn add_study_of(by: TestClient, sweeps: [Sweep], compound: Str = "ferrocene") -> Text {
+  study = add_study(by, compound)
+  for sweep in sweeps { _ = add_sweep(by, study, sweep) }
+  study
 }
 
 // Waits for the study's result.

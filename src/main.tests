@@ -15,8 +15,9 @@ import server/scenarios {
 import server/test_db
 import server/two_worlds
 import ./clients {
-  Sweep, add_group, add_member, add_study, add_sweep, admin, admin_token, has_coefficient,
-  has_failed, is_near, is_pending, new_lead, settled, shaped_wave, upload, wave, with_token,
+  Sweep, add_group, add_member, add_study, add_study_of, add_sweep, admin, admin_token, base_sweeps,
+  has_coefficient, has_failed, is_near, is_pending, new_lead, settled, shaped_wave, upload, wave,
+  with_token,
 }
 
 with scenarios
@@ -464,6 +465,37 @@ test "a coefficient that an earlier release gave for two scan rates is withdrawn
       1m,
       () => test_db.rows("select failed_tests from study") == [[`["scan_rates"]`]],
     )
+  })
+}
+
+// ## Coefficients that the sweeps don't support
+
+// Returns a field of each sweep's peaks, from the slowest sweep to the fastest.
+fn peak_fields(by: TestClient, study: Str, field: Str) -> List<Text> {
+  listed = by.get("{study}/sweeps")
+  List.filled_by(listed.int_at("items.size"), i => listed.json_at("items.{i}.peaks.{field}"))
+}
+
+test "a return peak on the wrong side fails, whichever way the sweep sets off" {
+  with_server(() => {
+    ann = new_lead("ann")
+    for sign in [1.0, -1.0] {
+      sweeps = base_sweeps()
+        .map(sweep => sweep.with_potentials(e => sign * e).with_currents(i => sign * i))
+      right = add_study_of(ann, sweeps)
+      expect has_coefficient(settled(ann, right), 2.378e-5)
+      expect peak_fields(ann, right, "separation_mv") == ["60", "60", "60"]
+
+      wrong = add_study_of(ann, sweeps.map(sweep => sweep.with_potentials(e => if e.abs() == 0.22 {
+        sign * 0.34
+      } else {
+        e
+      })))
+
+      expect has_failed(settled(ann, wrong), ["peak_separation"])
+      expect peak_fields(ann, wrong, "separation_mv") == ["-60", "-60", "-60"]
+      expect peak_fields(ann, wrong, "failed_tests") == List.filled(3, `["peak_separation"]`)
+    }
   })
 }
 
