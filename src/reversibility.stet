@@ -1,6 +1,6 @@
 // Whether one sweep's peaks are those of a reversible couple.
 import sql { Row }
-import ./voltammogram { Peaks }
+import ./voltammogram { Peaks, Voltammogram }
 
 pub type Electrons = Int where 1 <= it <= 20
 pub type Kelvins = F64 where 1.0 <= it <= 3000.0, "must be from 1 to 3000 kelvins"
@@ -39,6 +39,16 @@ pub fn has_reversible_separation(peaks: Peaks, conditions: Conditions) -> Bool {
 
   scale = conditions.temperature_k / room_temperature_k / F64(conditions.electrons)
   50.0 * scale - separation_slack_mv <= separation_mv(peaks) <= 80.0 * scale + separation_slack_mv
+}
+
+// A sweep only passes if its return peak is on the side of the forward one that it started from.
+pub proof fn return_peak_is_on_the_starting_side(sweep: Voltammogram, conditions: Conditions) {
+  spec peaks = sweep.peaks()
+  spec turn_v = sweep.potentials[sweep.turn]
+  claim if has_reversible_separation(peaks, conditions) {
+    peaks.reverse.potential_v < peaks.forward.potential_v and sweep.potentials[0] < turn_v
+      or peaks.reverse.potential_v > peaks.forward.potential_v and sweep.potentials[0] > turn_v
+  }
 }
 
 // ## Peak current ratio
