@@ -3,12 +3,11 @@
 ## Open questions
 The ticket answers these, and each gives what the program does until it's mended.
 
-1. **Has the separation a sign?** No, so a return peak on the wrong side of the forward one passes.
-2. **Are different couples told apart?** No. Sweeps whose peaks are a volt apart, or that mix
+1. **Are different couples told apart?** No. Sweeps whose peaks are a volt apart, or that mix
    oxidations with reductions, are fitted together.
-3. **How far apart must the three scan rates be?** Each is over 0.01% faster than the last, so 0.1,
+2. **How far apart must the three scan rates be?** Each is over 0.01% faster than the last, so 0.1,
    0.101 and 0.4 V/s count as three.
-4. **Is a result refused if it can't be real?** No. Currents that are sent in microamperes give
+3. **Is a result refused if it can't be real?** No. Currents that are sent in microamperes give
    2.4e7 cm²/s for ferrocene.
 
 ## Rules that must always hold
@@ -34,6 +33,8 @@ The ticket answers these, and each gives what the program does until it's mended
 - The reversible limits are the same for every group, and include their ends. The peaks are 50/n to
   80/n mV apart at 298.15 K, for n electrons, and both ends scale with the absolute temperature. The
   peak current ratio is 0.9 to 1.1.
+- The separation is measured from the forward peak back toward the sweep's starting side. For a
+  return peak on the other side, `separation_mv` is negative, and the sweep fails.
 - The ratio has Nicholson's correction, since the return peak stands on the forward wave's tail:
   −reverse/forward + 0.485 × switching/forward + 0.086.
 - The forward peak is the one that's fitted, measured from zero. The line has a free intercept, and

@@ -185,6 +185,7 @@ Sweeps is tables.OfTenant {
     "potentials_v",
     "currents_a",
     "turn_index",
+    "sets_off",
   ]
 }
 

@@ -2,7 +2,7 @@
 import json { Json }
 import ./line_fit { Line }
 import ./reversibility { Conditions, Kelvins, has_reversible_ratio, has_reversible_separation }
-import ./voltammogram { Peaks }
+import ./voltammogram { Direction, Peaks }
 
 part proofs/analysis
 
@@ -20,6 +20,7 @@ pub data Measurement {
   scan_rate_v_per_s: ScanRate,
   area_cm2: Area,
   concentration_mmol_per_l: Concentration,
+  sets_off: Direction,
   peaks: Peaks,
 }
 
@@ -42,7 +43,10 @@ pub fn judge(sweeps: [Measurement], conditions: Conditions, threshold: Threshold
 
   spec has_three = any_three_differ(sweeps)
   spec is_linear = result.line is some(line) and line.correlation > threshold
-  spec are_separated = every sweep in sweeps { has_reversible_separation(sweep.peaks, conditions) }
+  spec are_separated = every sweep in sweeps {
+    has_reversible_separation(sweep.peaks, sweep.sets_off, conditions)
+  }
+
   spec are_balanced = every sweep in sweeps { has_reversible_ratio(sweep.peaks) }
 
   claim never panics
@@ -84,7 +88,7 @@ pub fn judge(sweeps: [Measurement], conditions: Conditions, threshold: Threshold
     failed_tests.push(:scan_rates)
   }
 
-  if not sweeps.all(sweep => has_reversible_separation(sweep.peaks, conditions)) {
+  if not sweeps.all(sweep => has_reversible_separation(sweep.peaks, sweep.sets_off, conditions)) {
     failed_tests.push(:peak_separation)
   }
 
@@ -102,12 +106,12 @@ pub fn judge(sweeps: [Measurement], conditions: Conditions, threshold: Threshold
 }
 
 // Returns the tests of reversibility that one sweep fails.
-pub fn failed_by(peaks: Peaks, conditions: Conditions) -> List<Test> {
-  claim result.has(:peak_separation) == not has_reversible_separation(peaks, conditions)
+pub fn failed_by(peaks: Peaks, sets_off: Direction, conditions: Conditions) -> List<Test> {
+  claim result.has(:peak_separation) == not has_reversible_separation(peaks, sets_off, conditions)
   claim result.has(:peak_current_ratio) == not has_reversible_ratio(peaks)
 
   var failed = List<Test>()
-  if not has_reversible_separation(peaks, conditions) { failed.push(:peak_separation) }
+  if not has_reversible_separation(peaks, sets_off, conditions) { failed.push(:peak_separation) }
   if not has_reversible_ratio(peaks) { failed.push(:peak_current_ratio) }
   failed
 }

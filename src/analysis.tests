@@ -4,11 +4,15 @@ import ./voltammogram { Amperes, Peak }
 const usual = Conditions { electrons: 1, temperature_k: 298.15 }
 
 fn measure(cell: Cell, scan_rates: [F64]) -> List<Measurement> {
-  scan_rates.map(rate => Measurement {
-    scan_rate_v_per_s: rate,
-    area_cm2: cell.area_cm2,
-    concentration_mmol_per_l: cell.concentration_mmol_per_l,
-    peaks: cell.sweep(rate).peaks(),
+  scan_rates.map(rate => {
+    sweep = cell.sweep(rate)
+    Measurement {
+      scan_rate_v_per_s: rate,
+      area_cm2: cell.area_cm2,
+      concentration_mmol_per_l: cell.concentration_mmol_per_l,
+      sets_off: sweep.sets_off(),
+      peaks: sweep.peaks(),
+    }
   })
 }
 
@@ -40,6 +44,7 @@ fn reversible(scan_rate_v_per_s: ScanRate, current_a: Amperes) -> Measurement {
     scan_rate_v_per_s,
     area_cm2: 0.07,
     concentration_mmol_per_l: 1.0,
+    sets_off: :rising,
     peaks: Peaks {
       forward: Peak { index: 1, potential_v: 0.28, current_a },
       reverse: Peak { index: 3, potential_v: 0.22, current_a: -0.72 * current_a },

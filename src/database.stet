@@ -248,5 +248,25 @@ pub Migrations is db.Schema {
           where slower < rate and rate <= slower * 1.0001)
         """,
     ).ignorable(),
+
+    // This has a column, since reading it from the points of a study's sweeps would be slow.
+    db.step(
+      "add_sweep_direction",
+      """
+        alter table sweep add column sets_off text, add constraint direction_fits_points check (
+          sets_off is not distinct from
+            case when potentials_v[1] < potentials_v[turn_index + 1] then 'rising' else 'falling' end
+          ) not valid
+        """,
+    ),
+    db.step(
+      "fill_sweep_direction",
+      """
+        update sweep set sets_off =
+          case when potentials_v[1] < potentials_v[turn_index + 1] then 'rising' else 'falling' end
+        """,
+    ),
+    db.step("validate_direction", "alter table sweep validate constraint direction_fits_points"),
+    db.step("require_direction", "alter table sweep alter sets_off set not null"),
   ]
 }

@@ -11,7 +11,7 @@ import server/row
 import ./access { GroupAccess, Studies, Worker }
 import ./analysis { Area, Concentration, Measurement, ScanRate, Test, Threshold }
 import ./reversibility { Conditions }
-import ./voltammogram { Peaks }
+import ./voltammogram { Direction, Peaks }
 
 pub type Status = pending | reported | failed
 pub Status is Json, Row
@@ -58,6 +58,7 @@ data SavedSweep is Row {
   scan_rate_v_per_s: ScanRate,
   area_cm2: Area,
   concentration_mmol_per_l: Concentration,
+  sets_off: Direction,
   peaks: json.AsText<Peaks>?,
 }
 
@@ -65,7 +66,8 @@ data SavedSweep is Row {
 // same sweeps always round to the same result.
 fn read_measurements(edit tx: Tx, group: GroupAccess, study_id: Str) -> List<Measurement>? {
   saved = tx.all<SavedSweep>("""
-    select scan_rate_v_per_s, area_cm2, concentration_mmol_per_l, peaks from {access.sweeps(group)}
+    select scan_rate_v_per_s, area_cm2, concentration_mmol_per_l, sets_off, peaks
+    from {access.sweeps(group)}
     where study_id = {study_id}::uuid order by scan_rate_v_per_s, id
     """)
 
@@ -75,6 +77,7 @@ fn read_measurements(edit tx: Tx, group: GroupAccess, study_id: Str) -> List<Mea
       scan_rate_v_per_s: sweep.scan_rate_v_per_s,
       area_cm2: sweep.area_cm2,
       concentration_mmol_per_l: sweep.concentration_mmol_per_l,
+      sets_off: sweep.sets_off,
       peaks: (try sweep.peaks).value,
     })
   }

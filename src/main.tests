@@ -805,9 +805,9 @@ test "the database refuses a coefficient if one sweep is outside the reversible 
 fn copy_sweep(area_cm2: F64, concentration_mmol_per_l: F64) -> sql.Statement {
   """
     insert into sweep (group_id, study_id, scan_rate_v_per_s, area_cm2, concentration_mmol_per_l,
-      potentials_v, currents_a, turn_index, peaks)
+      potentials_v, currents_a, turn_index, sets_off, peaks)
     select group_id, study_id, scan_rate_v_per_s, {area_cm2}, {concentration_mmol_per_l},
-      potentials_v, currents_a, turn_index, peaks
+      potentials_v, currents_a, turn_index, sets_off, peaks
     from sweep order by scan_rate_v_per_s limit 1
     """
 }
@@ -844,6 +844,13 @@ test "the database refuses a peak that isn't one of its own half's points" {
     for slip in slips {
       expect broken_rule([withdraw(), slip]).contains("peaks_are_in_their_halves")
     }
+  })
+}
+
+test "the database refuses a direction that isn't the sweep's own" {
+  with_server(() => {
+    _ = add_scattered_study(new_lead("ann"))
+    expect broken_rule(["update sweep set sets_off = 'falling'"]).contains("direction_fits_points")
   })
 }
 

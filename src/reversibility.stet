@@ -1,6 +1,6 @@
 // Whether one sweep's peaks are those of a reversible couple.
 import sql { Row }
-import ./voltammogram { Peaks, Voltammogram }
+import ./voltammogram { Direction, Peaks, Voltammogram }
 
 pub type Electrons = Int where 1 <= it <= 20
 pub type Kelvins = F64 where 1.0 <= it <= 3000.0, "must be from 1 to 3000 kelvins"
@@ -17,18 +17,33 @@ const ratio_slack = 1e-9
 
 // ## Peak separation
 
-// It's rounded to a nanovolt, or peaks at 0.20 V and 0.28 V would show as just over 80 mV apart.
-pub fn separation_mv(peaks: Peaks) -> F64 {
-  claim (result - (peaks.forward.potential_v - peaks.reverse.potential_v).abs() * 1000.0).abs()
-    <= 1e-6
+// How far the return peak is from the forward one, back toward the side that the sweep started
+// from. It's negative on the other side.
+spec fn exact_separation_mv(peaks: Peaks, sets_off: Direction) -> F64 {
+  below_mv = (peaks.forward.potential_v - peaks.reverse.potential_v) * 1000.0
+  if sets_off is :rising { below_mv } else { -below_mv }
+}
 
-  ((peaks.forward.potential_v - peaks.reverse.potential_v).abs() * 1e9).round() / 1e6
+// It's rounded to a nanovolt, or peaks at 0.20 V and 0.28 V would show as just over 80 mV apart.
+pub fn separation_mv(peaks: Peaks, sets_off: Direction) -> F64 {
+  claim (result - exact_separation_mv(peaks, sets_off)).abs() <= 1e-6
+
+  volts = match sets_off {
+    :rising => peaks.forward.potential_v - peaks.reverse.potential_v
+    :falling => peaks.reverse.potential_v - peaks.forward.potential_v
+  }
+
+  (volts * 1e9).round() / 1e6
 }
 
 // Theory gives about 57 mV for one electron at room temperature, in proportion to T/n.
-pub fn has_reversible_separation(peaks: Peaks, conditions: Conditions) -> Bool {
+pub fn has_reversible_separation(
+  peaks: Peaks,
+  sets_off: Direction,
+  conditions: Conditions,
+) -> Bool {
   // The limits are 50/n to 80/n mV at 298.15 K. Their ends pass, and 2 nV beyond them fails.
-  spec apart_mv = (peaks.forward.potential_v - peaks.reverse.potential_v).abs() * 1000.0
+  spec apart_mv = exact_separation_mv(peaks, sets_off)
   spec low_mv = 50.0 / F64(conditions.electrons) * (conditions.temperature_k / 298.15)
   spec high_mv = 80.0 / F64(conditions.electrons) * (conditions.temperature_k / 298.15)
   claim if low_mv - 1e-7 <= apart_mv <= high_mv + 1e-7 { result }
@@ -38,14 +53,16 @@ pub fn has_reversible_separation(peaks: Peaks, conditions: Conditions) -> Bool {
   claim if result { peaks.forward.potential_v != peaks.reverse.potential_v }
 
   scale = conditions.temperature_k / room_temperature_k / F64(conditions.electrons)
-  50.0 * scale - separation_slack_mv <= separation_mv(peaks) <= 80.0 * scale + separation_slack_mv
+  50.0 * scale - separation_slack_mv
+    <= separation_mv(peaks, sets_off)
+    <= 80.0 * scale + separation_slack_mv
 }
 
 // A sweep only passes if its return peak is on the side of the forward one that it started from.
 pub proof fn return_peak_is_on_the_starting_side(sweep: Voltammogram, conditions: Conditions) {
   spec peaks = sweep.peaks()
   spec turn_v = sweep.potentials[sweep.turn]
-  claim if has_reversible_separation(peaks, conditions) {
+  claim if has_reversible_separation(peaks, sweep.sets_off(), conditions) {
     peaks.reverse.potential_v < peaks.forward.potential_v and sweep.potentials[0] < turn_v
       or peaks.reverse.potential_v > peaks.forward.potential_v and sweep.potentials[0] > turn_v
   }

@@ -1,26 +1,34 @@
 import ./simulated_cell { Cell }
-import ./voltammogram { Amperes, Peak, Volts }
+import ./voltammogram { Amperes, Direction, Peak, Volts }
 
-fn passes_separation(from: Volts, to: Volts, electrons: Electrons, temperature_k: Kelvins) -> Bool {
+fn passes_separation(
+  sets_off: Direction,
+  from: Volts,
+  to: Volts,
+  electrons: Electrons,
+  temperature_k: Kelvins,
+) -> Bool {
   peaks = Peaks {
     forward: Peak { index: 1, potential_v: from, current_a: 1.0 },
     reverse: Peak { index: 3, potential_v: to, current_a: -1.0 },
     switching_current_a: 0.0,
   }
 
-  has_reversible_separation(peaks, Conditions { electrons, temperature_k })
+  has_reversible_separation(peaks, sets_off, Conditions { electrons, temperature_k })
 }
 
 test passes_separation {
-  0.28, 0.2, 1, 298.15    => true
-  0.2801, 0.2, 1, 298.15  => false
-  0.25, 0.3, 1, 298.15    => true
-  0.2501, 0.3, 1, 298.15  => false
-  0.3, 0.3, 1, 298.15     => false
-  -1.02, -0.98, 2, 298.15 => true
-  -1.03, -0.97, 2, 298.15 => false
-  0.24, 0.2, 1, 195.0     => true
-  0.26, 0.2, 1, 195.0     => false
+  :rising, 0.28, 0.2, 1, 298.15     => true
+  :falling, 0.28, 0.2, 1, 298.15    => false
+  :rising, 0.2801, 0.2, 1, 298.15   => false
+  :falling, 0.25, 0.3, 1, 298.15    => true
+  :rising, 0.25, 0.3, 1, 298.15     => false
+  :falling, 0.2501, 0.3, 1, 298.15  => false
+  :rising, 0.3, 0.3, 1, 298.15      => false
+  :falling, -1.02, -0.98, 2, 298.15 => true
+  :falling, -1.03, -0.97, 2, 298.15 => false
+  :rising, 0.24, 0.2, 1, 195.0      => true
+  :rising, 0.26, 0.2, 1, 195.0      => false
 }
 
 // Each of these is exactly at a limit on paper, and floats put some of them just outside it.
@@ -30,10 +38,10 @@ test "both ends of the separation's limits are within them, at any temperature" 
     for electrons in 1..=20 {
       low_v = F64(50 * percent) / F64(100_000 * electrons)
       high_v = F64(80 * percent) / F64(100_000 * electrons)
-      expect passes_separation(0.2 + low_v, 0.2, electrons, temperature_k)
-      expect passes_separation(-1.3 - high_v, -1.3, electrons, temperature_k)
-      expect not passes_separation(0.2 + low_v - 1e-8, 0.2, electrons, temperature_k)
-      expect not passes_separation(-1.3 - high_v - 1e-8, -1.3, electrons, temperature_k)
+      expect passes_separation(:rising, 0.2 + low_v, 0.2, electrons, temperature_k)
+      expect passes_separation(:falling, -1.3 - high_v, -1.3, electrons, temperature_k)
+      expect not passes_separation(:rising, 0.2 + low_v - 1e-8, 0.2, electrons, temperature_k)
+      expect not passes_separation(:falling, -1.3 - high_v - 1e-8, -1.3, electrons, temperature_k)
     }
   }
 }
@@ -76,10 +84,12 @@ test "both ends of the ratio's limits are within them, for any size of current" 
 
 test "a simulated reversible couple has the textbook's separation, and a ratio of one" {
   (electrons, temperature_k) = each((1, 298.15), (2, 298.15), (1, 195.0))
-  peaks = Cell { electrons, temperature_k, is_reduction: each(false, true) }.sweep(0.1).peaks()
-  expect (separation_mv(peaks) * F64(electrons) * 298.15 / temperature_k - 57.0).abs() < 2.5
+  sweep = Cell { electrons, temperature_k, is_reduction: each(false, true) }.sweep(0.1)
+  (peaks, sets_off) = (sweep.peaks(), sweep.sets_off())
+  expect (separation_mv(peaks, sets_off) * F64(electrons) * 298.15 / temperature_k - 57.0).abs()
+    < 2.5
   expect current_ratio(peaks) is some(ratio) and (ratio - 1.0).abs() < 0.02
-  expect has_reversible_separation(peaks, Conditions { electrons, temperature_k })
+  expect has_reversible_separation(peaks, sets_off, Conditions { electrons, temperature_k })
   expect has_reversible_ratio(peaks)
 }
 
@@ -89,7 +99,8 @@ test "an ideal couple passes if it's swept as far past its peak as README.md say
   electrons = each(1, 2)
   peaks = Cell { electrons, turn_at: 1.109 + past_peak_mv / 25.69 }.sweep(0.1).peaks()
   conditions = Conditions { electrons, temperature_k: 298.15 }
-  expect (has_reversible_separation(peaks, conditions) and has_reversible_ratio(peaks)) == passes
+  expect (has_reversible_separation(peaks, :rising, conditions) and has_reversible_ratio(peaks))
+    == passes
 }
 
 test "a product that reacts away fails the ratio, unless the sweep outruns it" {

@@ -15,7 +15,7 @@ import ./fitting
 import ./peak_finding
 import ./reversibility { Conditions }
 import ./studies
-import ./voltammogram { Amperes, Peak, Peaks, Voltammogram, Volts }
+import ./voltammogram { Amperes, Direction, Peak, Peaks, Voltammogram, Volts }
 
 const max_points = 100_000
 const max_sweeps_per_study = 1000
@@ -47,11 +47,12 @@ data Summary is Row {
   area_cm2: F64,
   concentration_mmol_per_l: F64,
   turn_index: Int,
+  sets_off: Direction,
   peaks: json.AsText<Peaks>?,
 }
 
 const summary_columns: Sql =
-  "id, scan_rate_v_per_s, area_cm2, concentration_mmol_per_l, turn_index, peaks"
+  "id, scan_rate_v_per_s, area_cm2, concentration_mmol_per_l, turn_index, sets_off, peaks"
 
 // `peaks` is null until they've been found.
 data SweepView {
@@ -82,17 +83,17 @@ fn Summary.view(self, conditions: Conditions) -> SweepView {
     area_cm2: @area_cm2,
     concentration_mmol_per_l: @concentration_mmol_per_l,
     turn_index: @turn_index,
-    peaks: @peaks.map(saved => view_peaks(saved.value, conditions)),
+    peaks: @peaks.map(saved => view_peaks(saved.value, @sets_off, conditions)),
   }
 }
 
-fn view_peaks(peaks: Peaks, conditions: Conditions) -> PeaksView {
+fn view_peaks(peaks: Peaks, sets_off: Direction, conditions: Conditions) -> PeaksView {
   PeaksView {
     forward: peaks.forward,
     reverse: peaks.reverse,
-    separation_mv: reversibility.separation_mv(peaks),
+    separation_mv: reversibility.separation_mv(peaks, sets_off),
     current_ratio: reversibility.current_ratio(peaks),
-    failed_tests: analysis.failed_by(peaks, conditions),
+    failed_tests: analysis.failed_by(peaks, sets_off, conditions),
   }
 }
 
@@ -105,10 +106,10 @@ fn upload(me: Member, edit tx: Tx, study_id: Id<Studies>, new: Upload) -> Create
   added = row.required(tx.execute_one<Summary>("""
     insert into {access.sweeps(me.group)} (
       study_id, scan_rate_v_per_s, area_cm2, concentration_mmol_per_l,
-      potentials_v, currents_a, turn_index)
+      potentials_v, currents_a, turn_index, sets_off)
     values (
       {study.id}, {new.scan_rate_v_per_s}, {new.area_cm2}, {new.concentration_mmol_per_l},
-      {curve.potentials}::float8[], {curve.currents}::float8[], {curve.turn})
+      {curve.potentials}::float8[], {curve.currents}::float8[], {curve.turn}, {curve.sets_off()})
     returning {summary_columns}
     """))
 

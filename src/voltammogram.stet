@@ -1,5 +1,6 @@
 // One cyclic sweep: where its potential turns back, and the peak in each half.
 import json { Json }
+import sql { Row }
 
 // These ranges are far wider than a potentiostat's. They keep the arithmetic finite, and catch
 // potentials that were sent in millivolts.
@@ -66,7 +67,15 @@ fn find_turn(potentials: [Volts]) -> Size? {
   if end_of_run(potentials, turn, back) == last { turn } else { none }
 }
 
-type Direction = rising | falling
+pub type Direction = rising | falling
+pub Direction is Row
+
+// The way that the potential goes until it turns back.
+pub fn Voltammogram.sets_off(self) -> Direction {
+  claim (result is :rising) == (@potentials[@turn + 1] < @potentials[@turn])
+
+  if @potentials[0] < @potentials[@turn] { :rising } else { :falling }
+}
 
 fn Direction.allows(self, from: Volts, to: Volts) -> Bool {
   match self {
@@ -97,7 +106,7 @@ fn end_of_run(potentials: [Volts], start: Size, direction: Direction) -> Size {
 
 pub data Peak { index: Size, potential_v: Volts, current_a: Amperes }
 
-// All that the analysis needs of a sweep. The switching current is the one at the turn.
+// All that the analysis needs of a sweep's currents. The switching current is the one at the turn.
 pub data Peaks { forward: Peak, reverse: Peak, switching_current_a: Amperes }
   where switching_current_a.abs() <= forward.current_a.abs()
 
