@@ -15,9 +15,9 @@ import server/scenarios {
 import server/test_db
 import server/two_worlds
 import ./clients {
-  Sweep, add_group, add_member, add_study, add_study_of, add_sweep, admin, admin_token, base_sweeps,
-  has_coefficient, has_failed, is_near, is_pending, new_lead, settled, shaped_wave, upload, wave,
-  with_token,
+  Sweep, add_group, add_member, add_study, add_study_of, add_sweep, admin, admin_token, base_sweep,
+  base_sweeps, has_coefficient, has_failed, is_near, is_pending, new_lead, settled, shaped_wave,
+  upload, wave, with_token,
 }
 
 with scenarios
@@ -496,6 +496,58 @@ test "a return peak on the wrong side fails, whichever way the sweep sets off" {
       expect peak_fields(ann, wrong, "separation_mv") == ["-60", "-60", "-60"]
       expect peak_fields(ann, wrong, "failed_tests") == List.filled(3, `["peak_separation"]`)
     }
+  })
+}
+
+// Returns the base study's result, with this in place of its third sweep.
+fn with_third(by: TestClient, third: Sweep) -> Reply {
+  settled(by, add_study_of(by, base_sweeps()[..2] + [third]))
+}
+
+test "sweeps whose midpoints span more than 100 mV aren't fitted as one couple" {
+  with_server(() => {
+    ann = new_lead("ann")
+    third = base_sweep(3.0, 0.9)
+    expect has_coefficient(with_third(ann, third.with_potentials(e => e + 0.1)), 2.378e-5)
+    for shift in [0.101, 1.0] {
+      judged = with_third(ann, third.with_potentials(e => e + shift))
+      expect has_failed(judged, ["same_couple"])
+
+      study = "/studies/{judged.text_at("id")}"
+      expect peak_fields(ann, study, "failed_tests") == ["[]", "[]", "[]"]
+      second = ann.get("{study}/sweeps").text_at("items.1.id")
+      expect ann.delete("{study}/sweeps/{second}").status() == 204
+      expect has_failed(settled(ann, study), ["scan_rates", "same_couple"])
+    }
+
+    expect found(ann, `failed_tests contains "same_couple"`) == "ferrocene, ferrocene"
+  })
+}
+
+fn reduction() -> Sweep {
+  Sweep {
+    scan_rate_v_per_s: 0.9,
+    points: [(0.5, 0.0), (0.22, -87e-6), (0.0, -36e-6), (0.28, 63e-6), (0.5, 0.0)],
+  }
+}
+
+test "a reduction isn't fitted with oxidations, but the sign of the currents doesn't matter" {
+  with_server(() => {
+    ann = new_lead("ann")
+    expect has_failed(with_third(ann, reduction()), ["same_couple"])
+    expect has_coefficient(with_third(ann, base_sweep(-3.0, 0.9)), 2.378e-5)
+  })
+}
+
+test "a sweep that isn't reversible isn't compared with the others" {
+  with_server(() => {
+    ann = new_lead("ann")
+    moved = base_sweep(3.0, 0.9).with_potentials(e => e + 1.0)
+    var weak = copy moved, wide = moved
+    weak.points[3] = (1.22, -10e-6)
+    wide.points[3] = (1.1, -63e-6)
+    expect has_failed(with_third(ann, weak), ["peak_current_ratio"])
+    expect has_failed(with_third(ann, wide), ["peak_separation"])
   })
 }
 
