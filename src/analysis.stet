@@ -78,6 +78,18 @@ pub fn judge(sweeps: [Measurement], conditions: Conditions, threshold: Threshold
     }
   }
 
+  // Nor does a study of which any two sweeps are of different couples.
+  claim if result.diffusion_cm2_per_s is not none {
+    every a in sweeps {
+      every b in sweeps {
+        a.sets_off == b.sets_off
+          and (a.peaks.forward.potential_v + a.peaks.reverse.potential_v) / 2.0
+              - (b.peaks.forward.potential_v + b.peaks.reverse.potential_v) / 2.0
+            <= 0.100000003
+      }
+    }
+  }
+
   var failed_tests = List<Test>(), line: Line? = none
   if has_three_scan_rates(sweeps) {
     line = fit_peak_currents(sweeps)
