@@ -3,11 +3,9 @@
 ## Open questions
 The ticket answers these, and each gives what the program does until it's mended.
 
-1. **Are different couples told apart?** No. Sweeps whose peaks are a volt apart, or that mix
-   oxidations with reductions, are fitted together.
-2. **How far apart must the three scan rates be?** Each is over 0.01% faster than the last, so 0.1,
+1. **How far apart must the three scan rates be?** Each is over 0.01% faster than the last, so 0.1,
    0.101 and 0.4 V/s count as three.
-3. **Is a result refused if it can't be real?** No. Currents that are sent in microamperes give
+2. **Is a result refused if it can't be real?** No. Currents that are sent in microamperes give
    2.4e7 cm²/s for ferrocene.
 
 ## Rules that must always hold
@@ -37,12 +35,15 @@ The ticket answers these, and each gives what the program does until it's mended
   return peak on the other side, `separation_mv` is negative, and the sweep fails.
 - The ratio has Nicholson's correction, since the return peak stands on the forward wave's tail:
   −reverse/forward + 0.485 × switching/forward + 0.086.
+- `same_couple` compares only the sweeps that pass both reversibility tests, however few scan rates
+  there are. It fails if they don't all set off the same way, or if their midpoints (the mean of the
+  two peak potentials) span more than 100 mV. The sign of the currents doesn't matter.
 - The forward peak is the one that's fitted, measured from zero. The line has a free intercept, and
   the correlation is Pearson's r, not r². Rounding may decide one that equals the threshold.
 - Repeats at one scan rate all go into the fit, but count as one scan rate, even if they're rounded
   differently, as 0.1 and an instrument's 0.0999998 are.
-- So that rounding can't fail a sweep that's exactly at a reversible limit, the separation may pass
-  its limits by about a nanovolt, and the ratio by 1e-9.
+- So that rounding can't fail what's exactly at a limit, the separation and the midpoints' span may
+  pass their limits by about a nanovolt, and the ratio by 1e-9.
 - With fewer than three scan rates there's no fit, so `scan_rates` is listed and `correlation` isn't.
   A study with no sweeps fails that way too.
 - If every peak current is the same, there's no correlation, and that test fails. If a forward peak

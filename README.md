@@ -63,9 +63,9 @@ repeat gets its first reply.
 | `GET`, `DELETE /studies/:id/sweeps/:id` | member | This is the only reply that has the points |
 
 **A study's `status`** is `pending`, `reported` with a `diffusion_cm2_per_s`, or `failed` with
-`failed_tests`, which are among `scan_rates`, `correlation`, `peak_separation` and
-`peak_current_ratio`. It also shows the fit's `correlation`, `slope` in A/√(V/s) and `intercept_a`.
-Each sweep's `peaks` has its two peaks, their separation and ratio, and the tests that it failed.
+`failed_tests`, which are among `scan_rates`, `correlation`, `peak_separation`,
+`peak_current_ratio` and `same_couple`. It also shows the fit's `correlation`, `slope` in A/√(V/s)
+and `intercept_a`. Each sweep's `peaks` has its two peaks, their separation and ratio, and the tests that it failed.
 
 **A search** can use any field of a study. A filter has `=`, `!=`, `<`, `<=`, `>`, `>=`, `in (…)`,
 `contains`, `starts_with`, `and`, `or` and `not`, as in `compound contains "ferro" and date >=

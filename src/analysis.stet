@@ -24,7 +24,7 @@ pub data Measurement {
   peaks: Peaks,
 }
 
-pub type Test = scan_rates | correlation | peak_separation | peak_current_ratio
+pub type Test = scan_rates | correlation | peak_separation | peak_current_ratio | same_couple
 pub Test is Json { is_saved = true }
 
 // A study has a coefficient or some failed tests, and never both.
@@ -48,14 +48,16 @@ pub fn judge(sweeps: [Measurement], conditions: Conditions, threshold: Threshold
   }
 
   spec are_balanced = every sweep in sweeps { has_reversible_ratio(sweep.peaks) }
+  spec are_alike = are_one_couple(sweeps, conditions)
 
   claim never panics
   claim (result.diffusion_cm2_per_s is not none)
-    == (has_three and is_linear and are_separated and are_balanced)
+    == (has_three and is_linear and are_separated and are_balanced and are_alike)
   claim result.failed_tests.has(:scan_rates) == not has_three
   claim result.failed_tests.has(:correlation) == (has_three and not is_linear)
   claim result.failed_tests.has(:peak_separation) == not are_separated
   claim result.failed_tests.has(:peak_current_ratio) == not are_balanced
+  claim result.failed_tests.has(:same_couple) == not are_alike
 
   // The line is fitted to every one of these sweeps' forward peaks, and to nothing else.
   spec root_rates = sweeps.map(sweep => sweep.scan_rate_v_per_s.sqrt())
@@ -108,6 +110,8 @@ pub fn judge(sweeps: [Measurement], conditions: Conditions, threshold: Threshold
     failed_tests.push(:peak_current_ratio)
   }
 
+  if not are_one_couple(sweeps, conditions) { failed_tests.push(:same_couple) }
+
   diffusion_cm2_per_s: F64? = if failed_tests.is_empty() and line is some(fitted) {
     diffusion_coefficient(fitted.slope, sweeps[0], conditions)
   } else {
@@ -149,6 +153,41 @@ fn has_three_scan_rates(sweeps: [Measurement]) -> Bool {
   rates = sweeps.map(sweep => sweep.scan_rate_v_per_s)
   (slowest, fastest) = (rates.min() else return false, rates.max() else return false)
   rates.any(rate => slowest * least_rate_step < rate and rate * least_rate_step < fastest)
+}
+
+// Any two sweeps that pass both tests of reversibility set off the same way, and have midpoints
+// within `span_mv` of each other.
+spec fn agree_within(span_mv: F64, sweeps: [Measurement], conditions: Conditions) -> Bool {
+  every a in sweeps {
+    every b in sweeps {
+      if a.is_reversible(conditions) and b.is_reversible(conditions) {
+        a.sets_off == b.sets_off and (a.midpoint_v() - b.midpoint_v()) * 1000.0 <= span_mv
+      }
+    }
+  }
+}
+
+const widest_span_mv = 100.0
+
+fn are_one_couple(sweeps: [Measurement], conditions: Conditions) -> Bool {
+  // A span of 100 mV passes, and 2 nV more fails.
+  claim if agree_within(100.0 + 1e-7, sweeps, conditions) { result }
+  claim if result { agree_within(100.0 + 2e-6, sweeps, conditions) }
+
+  compared = sweeps.filter(sweep => sweep.is_reversible(conditions))
+  midpoints = compared.map(sweep => sweep.midpoint_v())
+  (lowest, highest) = (midpoints.min() else return true, midpoints.max() else return true)
+  compared.all(sweep => sweep.sets_off == compared[0].sets_off)
+    and reversibility.rounded_mv(highest - lowest)
+      <= widest_span_mv + reversibility.separation_slack_mv
+}
+
+fn Measurement.is_reversible(self, conditions: Conditions) -> Bool {
+  has_reversible_separation(@peaks, @sets_off, conditions) and has_reversible_ratio(@peaks)
+}
+
+fn Measurement.midpoint_v(self) -> F64 {
+  (@peaks.forward.potential_v + @peaks.reverse.potential_v) / 2.0
 }
 
 // The size of the forward peak's current, against the square root of the scan rate.

@@ -81,6 +81,28 @@ test "a scan rate that's written in two ways counts once" {
   expect failures([typed, exported, 0.9], [1.0, 1.0, 5.0]) == [:scan_rates]
 }
 
+fn couple_at(midpoint_v: F64, separation_v: F64 = 0.06) -> Measurement {
+  var sweep = reversible(1.0, 1.0)
+  sweep.peaks.forward.potential_v = midpoint_v + separation_v / 2.0
+  sweep.peaks.reverse.potential_v = midpoint_v - separation_v / 2.0
+  sweep
+}
+
+// Floats put some of these just over 100 mV. The separations differ, so neither peak can stand in.
+test "midpoints may span exactly 100 mV, wherever they are" {
+  for centivolts in -9900..=9900 {
+    low_v = F64(centivolts) / 100.0
+    others = [couple_at(low_v + 0.05), couple_at(low_v, 0.08)]
+    expect are_one_couple(others + [couple_at(low_v + 0.1, 0.05)], usual)
+    expect not are_one_couple(others + [couple_at(low_v + 0.1 + 1e-8, 0.05)], usual)
+  }
+}
+
+test "the reversible sweeps are still compared when another one isn't reversible" {
+  expect judge([couple_at(0.25, 0.2), couple_at(0.25), couple_at(1.25)], usual, 0.99).failed_tests
+    == [:scan_rates, :peak_separation, :same_couple]
+}
+
 test "a correlation that only equals the threshold fails" {
   sweeps = [reversible(1.0, 1.0), reversible(4.0, 2.2), reversible(9.0, 3.0)]
   correlation = judge(sweeps, usual, 0.0).line?.correlation else panic("there are three rates")

@@ -12,7 +12,7 @@ pub Conditions is Row
 
 // A sweep that's exactly at a limit is within it, but floats can put it just outside. So the limits
 // have some slack, which is far less than an instrument can measure.
-const separation_slack_mv = 1e-6
+pub const separation_slack_mv = 1e-6
 const ratio_slack = 1e-9
 
 // ## Peak separation
@@ -25,15 +25,15 @@ spec fn exact_separation_mv(peaks: Peaks, sets_off: Direction) -> F64 {
 }
 
 // It's rounded to a nanovolt, or peaks at 0.20 V and 0.28 V would show as just over 80 mV apart.
+pub fn rounded_mv(volts: F64) -> F64 { (volts * 1e9).round() / 1e6 }
+
 pub fn separation_mv(peaks: Peaks, sets_off: Direction) -> F64 {
   claim (result - exact_separation_mv(peaks, sets_off)).abs() <= 1e-6
 
-  volts = match sets_off {
-    :rising => peaks.forward.potential_v - peaks.reverse.potential_v
-    :falling => peaks.reverse.potential_v - peaks.forward.potential_v
+  match sets_off {
+    :rising => rounded_mv(peaks.forward.potential_v - peaks.reverse.potential_v)
+    :falling => rounded_mv(peaks.reverse.potential_v - peaks.forward.potential_v)
   }
-
-  (volts * 1e9).round() / 1e6
 }
 
 // Theory gives about 57 mV for one electron at room temperature, in proportion to T/n.
