@@ -551,6 +551,22 @@ test "a sweep that isn't reversible isn't compared with the others" {
   })
 }
 
+test "a near repeat isn't a third scan rate, but it goes into the fit" {
+  with_server(() => {
+    ann = new_lead("ann")
+    near = add_study_of(ann, [base_sweep(1.0, 0.1), base_sweep(1.0, 0.101), base_sweep(3.0, 0.4)])
+    judged = settled(ann, near)
+    expect has_failed(judged, ["scan_rates"])
+    for field in ["correlation", "slope", "intercept_a"] { expect judged.json_at(field) == "null" }
+
+    apart = add_study_of(ann, [base_sweep(1.0, 0.1), base_sweep(1.0, 0.106), base_sweep(2.0, 0.4)])
+    expect has_coefficient(settled(ann, apart), 2.447e-5)
+
+    repeated = add_study_of(ann, base_sweeps() + [base_sweep(3.0, 0.101)])
+    expect has_failed(settled(ann, repeated), ["correlation"])
+  })
+}
+
 // ## Races and faults
 
 test "a result is right after uploads, a deletion and a new threshold race with the jobs" {
