@@ -132,13 +132,13 @@ pub fn failed_by(peaks: Peaks, sets_off: Direction, conditions: Conditions) -> L
   failed
 }
 
-// Each is over 0.01% faster than the one before, which is more than rounding can account for.
+// Each is over 5% faster than the one before.
 spec fn any_three_differ(sweeps: [Measurement]) -> Bool {
   any a in sweeps {
     any b in sweeps {
       any c in sweeps {
-        a.scan_rate_v_per_s * 1.0001 < b.scan_rate_v_per_s
-          and b.scan_rate_v_per_s * 1.0001 < c.scan_rate_v_per_s
+        a.scan_rate_v_per_s * 1.05 < b.scan_rate_v_per_s
+          and b.scan_rate_v_per_s * 1.05 < c.scan_rate_v_per_s
       }
     }
   }
