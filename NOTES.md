@@ -3,9 +3,7 @@
 ## Open questions
 The ticket answers these, and each gives what the program does until it's mended.
 
-1. **How far apart must the three scan rates be?** Each is over 0.01% faster than the last, so 0.1,
-   0.101 and 0.4 V/s count as three.
-2. **Is a result refused if it can't be real?** No. Currents that are sent in microamperes give
+1. **Is a result refused if it can't be real?** No. Currents that are sent in microamperes give
    2.4e7 cm²/s for ferrocene.
 
 ## Rules that must always hold
@@ -40,8 +38,8 @@ The ticket answers these, and each gives what the program does until it's mended
   two peak potentials) span more than 100 mV. The sign of the currents doesn't matter.
 - The forward peak is the one that's fitted, measured from zero. The line has a free intercept, and
   the correlation is Pearson's r, not r². Rounding may decide one that equals the threshold.
-- Repeats at one scan rate all go into the fit, but count as one scan rate, even if they're rounded
-  differently, as 0.1 and an instrument's 0.0999998 are.
+- Three scan rates means three sweeps, each over 5% faster than the one before. Rounding may decide a
+  step of exactly 5%. Repeats and near repeats all go into the fit.
 - So that rounding can't fail what's exactly at a limit, the separation and the midpoints' span may
   pass their limits by about a nanovolt, and the ratio by 1e-9.
 - With fewer than three scan rates there's no fit, so `scan_rates` is listed and `correlation` isn't.

@@ -79,7 +79,7 @@ descending.
 - Each peak is a point inside its half, and the earliest whose current is the largest there in size.
 - A sweep passes the separation and ratio tests if it's within NOTES.md's limits, ends included. It
   fails if it's more than 2 nV or 2e-9 outside them.
-- Judging a study gives a coefficient exactly when it has three scan rates that are over 0.01% apart,
+- Judging a study gives a coefficient exactly when it has three scan rates that are over 5% apart,
   the fit's correlation is above the threshold, and every sweep passes the separation and ratio
   tests. Otherwise it names exactly the tests that failed.
 - The points that are fitted are the sizes of all the sweeps' forward peaks, against the square roots

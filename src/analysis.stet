@@ -144,8 +144,8 @@ spec fn any_three_differ(sweeps: [Measurement]) -> Bool {
   }
 }
 
-// Rates that are closer than this are one rate, written with different rounding.
-const least_rate_step = 1.0001
+// Rates that are closer than this are nearly one point of the fit, and a line fits any two points.
+const least_rate_step = 1.05
 
 fn has_three_scan_rates(sweeps: [Measurement]) -> Bool {
   claim result == any_three_differ(sweeps)

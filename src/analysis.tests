@@ -67,7 +67,11 @@ test failures {
   [], []                                     => [:scan_rates]
   [1.0, 4.0, 1.0, 4.0], [1.0, 2.0, 1.0, 2.0] => [:scan_rates]
   [4.0, 1.0, 1.00009], [2.0, 1.0, 1.0]       => [:scan_rates]
-  [4.0, 1.0, 1.00011], [2.0, 1.0, 1.0]       => []
+  [4.0, 1.0, 1.00011], [2.0, 1.0, 1.0]       => [:scan_rates]
+  [4.0, 1.0, 1.0499], [2.0, 1.0, 1.0]        => [:scan_rates]
+  [4.0, 1.0, 1.0501], [2.0, 1.0, 1.0]        => []
+  [4.0, 1.0, 3.81], [2.0, 1.0, 2.0]          => [:scan_rates]
+  [4.0, 1.0, 3.80], [2.0, 1.0, 2.0]          => []
   [4.0, 1.0, 3.9999], [2.0, 1.0, 2.0]        => [:scan_rates]
   [1.0, 4.0, 9.0], [3.0, 2.0, 1.0]           => [:correlation]
   [1.0, 4.0, 9.0], [2.0, 2.0, 2.0]           => [:correlation]
@@ -79,6 +83,13 @@ test failures {
 test "a scan rate that's written in two ways counts once" {
   (typed, exported) = each((0.3, 0.1 + 0.2), (0.1, 0.10000000149011612), (0.1, 0.0999998))
   expect failures([typed, exported, 0.9], [1.0, 1.0, 5.0]) == [:scan_rates]
+}
+
+test "the three scan rates needn't be neighbors" {
+  rates = [1.0, 1.03, 1.06, 1.09, 1.12]
+  currents = rates.map(rate => rate.sqrt())
+  expect failures(rates, currents) == []
+  expect failures(rates[..4], currents[..4]) == [:scan_rates]
 }
 
 fn couple_at(midpoint_v: F64, separation_v: F64 = 0.06) -> Measurement {
