@@ -567,6 +567,31 @@ test "a near repeat isn't a third scan rate, but it goes into the fit" {
   })
 }
 
+fn base_sweeps_at(concentration_mmol_per_l: F64) -> List<Sweep> {
+  base_sweeps().map(sweep => Sweep { ..sweep, concentration_mmol_per_l })
+}
+
+test "a coefficient over 1e-3 is withheld, but the study shows its fit and can be searched for" {
+  with_server(() => {
+    ann = new_lead("ann")
+    expect has_coefficient(settled(ann, add_study_of(ann, base_sweeps_at(0.16))), 9.289e-4)
+    expect has_coefficient(settled(ann, add_study_of(ann, base_sweeps_at(1e5))), 2.378e-15)
+
+    in_microamperes = base_sweeps().map(sweep => sweep.with_currents(i => i * 1e6))
+    for (name, sweeps, slope) in [
+      ("dilute", base_sweeps_at(0.15), 9.170605e-5),
+      ("microamperes", in_microamperes, 91.70605),
+    ] {
+      judged = settled(ann, add_study_of(ann, sweeps, name))
+      expect has_failed(judged, ["coefficient_size"])
+      expect is_near(judged, "correlation", 1.0) and is_near(judged, "slope", slope)
+    }
+
+    expect found(ann, `failed_tests contains "coefficient_size"`, "compound")
+      == "dilute, microamperes"
+  })
+}
+
 // ## Races and faults
 
 test "a result is right after uploads, a deletion and a new threshold race with the jobs" {
