@@ -34,6 +34,7 @@ pub type Outcome {
   pub readonly diffusion_cm2_per_s: F64?,
 }
   claim (@diffusion_cm2_per_s is not none) == @failed_tests.is_empty()
+  claim if @diffusion_cm2_per_s is some(found) { found <= 1e-3 }
 
 pub fn judge(sweeps: [Measurement], conditions: Conditions, threshold: Threshold) -> Outcome {
   require every sweep in sweeps {
