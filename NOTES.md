@@ -1,19 +1,16 @@
 # Notes
 
 ## Open questions
-The ticket answers these, and each gives what the program does until it's mended.
-
-1. **Is a result refused if it can't be real?** No. Currents that are sent in microamperes give
-   2.4e7 cm²/s for ferrocene.
+None.
 
 ## Rules that must always hold
 1. Nobody outside my group can see, count or change our studies. Apart from timing, nothing that
    they're sent depends on our data.
 2. A peak is the largest current in its half of the sweep, and its index lies inside that half.
 3. A sweep whose potential doesn't turn back exactly once is refused.
-4. I'm given a diffusion coefficient only when at least three scan rates fit with a correlation
-   above my group's threshold, and every sweep is within the reversible limits. Otherwise I'm told
-   which tests failed.
+4. I'm never shown a diffusion coefficient for a study that fails any of the six tests, and I'm told
+   which failed. It needs three scan rates that fit with a correlation above my group's threshold,
+   sweeps of one couple that are all within the reversible limits, and a size that's possible.
 5. The result that I see is for the sweeps, the conditions and the threshold as they are now.
 6. A sweep that was accepted is kept as I sent it and gets analyzed, even if the server crashes.
 7. A study's sweeps all have the same electrode area and concentration.
@@ -44,6 +41,8 @@ The ticket answers these, and each gives what the program does until it's mended
   pass their limits by about a nanovolt, and the ratio by 1e-9.
 - With fewer than three scan rates there's no fit, so `scan_rates` is listed and `correlation` isn't.
   A study with no sweeps fails that way too.
+- A study fails `coefficient_size` if it passes every other test, but its coefficient would be over
+  1e-3 cm²/s. It still shows its fit. There's no lower limit.
 - If every peak current is the same, there's no correlation, and that test fails. If a forward peak
   is under 1e-18 A, there's no ratio, and that test fails.
 - Adding or deleting a sweep, changing a study's electrons or temperature, or setting the threshold

@@ -2,9 +2,9 @@
 
 An HTTP service on Postgres that stores each group's cyclic voltammograms. In the background it
 finds their peaks, fits peak current against the square root of scan rate, and works out a
-diffusion coefficient by the Randles–Ševčík equation. It reports one only if the fit is linear and
-every sweep is reversible, and otherwise says which tests failed. NOTES.md has the limits of
-reversibility, and the other choices that SPEC.md left open.
+diffusion coefficient by the Randles–Ševčík equation. It reports one only if the fit is linear, the
+sweeps are reversible and of one couple, and the result is of a possible size. Otherwise it says
+which tests failed. NOTES.md has their limits, and the other choices that SPEC.md left open.
 
 ## Recording sweeps
 - **Sweep at least 150/n mV past the forward peak before you turn back,** for n electrons at room
@@ -14,6 +14,9 @@ reversibility, and the other choices that SPEC.md left open.
 - **Charging current raises the coefficient, with no warning,** since no background is taken off.
   For 1 mM at 0.07 cm² and 0.05 to 0.5 V/s, 3 µF adds 6% and 10 µF adds 22%. Subtract a blank sweep
   before you upload.
+- **Check your units.** A coefficient over 1e-3 cm²/s is withheld, and the study fails
+  `coefficient_size`. That usually means wrong units, such as currents in microamperes or a
+  concentration in moles a liter. Smaller slips go unnoticed, as does any that lowers the coefficient.
 
 ## Running it
 Build it with `stet build`. It needs Postgres 14 or later, and creates its own tables.
@@ -63,9 +66,10 @@ repeat gets its first reply.
 | `GET`, `DELETE /studies/:id/sweeps/:id` | member | This is the only reply that has the points |
 
 **A study's `status`** is `pending`, `reported` with a `diffusion_cm2_per_s`, or `failed` with
-`failed_tests`, which are among `scan_rates`, `correlation`, `peak_separation`,
-`peak_current_ratio` and `same_couple`. It also shows the fit's `correlation`, `slope` in A/√(V/s)
-and `intercept_a`. Each sweep's `peaks` has its two peaks, their separation and ratio, and the tests that it failed.
+`failed_tests`. Those are listed in the order `scan_rates`, `correlation`, `peak_separation`,
+`peak_current_ratio`, `same_couple` and `coefficient_size`. It also shows the fit's `correlation`,
+`slope` in A/√(V/s) and `intercept_a`. Each sweep's `peaks` has its two peaks, their separation and
+ratio, and which of those two tests it failed.
 
 **A search** can use any field of a study. A filter has `=`, `!=`, `<`, `<=`, `>`, `>=`, `in (…)`,
 `contains`, `starts_with`, `and`, `or` and `not`, as in `compound contains "ferro" and date >=

@@ -24,7 +24,14 @@ pub data Measurement {
   peaks: Peaks,
 }
 
-pub type Test = scan_rates | correlation | peak_separation | peak_current_ratio | same_couple
+pub type Test =
+  | scan_rates
+  | correlation
+  | peak_separation
+  | peak_current_ratio
+  | same_couple
+  | coefficient_size
+
 pub Test is Json { is_saved = true }
 
 // A study has a coefficient or some failed tests, and never both.
@@ -35,6 +42,9 @@ pub type Outcome {
 }
   claim (@diffusion_cm2_per_s is not none) == @failed_tests.is_empty()
   claim if @diffusion_cm2_per_s is some(found) { found <= 1e-3 }
+
+// Nothing in a solution diffuses faster, so a larger coefficient usually means wrong units.
+const largest_diffusion_cm2_per_s = 1e-3
 
 pub fn judge(sweeps: [Measurement], conditions: Conditions, threshold: Threshold) -> Outcome {
   require every sweep in sweeps {
@@ -50,15 +60,19 @@ pub fn judge(sweeps: [Measurement], conditions: Conditions, threshold: Threshold
 
   spec are_balanced = every sweep in sweeps { has_reversible_ratio(sweep.peaks) }
   spec are_alike = are_one_couple(sweeps, conditions)
+  spec passes_the_rest = has_three and is_linear and are_separated and are_balanced and are_alike
+  spec is_possible = not sweeps.is_empty()
+    and result.line is some(line)
+    and diffusion_coefficient(line.slope, sweeps[0], conditions) <= 1e-3
 
   claim never panics
-  claim (result.diffusion_cm2_per_s is not none)
-    == (has_three and is_linear and are_separated and are_balanced and are_alike)
+  claim (result.diffusion_cm2_per_s is not none) == (passes_the_rest and is_possible)
   claim result.failed_tests.has(:scan_rates) == not has_three
   claim result.failed_tests.has(:correlation) == (has_three and not is_linear)
   claim result.failed_tests.has(:peak_separation) == not are_separated
   claim result.failed_tests.has(:peak_current_ratio) == not are_balanced
   claim result.failed_tests.has(:same_couple) == not are_alike
+  claim result.failed_tests.has(:coefficient_size) == (passes_the_rest and not is_possible)
 
   // The line is fitted to every one of these sweeps' forward peaks, and to nothing else.
   spec root_rates = sweeps.map(sweep => sweep.scan_rate_v_per_s.sqrt())
@@ -113,10 +127,14 @@ pub fn judge(sweeps: [Measurement], conditions: Conditions, threshold: Threshold
 
   if not are_one_couple(sweeps, conditions) { failed_tests.push(:same_couple) }
 
-  diffusion_cm2_per_s: F64? = if failed_tests.is_empty() and line is some(fitted) {
-    diffusion_coefficient(fitted.slope, sweeps[0], conditions)
-  } else {
-    none
+  var diffusion_cm2_per_s: F64? = none
+  if failed_tests.is_empty() and line is some(fitted) {
+    found = diffusion_coefficient(fitted.slope, sweeps[0], conditions)
+    if found <= largest_diffusion_cm2_per_s {
+      diffusion_cm2_per_s = found
+    } else {
+      failed_tests.push(:coefficient_size)
+    }
   }
 
   Outcome { line, failed_tests, diffusion_cm2_per_s }

@@ -53,9 +53,10 @@ fn reversible(scan_rate_v_per_s: ScanRate, current_a: Amperes) -> Measurement {
   }
 }
 
+// The currents are in microamperes.
 fn failures(rates: [F64], currents: [F64]) -> List<Test> {
   judge(
-    List.filled_by(rates.size, i => reversible(rates[i], currents[i])),
+    List.filled_by(rates.size, i => reversible(rates[i], currents[i] * 1e-6)),
     usual,
     0.99,
   ).failed_tests
@@ -83,6 +84,18 @@ test failures {
 test "a scan rate that's written in two ways counts once" {
   (typed, exported) = each((0.3, 0.1 + 0.2), (0.1, 0.10000000149011612), (0.1, 0.0999998))
   expect failures([typed, exported, 0.9], [1.0, 1.0, 5.0]) == [:scan_rates]
+}
+
+test "only a study that passes every other test fails on its coefficient's size" {
+  expect failures([1.0, 4.0, 9.0], [594.0, 1188.0, 1782.0]) == []  // 0.998e-3 cm²/s
+  expect failures([1.0, 4.0, 9.0], [595.0, 1190.0, 1785.0]) == [:coefficient_size]
+  expect failures([1.0, 4.0, 9.0], [1e6, 4e6, 9e6]) == [:correlation]
+
+  expect judge(
+    [couple_at(1.25), reversible(4.0, 2.0), reversible(9.0, 3.0)],
+    usual,
+    0.99,
+  ).failed_tests == [:same_couple]
 }
 
 test "the three scan rates needn't be neighbors" {
@@ -115,7 +128,7 @@ test "the reversible sweeps are still compared when another one isn't reversible
 }
 
 test "a correlation that only equals the threshold fails" {
-  sweeps = [reversible(1.0, 1.0), reversible(4.0, 2.2), reversible(9.0, 3.0)]
+  sweeps = [reversible(1.0, 1e-6), reversible(4.0, 2.2e-6), reversible(9.0, 3e-6)]
   correlation = judge(sweeps, usual, 0.0).line?.correlation else panic("there are three rates")
   expect judge(sweeps, usual, correlation).failed_tests == [:correlation]
   expect judge(sweeps, usual, correlation.nextafter(0.0)).failed_tests == []

@@ -401,10 +401,10 @@ test "a study gets its coefficient from reductions, and with the least current a
     for rate in [1.0, 4.0, 9.0] {
       peak = -3.0 * rate.sqrt()
       points: List<(F64, F64)> = [(0.5, 0.0), (0.22, peak), (5e-324, 5e-324), (0.28, -0.9 * peak)]
-      _ = add_sweep(ann, study, Sweep { scan_rate_v_per_s: rate, points })
+      _ = add_sweep(ann, study, Sweep { scan_rate_v_per_s: rate, area_cm2: 7000.0, points })
     }
 
-    expect has_coefficient(settled(ann, study), 2.4e-5 * (3.0 / 9.212e-5).powi(2))
+    expect has_coefficient(settled(ann, study), 2.4e-5 * (3.0 / 9.212).powi(2))
   })
 }
 
