@@ -592,6 +592,89 @@ test "a coefficient over 1e-3 is withheld, but the study shows its fit and can b
   })
 }
 
+// Studies as the release with four tests left them. Each sweep's currents are k times the base's.
+const judged_by_four_tests: [Sql] = [
+  "insert into research_group (name) values ('Volta')",
+  """
+    insert into study (group_id, compound, compound_key, solvent, solvent_key, date, electrons,
+      temperature_k)
+    select id, compound, compound, 'DMF', 'dmf', '2027-01-07', 1, 298.15
+    from research_group, unnest(array[
+      'base', 'falling', 'wrong side', 'two couples', 'near repeat', 'wrong units', 'two sweeps'
+    ]) compound
+    """,
+  """
+    with outline (name, rate, k, start_v, forward_v, turn_v, reverse_v) as (values
+      ('base', 0.1, 1, 0, 0.28, 0.5, 0.22),
+      ('base', 0.4, 2, 0, 0.28, 0.5, 0.22),
+      ('base', 0.9, 3, 0, 0.28, 0.5, 0.22),
+      ('falling', 0.1, -1, 0, -0.28, -0.5, -0.22),
+      ('falling', 0.4, -2, 0, -0.28, -0.5, -0.22),
+      ('falling', 0.9, -3, 0, -0.28, -0.5, -0.22),
+      ('wrong side', 0.1, 1, 0, 0.28, 0.5, 0.34),
+      ('wrong side', 0.4, 2, 0, 0.28, 0.5, 0.34),
+      ('wrong side', 0.9, 3, 0, 0.28, 0.5, 0.34),
+      ('two couples', 0.1, 1, 0, 0.28, 0.5, 0.22),
+      ('two couples', 0.4, 2, 0, 0.28, 0.5, 0.22),
+      ('two couples', 0.9, 3, 1, 1.28, 1.5, 1.22),
+      ('near repeat', 0.1, 1, 0, 0.28, 0.5, 0.22),
+      ('near repeat', 0.101, 1, 0, 0.28, 0.5, 0.22),
+      ('near repeat', 0.4, 3, 0, 0.28, 0.5, 0.22),
+      ('wrong units', 0.1, 1e6, 0, 0.28, 0.5, 0.22),
+      ('wrong units', 0.4, 2e6, 0, 0.28, 0.5, 0.22),
+      ('wrong units', 0.9, 3e6, 0, 0.28, 0.5, 0.22),
+      ('two sweeps', 0.1, 1, 0, 0.28, 0.5, 0.22),
+      ('two sweeps', 0.9, -3, 0.5, 0.22, 0, 0.28))
+    insert into sweep (group_id, study_id, scan_rate_v_per_s, area_cm2, concentration_mmol_per_l,
+      potentials_v, currents_a, turn_index, peaks)
+    select group_id, id, rate, 0.07, 1, array[start_v, forward_v, turn_v, reverse_v, start_v],
+      array[0, k * 29e-6, k * 12e-6, k * -21e-6, 0], 2, jsonb_build_object(
+        'forward', jsonb_build_object('index', 1, 'potential_v', forward_v, 'current_a', k * 29e-6),
+        'reverse', jsonb_build_object('index', 3, 'potential_v', reverse_v, 'current_a', k * -21e-6),
+        'switching_current_a', k * 12e-6)
+    from study join outline on name = compound
+    """,
+  """
+    update study set status = 'reported', fit_due_at = null, correlation = 1, slope = 9.17e-5,
+      intercept_a = 0, diffusion_cm2_per_s =
+        case compound when 'wrong units' then 2.378e7 when 'near repeat' then 9.6e-5 else 2.378e-5 end
+    where compound <> 'two sweeps'
+    """,
+  """
+    update study set status = 'failed', fit_due_at = null, failed_tests = '["scan_rates"]'
+    where compound = 'two sweeps'
+    """,
+]
+
+test "stored studies are judged by all six tests, and show no wrong coefficient meanwhile" {
+  test_db.run(main, database.Migrations.steps[..22], inserts: judged_by_four_tests, () => {
+    ann = add_member(admin().get("/groups").text_at("items.0.id"), "ann", "student").client
+    expect becomes_true(1m, () => {
+      expect found(ann, `diffusion_cm2_per_s > 0 and not compound in ("base", "falling")`) == ""
+      found(ann, `status = "pending"`) == ""
+    })
+
+    outcomes: List<(Text, List<Text>)> = [
+      ("base", []),
+      ("falling", []),
+      ("wrong side", ["peak_separation"]),
+      ("two couples", ["same_couple"]),
+      ("near repeat", ["scan_rates"]),
+      ("wrong units", ["coefficient_size"]),
+      ("two sweeps", ["scan_rates", "same_couple"]),
+    ]
+    for (name, tests) in outcomes {
+      id = ann.get(search_path("compound = {json.quote(name)}", "")).text_at("items.0.id")
+      study = ann.get("/studies/{id}")
+      expect if tests.is_empty() {
+        has_coefficient(study, 2.378e-5)
+      } else {
+        has_failed(study, tests)
+      }
+    }
+  })
+}
+
 // ## Races and faults
 
 test "a result is right after uploads, a deletion and a new threshold race with the jobs" {
