@@ -268,5 +268,31 @@ pub Migrations is db.Schema {
     ),
     db.step("validate_direction", "alter table sweep validate constraint direction_fits_points"),
     db.step("require_direction", "alter table sweep alter sets_off set not null"),
+
+    // This adds what `coefficient_passes_every_test` leaves out, with the same slack. Checking
+    // updates is enough, since any change to a study's sweeps has to withdraw its result.
+    db_rules.on_update(
+      "coefficient_supported_by_sweeps",
+      "study",
+      """
+        new.status <> 'reported' or (
+          new.diffusion_cm2_per_s <= 1e-3
+          and exists (
+            select 1 from sweep where study_id = new.id
+              and (select min(scan_rate_v_per_s) from sweep where study_id = new.id) * 1.05
+                < scan_rate_v_per_s
+              and scan_rate_v_per_s * 1.05
+                < (select max(scan_rate_v_per_s) from sweep where study_id = new.id))
+          and (
+            select bool_and((wave.reverse_v < wave.forward_v) = (wave.sets_off = 'rising'))
+              and min(wave.sets_off) = max(wave.sets_off)
+              and max(wave.forward_v + wave.reverse_v) / 2 - min(wave.forward_v + wave.reverse_v) / 2
+                <= 0.10000001
+            from (
+              select sets_off, (peaks -> 'forward' ->> 'potential_v')::numeric as forward_v,
+                (peaks -> 'reverse' ->> 'potential_v')::numeric as reverse_v
+              from sweep where study_id = new.id) wave))
+        """,
+    ),
   ]
 }

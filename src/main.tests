@@ -862,10 +862,11 @@ fn withdraw() -> sql.Statement {
     """
 }
 
-fn report(correlation: F64) -> sql.Statement {
+fn report(correlation: F64, diffusion_cm2_per_s: F64 = 1e-5) -> sql.Statement {
   """
     update study set status = 'reported', fit_due_at = null, failed_tests = '[]',
-      diffusion_cm2_per_s = 1e-5, correlation = {correlation}, slope = 1e-4, intercept_a = 0
+      diffusion_cm2_per_s = {diffusion_cm2_per_s}, correlation = {correlation}, slope = 1e-4,
+      intercept_a = 0
     """
 }
 
@@ -974,6 +975,30 @@ test "the database refuses a coefficient if one sweep is outside the reversible 
 
     expect is_pending(ann.patch(study, `{"temperature_k":298.15}`))
     expect broken_rule([report(0.999)]) == ""
+  })
+}
+
+test "the database refuses a coefficient that the sweeps don't support" {
+  with_server(() => {
+    ann = new_lead("ann")
+    for third in [
+      shaped_wave(0.9, -60.0, 1.0),
+      base_sweep(3.0, 0.9).with_potentials(e => e + 0.1000001),
+      reduction(),
+      base_sweep(2.0, 0.4199),
+      base_sweep(1.0, 0.1049),
+    ] {
+      judged = with_third(ann, third)
+      expect judged.text_at("status") == "failed"
+      expect broken_rule([report(0.999)]) == "coefficient_supported_by_sweeps"
+      expect ann.delete("/studies/{judged.text_at("id")}").status() == 204
+    }
+
+    // This is as far out as the slack allows, and the study would stay pending if they disagreed.
+    at_limits = base_sweep(2.04939, 0.42000000001).with_potentials(e => e + 0.1 + 1.4e-9)
+    expect has_coefficient(with_third(ann, at_limits), 2.378e-5)
+    expect broken_rule([report(0.999, 1e-3)]) == ""
+    expect broken_rule([report(0.999, 1.0000001e-3)]) == "coefficient_supported_by_sweeps"
   })
 }
 
