@@ -8,9 +8,9 @@ None.
    they're sent depends on our data.
 2. A peak is the largest current in its half of the sweep, and its index lies inside that half.
 3. A sweep whose potential doesn't turn back exactly once is refused.
-4. I'm never shown a diffusion coefficient for a study that fails any of the six tests, and I'm told
-   which failed. It needs three scan rates that fit with a correlation above my group's threshold,
-   sweeps of one couple that are all within the reversible limits, and a size that's possible.
+4. I'm never shown a diffusion coefficient for a study that fails any of the six tests, whenever it
+   was stored, and I'm told which failed. It needs three scan rates that fit with a correlation above
+   my group's threshold, reversible sweeps that are all of one couple, and a size that's possible.
 5. The result that I see is for the sweeps, the conditions and the threshold as they are now.
 6. A sweep that was accepted is kept as I sent it and gets analyzed, even if the server crashes.
 7. A study's sweeps all have the same electrode area and concentration.

@@ -46,6 +46,10 @@ answers to. Several copies can share a database. This adds a group, a member and
     sleep 3
     api $ann /studies -G -d sort=-diffusion_cm2_per_s --data-urlencode 'filter=solvent = "mecn" and status = "reported"'
 
+**To upgrade from a release that had four tests, stop all of its copies first.** Once the database
+has been migrated, they can't take uploads or list the right failed tests, and they won't start
+again. Every stored study is `pending` until it has been judged by all six.
+
 ## Routes
 Each takes a bearer token, apart from `GET /healthz`. A list returns `items`, up to `limit` of them
 (at most 100), and a `next` to pass as `after`. A member's write that repeats an `Idempotency-Key`

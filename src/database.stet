@@ -294,5 +294,15 @@ pub Migrations is db.Schema {
               from sweep where study_id = new.id) wave))
         """,
     ),
+
+    // A failed study may fail more tests now, so every one is judged. An older build would list
+    // too few, and can't read the new ones.
+    db.step(
+      "judge_by_six_tests",
+      """
+        update study set status = 'pending', fit_due_at = now(), failed_tests = '[]',
+          diffusion_cm2_per_s = null, correlation = null, slope = null, intercept_a = null
+        """,
+    ).block_rollback(),
   ]
 }
