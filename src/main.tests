@@ -1208,6 +1208,21 @@ test "a search follows a corrected name, and refuses what it can't understand" {
   })
 }
 
+fn refuses_field(reply: Reply, name: Str) -> Bool {
+  reply.status() == 400
+    and reply.text_at("error").starts_with(name)
+    and reply.text_at("field") == name
+}
+
+test "a search by a query parameter that the list doesn't take is refused" {
+  with_server(() => {
+    ann = new_lead("ann")
+    study = add_study(ann)
+    expect refuses_field(ann.get("/studies?compound=nothing"), "compound")
+    expect refuses_field(ann.get("{study}/sweeps?filter=x"), "filter")
+  })
+}
+
 // ## What another group can tell
 
 // Returns the sweep. `two_worlds` tries each word of a scene in each input, so this has few.
