@@ -1223,6 +1223,40 @@ test "a search by a query parameter that the list doesn't take is refused" {
   })
 }
 
+// This finds the lists by their replies, so it covers any that's added later.
+test "every list refuses just the query parameters that it doesn't take" {
+  with_server(() => {
+    group = add_group("Volta")
+    ann = add_member(group, "ann", "lead").client
+    study = add_study(ann).trim_prefix("/studies/")
+    var lists = 0
+    for (method, pattern) in served_routes() {
+      (by, id) = if pattern.starts_with("/groups") { (admin(), group) } else { (ann, study) }
+      path = fill_in_path(pattern, [id])[0]
+      if method != "GET" or not by.get(path).body.starts_with(`{"items":`) { continue }
+
+      lists += 1
+      taken: List<Text> = if pattern == "/studies" {
+        ["limit", "after", "filter", "sort"]
+      } else {
+        ["limit", "after"]
+      }
+
+      for name in ["after", "filter", "sort", "compound", "id", "Limit", "limit ", "page[é]"] {
+        sent = name.percent_encode()
+        for query in ["{sent}=", "limit=1&{sent}", "{sent}=&limit=1&"] {
+          reply = by.get("{path}?{query}")
+          expect if taken.has(name) { reply.status() == 200 } else { refuses_field(reply, name) }
+        }
+      }
+
+      expect by.get("{path}?%6cimit=1").status() == 200 and by.get("{path}?=x").status() == 400
+    }
+
+    expect lists >= 4
+  })
+}
+
 // ## What another group can tell
 
 // Returns the sweep. `two_worlds` tries each word of a scene in each input, so this has few.
