@@ -52,9 +52,10 @@ again. Every stored study is `pending` until it has been judged by all six.
 
 ## Routes
 Each takes a bearer token, apart from `GET /healthz`. A list returns `items`, up to `limit` of them
-(at most 100), and a `next` to pass as `after`. A member's write that repeats an `Idempotency-Key`
-header within a day is saved once. A repeated correction shows the study as it is now, and any other
-repeat gets its first reply.
+(at most 100), and a `next` to pass as `after`. It refuses a query parameter that it doesn't take,
+with a 400 that names it. A member's write that repeats an `Idempotency-Key` header within a day is
+saved once. A repeated correction shows the study as it is now, and any other repeat gets its first
+reply.
 
 | Route | Who | Body or query |
 |-|-|-|

@@ -10,6 +10,9 @@ limits src/main.stet
   only src/fitting may use src/access.studies_to_fit
   nobody may use db.unchecked
 
+  // A list gets its page from the function that refuses unknown parameters.
+  only src/lists may use owned.Wanted.page
+
   // Reaching another group's rows takes an opt-out, and only the job that finds due studies has one.
   only src/fitting may use jobs_sql.Times.when_due_as_owner
   nobody may use other opt-outs

@@ -4,13 +4,13 @@ import json { Json }
 import sql { Row }
 import server/db { Page, Tx }
 import server/http { Created, Staff }
-import server/owned
 import server/row
 import server/row_ids { Id }
 import server/verbs { Verbs }
 import ./access { Bearer, Groups, Member }
 import ./analysis { Threshold }
 import ./fitting
+import ./lists { Paging }
 import ./names { Name }
 
 pub fn add_routes(edit router: http.Router<Bearer>) {
@@ -33,8 +33,8 @@ fn add_group(admin: Staff<Bearer>, edit tx: Tx, new: NewGroup) -> Created<Group>
   Created(added)
 }
 
-fn list_groups(admin: Staff<Bearer>, paging: owned.Wanted<100>) -> Page<Group> {
-  db.page<Group>(access.all_groups(admin), "name, id", paging.page())
+fn list_groups(admin: Staff<Bearer>, request: http.Request, paging: Paging) -> Page<Group> {
+  db.page<Group>(access.all_groups(admin), "name, id", lists.wanted_page(request, paging))
 }
 
 fn show_own_group(me: Member, edit tx: Tx) -> Group {

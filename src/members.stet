@@ -6,10 +6,10 @@ import uuid { Uuid }
 import server/auth
 import server/db { Page, Tx }
 import server/http { Staff }
-import server/owned
 import server/row
 import server/verbs { Verbs }
 import ./access { Bearer, Role }
+import ./lists { Paging }
 import ./names { Name }
 
 pub fn add_routes(edit router: http.Router<Bearer>) {
@@ -32,11 +32,13 @@ fn list_members(
   admin: Staff<Bearer>,
   edit tx: Tx,
   group_id: Uuid,
-  paging: owned.Wanted<100>,
+  request: http.Request,
+  paging: Paging,
 ) -> Page<Profile> {
+  wanted = lists.wanted_page(request, paging)
   require_group(admin, edit tx, group_id)
   members = access.all_members(admin).where("group_id = {group_id}")
-  tx.page<Profile>(members, "name, id", paging.page())
+  tx.page<Profile>(members, "name, id", wanted)
 }
 
 fn add_member(admin: Staff<Bearer>, edit tx: Tx, group_id: Uuid, new: NewMember) -> http.Response {

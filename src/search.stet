@@ -5,16 +5,23 @@ import unicode
 import server/db { Page, Tx }
 import server/db_query { column }
 import server/http
-import server/owned
 import server/verbs { Verbs }
 import ./access { Bearer, Member, Studies }
+import ./lists { Paging }
 import ./studies { Study }
 
 pub fn add_routes(edit router: http.Router<Bearer>) { router.query("GET /studies", search) }
 
 data Search is http.Query { filter: Text = "", sort: Text = "" }
 
-fn search(me: Member, edit tx: Tx, wanted: Search, paging: owned.Wanted<100>) -> Page<Study> {
+fn search(
+  me: Member,
+  edit tx: Tx,
+  wanted: Search,
+  request: http.Request,
+  paging: Paging,
+) -> Page<Study> {
+  page = lists.wanted_page(request, paging, ["filter", "sort"])
   var filter = if wanted.filter.is_blank() {
     filters.everything()
   } else {
@@ -29,7 +36,7 @@ fn search(me: Member, edit tx: Tx, wanted: Search, paging: owned.Wanted<100>) ->
   for edit key in sort { key.null_is_smallest = key.descending }
 
   query = db_query.build("studies", filter, sort, _ => searchable_studies(me))
-  query.page_in<Study>(edit tx, paging.page())
+  query.page_in<Study>(edit tx, page)
 }
 
 // The rows are only the member's group's, so they need no rule. There are no relations to follow.

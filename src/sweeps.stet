@@ -5,13 +5,13 @@ import json { Json }
 import sql { Row }
 import server/db { Page, Tx }
 import server/http { Created }
-import server/owned
 import server/row
 import server/row_ids { Id }
 import server/verbs { Verbs }
 import ./access { Bearer, Member, Studies, Sweeps }
 import ./analysis { Area, Concentration, ScanRate, Test }
 import ./fitting
+import ./lists { Paging }
 import ./peak_finding
 import ./reversibility { Conditions }
 import ./studies
@@ -147,11 +147,13 @@ fn list_sweeps(
   me: Member,
   edit tx: Tx,
   study_id: Id<Studies>,
-  paging: owned.Wanted<100>,
+  request: http.Request,
+  paging: Paging,
 ) -> Page<SweepView> {
+  wanted = lists.wanted_page(request, paging)
   study = studies.find(edit tx, me, study_id)
   sweeps = access.sweeps_of(me.group, study.id)
-  page = tx.page<Summary>(sweeps, "scan_rate_v_per_s, id", paging.page())
+  page = tx.page<Summary>(sweeps, "scan_rate_v_per_s, id", wanted)
   Page { items: page.items.map(sweep => sweep.view(study.conditions())), next: page.next }
 }
 
