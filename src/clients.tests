@@ -124,3 +124,9 @@ pub fn has_failed(study: Reply, tests: [Text]) -> Bool {
 pub fn is_pending(study: Reply) -> Bool {
   study.text_at("status") == "pending" and study.json_at("diffusion_cm2_per_s") == "null"
 }
+
+pub fn refuses_field(reply: Reply, name: Str) -> Bool {
+  reply.status() == 400
+    and reply.text_at("error").starts_with(name)
+    and reply.text_at("field") == name
+}

@@ -16,8 +16,8 @@ import server/test_db
 import server/two_worlds
 import ./clients {
   Sweep, add_group, add_member, add_study, add_study_of, add_sweep, admin, admin_token, base_sweep,
-  base_sweeps, has_coefficient, has_failed, is_near, is_pending, new_lead, settled, shaped_wave,
-  upload, wave, with_token,
+  base_sweeps, has_coefficient, has_failed, is_near, is_pending, new_lead, refuses_field, settled,
+  shaped_wave, upload, wave, with_token,
 }
 
 with scenarios
@@ -126,6 +126,20 @@ test "a correction changes only the fields that it gives, and bad values are ref
     corrected = ann.patch(study, `{"solvent":"DMF"}`)
     expect corrected.text_at("solvent") == "DMF" and corrected.text_at("compound") == "ferrocene"
     expect corrected.int_at("electrons") == 2
+  })
+}
+
+test "a date in the year 0 is refused by name, as one that doesn't exist is" {
+  with_server(() => {
+    ann = new_lead("ann")
+    study = add_study(ann, date: "0001-01-01")
+    for date in ["2027-02-30", "0000-01-01"] {
+      body = json.object().put("compound", "Fc").put("solvent", "DMF").put("date", date).finish()
+      expect refuses_field(ann.post("/studies", body), "date")
+      expect refuses_field(ann.patch(study, body), "date")
+    }
+
+    expect ann.get(study).text_at("date") == "0001-01-01"
   })
 }
 
@@ -1206,12 +1220,6 @@ test "a search follows a corrected name, and refuses what it can't understand" {
       expect ann.get(search_path(filter, sort)).status() == 400
     }
   })
-}
-
-fn refuses_field(reply: Reply, name: Str) -> Bool {
-  reply.status() == 400
-    and reply.text_at("error").starts_with(name)
-    and reply.text_at("field") == name
 }
 
 test "a search by a query parameter that the list doesn't take is refused" {
