@@ -143,6 +143,57 @@ test "a date in the year 0 is refused by name, as one that doesn't exist is" {
   })
 }
 
+// Dates at the ends of the calendar and of its rules, and names with each sort of odd character.
+fn odd_texts() -> List<Text> {
+  var texts = List<Text>()
+  for year in ["0000", "0001", "1582", "1900", "9999", "10000", "-0001"] {
+    for day in ["01-01", "02-29", "10-10", "12-31"] { texts.push("{year}-{day}") }
+  }
+
+  codes: [u32] = [0, 1, 9, 10, 31, 34, 39, 92, 127, 128, 0xFEFF, 0xFFFF, 0x10FFFF]
+  texts + codes.filter_map(code => Char.of(code)).map(char => "a{char}b")
+}
+
+test "any text is either saved as it was sent, or refused by name before it reaches the database" {
+  with_server(() => {
+    group = add_group("Volta")
+    ann = add_member(group, "ann", "lead").client
+    study = add_study(ann)
+    details =
+      Map<Text, Text>.of_pairs([("compound", "Fc"), ("solvent", "DMF"), ("date", "2027-01-07")])
+    member = Map<Text, Text>.of_pairs([("name", "bo"), ("role", "student")])
+    since = checkpoint()
+    for (by, method, path, usual) in [
+      (copy ann, "POST", "/studies", copy details),
+      (copy ann, "PATCH", study, details),
+      (admin(), "POST", "/groups", Map<Text, Text>.of_pairs([("name", "Faraday")])),
+      (admin(), "POST", "/groups/{group}/members", member),
+    ] {
+      for field in usual.keys() {
+        for text in odd_texts() {
+          var body = copy usual
+          body[field] = text
+          reply = by.call(method, path, json.encode(body))
+          expect refuses_field(reply, field)
+            or reply.status() < 300 and reply.text_at(field) == text
+        }
+      }
+    }
+
+    for text in odd_texts() {
+      for filter in [
+        "date > {text}",
+        `compound = "` + text + `"`,
+        `solvent contains "` + text + `"`,
+      ] {
+        expect ann.get(search_path(filter, "")).status() is 200 | 400
+      }
+    }
+
+    expect not since.was_logged("The database rejected")
+  })
+}
+
 // ## Sweeps
 
 test "a sweep reads back exactly as it was sent, for its group alone" {
