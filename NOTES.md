@@ -56,6 +56,7 @@ None.
 - A number outside its range gets a 400 that gives the range. Potentials are within ±100 V, currents
   within ±1,000 A, electrons 1 to 20 and temperatures 1 to 3,000 K. Scan rates, areas and
   concentrations are above zero, and a threshold is at least 0 and less than 1.
+- A date in the year 0000, or a name that has a NUL character, gets a 400 that names its field.
 - Searches ignore the case of compounds and solvents, and spaces at the ends of a whole name. Spaces
   count in a part of one, so `contains " ethanol"` doesn't find methanol.
 - The newest date comes first unless a sort is given, and studies that lack the value that's sorted

@@ -50,11 +50,14 @@ pub fn find(edit tx: Tx, me: Member, id: Id<Studies>) -> Study {
   error.found(tx.find<Study>(access.studies(me.group), id))
 }
 
+// Postgres has no year 0.
+type StudyDate = Date where it.year >= 1, "must be in the year 0001 or later"
+
 // What a member says of a study.
 data Details is Json, Row {
   compound: Name,
   solvent: Name,
-  date: Date,
+  date: StudyDate,
   electrons: Electrons = 1,
   temperature_k: Kelvins = reversibility.room_temperature_k,
 }
