@@ -87,10 +87,16 @@ descending.
 - The check on a sweep passes it exactly when its potential turns back once, and keeps its points.
 - Each peak is a point inside its half, and the earliest whose current is the largest there in size.
 - A sweep passes the separation and ratio tests if it's within NOTES.md's limits, ends included. It
-  fails if it's more than 2 nV or 2e-9 outside them.
-- Judging a study gives a coefficient exactly when it has three scan rates that are over 5% apart,
-  the fit's correlation is above the threshold, and every sweep passes the separation and ratio
-  tests. Otherwise it names exactly the tests that failed.
+  fails if it's more than 2 nV or 2e-9 outside them, or if its return peak isn't on its starting side
+  of the forward one.
+- A study passes `same_couple` if the sweeps that pass both of those tests set off the same way, and
+  their midpoints span at most 100 mV. It fails if their directions differ, or the span is over 2 nV
+  more.
+- Judging a study gives a coefficient exactly when it has three scan rates that are each over 5%
+  faster than the last, the fit's correlation is above the threshold, every sweep passes the
+  separation and ratio tests, the study passes `same_couple`, and the coefficient is at most 1e-3
+  cm²/s. Otherwise it names exactly the tests that failed, and `coefficient_size` only if no other
+  did. Their order is only tested.
 - The points that are fitted are the sizes of all the sweeps' forward peaks, against the square roots
   of their scan rates. That the line and the correlation are right for those points is only tested,
   and rounding decides a correlation that equals the threshold on paper.
@@ -103,13 +109,15 @@ descending.
 It's also proved that a background job asks for its group's lock when it's admitted.
 
 **Checked by the database at each commit,** whichever route or job made the change:
-- A study that has a coefficient has three unequal scan rates, a correlation above its group's
-  threshold, and every sweep within the reversible limits, give or take 10 nV and 1e-8.
+- A study that has a coefficient has three scan rates that are over 5% apart, a correlation above its
+  group's threshold, and sweeps of one couple that are all within the reversible limits, give or take
+  10 nV and 1e-8. The coefficient is at most 1e-3 cm²/s.
 - Adding or deleting a sweep, changing its scan rate, setup or peaks, or changing the electrons, the
   temperature or the threshold, leaves each study that it affects pending, with no result, and due to
   be judged again.
 - A study's sweeps have one area and one concentration.
-- Each saved peak has the index and the current of a point in its own half of that sweep.
+- Each saved peak has the index and the current of a point in its own half of that sweep, and the
+  direction that's saved for a sweep is the way that its points set off.
 
 The database doesn't work out the fit or the coefficient again, and doesn't withdraw a result if a
 sweep's points are edited by hand.
@@ -123,6 +131,10 @@ studies. That the rows which src/access.stet gives are the caller's is only test
   with a simulated electrode, whose coefficient is recovered to within 1%.
 - That the routes and jobs give the proved code the right rows, and save and show its answers, and
   that searches find the right studies.
+- That studies which an earlier release stored are judged again, and show no wrong coefficient
+  meanwhile.
+- That every list refuses the query parameters that it doesn't take, and that a date or a name which
+  the database can't store gets a 400 that names its field.
 - That groups are kept apart. Every member's route is tried on another group's ids. A member's
   replies are also compared byte for byte with and without another group's data, on every route and
   on chosen searches, pages and refusals. Timing isn't compared, and isn't hidden (NOTES.md).

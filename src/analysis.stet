@@ -99,10 +99,7 @@ pub fn judge(sweeps: [Measurement], conditions: Conditions, threshold: Threshold
   claim if result.diffusion_cm2_per_s is not none {
     every a in sweeps {
       every b in sweeps {
-        a.sets_off == b.sets_off
-          and (a.peaks.forward.potential_v + a.peaks.reverse.potential_v) / 2.0
-              - (b.peaks.forward.potential_v + b.peaks.reverse.potential_v) / 2.0
-            <= 0.100000003
+        a.sets_off == b.sets_off and (mean_v(a.peaks) - mean_v(b.peaks)) * 1000.0 <= 100.0 + 2e-6
       }
     }
   }
@@ -179,14 +176,21 @@ fn has_three_scan_rates(sweeps: [Measurement]) -> Bool {
 spec fn agree_within(span_mv: F64, sweeps: [Measurement], conditions: Conditions) -> Bool {
   every a in sweeps {
     every b in sweeps {
-      if a.is_reversible(conditions) and b.is_reversible(conditions) {
-        a.sets_off == b.sets_off and (a.midpoint_v() - b.midpoint_v()) * 1000.0 <= span_mv
+      if passes_both(a, conditions) and passes_both(b, conditions) {
+        a.sets_off == b.sets_off and (mean_v(a.peaks) - mean_v(b.peaks)) * 1000.0 <= span_mv
       }
     }
   }
 }
 
-const widest_span_mv = 100.0
+spec fn passes_both(sweep: Measurement, conditions: Conditions) -> Bool {
+  has_reversible_separation(sweep.peaks, sweep.sets_off, conditions)
+    and has_reversible_ratio(sweep.peaks)
+}
+
+spec fn mean_v(peaks: Peaks) -> F64 {
+  (peaks.forward.potential_v + peaks.reverse.potential_v) / 2.0
+}
 
 fn are_one_couple(sweeps: [Measurement], conditions: Conditions) -> Bool {
   // A span of 100 mV passes, and 2 nV more fails.
@@ -194,11 +198,26 @@ fn are_one_couple(sweeps: [Measurement], conditions: Conditions) -> Bool {
   claim if result { agree_within(100.0 + 2e-6, sweeps, conditions) }
 
   compared = sweeps.filter(sweep => sweep.is_reversible(conditions))
-  midpoints = compared.map(sweep => sweep.midpoint_v())
-  (lowest, highest) = (midpoints.min() else return true, midpoints.max() else return true)
   compared.all(sweep => sweep.sets_off == compared[0].sets_off)
-    and reversibility.rounded_mv(highest - lowest)
-      <= widest_span_mv + reversibility.separation_slack_mv
+    and are_close(compared.map(sweep => sweep.midpoint_v()))
+}
+
+spec fn spans_at_most(span_mv: F64, volts: [F64]) -> Bool {
+  every a in volts {
+    every b in volts { (a - b) * 1000.0 <= span_mv }
+  }
+}
+
+const widest_span_mv = 100.0
+
+fn are_close(midpoints: [F64]) -> Bool {
+  require every midpoint in midpoints { -100.0 <= midpoint <= 100.0 }
+
+  claim if spans_at_most(100.0 + 1e-7, midpoints) { result }
+  claim if result { spans_at_most(100.0 + 2e-6, midpoints) }
+
+  (lowest, highest) = (midpoints.min() else return true, midpoints.max() else return true)
+  reversibility.rounded_mv(highest - lowest) <= widest_span_mv + reversibility.separation_slack_mv
 }
 
 fn Measurement.is_reversible(self, conditions: Conditions) -> Bool {
