@@ -269,29 +269,37 @@ pub Migrations is db.Schema {
     db.step("validate_direction", "alter table sweep validate constraint direction_fits_points"),
     db.step("require_direction", "alter table sweep alter sets_off set not null"),
 
-    // This adds what `coefficient_passes_every_test` leaves out, with the same slack. Checking
-    // updates is enough, since any change to a study's sweeps has to withdraw its result.
-    db_rules.on_update(
-      "coefficient_supported_by_sweeps",
-      "study",
+    // This adds what `coefficient_passes_every_test` leaves out, with the same slack. Checking as a
+    // result is saved is enough, since any change to a study's sweeps has to withdraw it. A rule of
+    // db_rules' would also slow each upload, which updates its study.
+    db.step(
+      "sweeps_support_coefficient",
       """
-        new.status <> 'reported' or (
-          new.diffusion_cm2_per_s <= 1e-3
-          and exists (
-            select 1 from sweep where study_id = new.id
-              and (select min(scan_rate_v_per_s) from sweep where study_id = new.id) * 1.05
-                < scan_rate_v_per_s
-              and scan_rate_v_per_s * 1.05
-                < (select max(scan_rate_v_per_s) from sweep where study_id = new.id))
-          and (
-            select bool_and((wave.reverse_v < wave.forward_v) = (wave.sets_off = 'rising'))
-              and min(wave.sets_off) = max(wave.sets_off)
-              and max(wave.forward_v + wave.reverse_v) / 2 - min(wave.forward_v + wave.reverse_v) / 2
-                <= 0.10000001
-            from (
-              select sets_off, (peaks -> 'forward' ->> 'potential_v')::numeric as forward_v,
-                (peaks -> 'reverse' ->> 'potential_v')::numeric as reverse_v
-              from sweep where study_id = new.id) wave))
+        create function require_support() returns trigger language plpgsql as $$
+        declare
+          is_supported boolean;
+        begin
+          with wave as (
+            select scan_rate_v_per_s as rate, sets_off,
+              (peaks -> 'forward' ->> 'potential_v')::numeric as forward_v,
+              (peaks -> 'reverse' ->> 'potential_v')::numeric as reverse_v
+            from sweep where study_id = new.id)
+          select bool_or((select min(rate) from wave) * 1.05 < rate
+              and rate * 1.05 < (select max(rate) from wave))
+            and bool_and((reverse_v < forward_v) = (sets_off = 'rising'))
+            and min(sets_off) = max(sets_off)
+            and max(forward_v + reverse_v) / 2 - min(forward_v + reverse_v) / 2 <= 0.10000001
+            and new.diffusion_cm2_per_s <= 1e-3
+          into is_supported from wave;
+
+          if is_supported is not true then
+            raise 'a coefficient is unsupported' using errcode = '23R01', constraint = tg_name;
+          end if;
+          return null;
+        end $$;
+        create constraint trigger sweeps_support_coefficient
+          after update on study initially deferred for each row when (new.status = 'reported')
+          execute function require_support()
         """,
     ),
 

@@ -1055,7 +1055,7 @@ test "the database refuses a coefficient that the sweeps don't support" {
     ] {
       judged = with_third(ann, third)
       expect judged.text_at("status") == "failed"
-      expect broken_rule([report(0.999)]) == "coefficient_supported_by_sweeps"
+      expect broken_rule([report(0.999)]) == "sweeps_support_coefficient"
       expect ann.delete("/studies/{judged.text_at("id")}").status() == 204
     }
 
@@ -1063,7 +1063,7 @@ test "the database refuses a coefficient that the sweeps don't support" {
     at_limits = base_sweep(2.04939, 0.42000000001).with_potentials(e => e + 0.1 + 1.4e-9)
     expect has_coefficient(with_third(ann, at_limits), 2.378e-5)
     expect broken_rule([report(0.999, 1e-3)]) == ""
-    expect broken_rule([report(0.999, 1.0000001e-3)]) == "coefficient_supported_by_sweeps"
+    expect broken_rule([report(0.999, 1.0000001e-3)]) == "sweeps_support_coefficient"
   })
 }
 
