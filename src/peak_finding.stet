@@ -1,13 +1,13 @@
 // The background job that finds a sweep's peaks. It's saved with the sweep, and runs once for each.
 import json
-import sql { Row }
 import server/db { Tx }
 import server/jobs { Job }
 import server/jobs_sql
 import server/row_ids { Id }
 import ./access { GroupAccess, Studies, Sweeps, Worker }
+import ./curves { Curve }
 import ./fitting
-import ./voltammogram { Amperes, Peaks, Voltammogram, Volts }
+import ./voltammogram { Peaks }
 
 // A job holds its sweep's id.
 data PeakJobs {}
@@ -22,16 +22,13 @@ pub fn run() {
   PeakJobs {}.run(:exact, find, save, jobs.Options { give_up: :not_ever, max_concurrent: 4 })
 }
 
-data Curve is Row { potentials_v: List<Volts>, currents_a: List<Amperes> }
-
 // Returns none if the sweep has been deleted.
 fn find(worker: Worker, job: Job<Text>) -> Peaks? {
-  Curve { potentials_v, currents_a } = try db.one<Curve>("""
+  curve = try db.one<Curve>("""
     select potentials_v, currents_a from {access.sweeps(worker.group)} where id = {job.value}::uuid
     """)
 
-  curve = Voltammogram.of(potentials_v, currents_a) else panic("a saved sweep turns back once")
-  curve.peaks()
+  curve.voltammogram().peaks()
 }
 
 fn save(worker: Worker, edit tx: Tx, sweep_id: Text, found: Peaks?) {

@@ -10,19 +10,18 @@ import server/row_ids { Id }
 import server/verbs { Verbs }
 import ./access { Bearer, Member, Studies, Sweeps }
 import ./analysis { Area, Concentration, ScanRate, Test }
+import ./curves { Curve, Points }
 import ./fitting
 import ./lists { Paging }
 import ./peak_finding
 import ./reversibility { Conditions }
 import ./studies
-import ./voltammogram { Amperes, Direction, Peak, Peaks, Voltammogram, Volts }
+import ./voltammogram { Direction, Peak, Peaks }
 
-const max_points = 100_000
 const max_sweeps_per_study = 1000
 
 pub fn add_routes(edit router: http.Router<Bearer>) {
-  // This has room for `max_points` at full precision, even if they're indented.
-  router.with(http.Options { max_body: 10 << 20, cpu: 2s }, large => {
+  router.with(curves.route_limits, large => {
     large.change("POST /studies/:study_id/sweeps", upload)
     large.query("GET /studies/:study_id/sweeps/:id", show_sweep)
   })
@@ -30,8 +29,6 @@ pub fn add_routes(edit router: http.Router<Bearer>) {
   router.query("GET /studies/:study_id/sweeps", list_sweeps)
   router.change("DELETE /studies/:study_id/sweeps/:id", delete_sweep)
 }
-
-type Points = List<(Volts, Amperes)> where it.size <= max_points, "can have at most 100,000 points"
 
 data Upload is Json {
   scan_rate_v_per_s: ScanRate,
@@ -99,9 +96,7 @@ fn view_peaks(peaks: Peaks, sets_off: Direction, conditions: Conditions) -> Peak
 
 fn upload(me: Member, edit tx: Tx, study_id: Id<Studies>, new: Upload) -> Created<SweepView> {
   study = studies.find(edit tx, me, study_id)
-  curve = Voltammogram.of(new.points.map(point => point.0), new.points.map(point => point.1))
-    else fail error.new(422, "the potential has to turn back exactly once", code: "not_one_turn")
-
+  curve = curves.accept(new.points)
   require_fit_with_others(edit tx, access.sweeps_of(me.group, study.id), new)
   added = row.required(tx.execute_one<Summary>("""
     insert into {access.sweeps(me.group)} (
@@ -157,18 +152,17 @@ fn list_sweeps(
   Page { items: page.items.map(sweep => sweep.view(study.conditions())), next: page.next }
 }
 
-data Stored is Row { summary: Summary, potentials_v: List<F64>, currents_a: List<F64> }
+data Stored is Row { summary: Summary, curve: Curve }
 data Whole is Json { sweep: format.Flat<SweepView>, points: List<(F64, F64)> }
 
 fn show_sweep(me: Member, edit tx: Tx, study_id: Id<Studies>, id: Id<Sweeps>) -> Whole {
   study = studies.find(edit tx, me, study_id)
-  Stored { summary, potentials_v, currents_a } = error.found(tx.one<Stored>("""
+  Stored { summary, curve } = error.found(tx.one<Stored>("""
     select {summary_columns}, potentials_v, currents_a
     from {access.sweeps_of(me.group, study.id)} where id = {id}
     """))
 
-  points = List.filled_by(potentials_v.size, i => (potentials_v[i], currents_a[i]))
-  Whole { sweep: format.Flat(summary.view(study.conditions())), points }
+  Whole { sweep: format.Flat(summary.view(study.conditions())), points: curve.points() }
 }
 
 fn delete_sweep(me: Member, edit tx: Tx, study_id: Id<Studies>, id: Id<Sweeps>) {

@@ -1,0 +1,28 @@
+// A curve's points, as they're sent and as they're stored.
+import error
+import sql { Row }
+import server/http
+import ./voltammogram { Amperes, Voltammogram, Volts }
+
+const max_points = 100_000
+
+pub type Points = List<(Volts, Amperes)>
+  where it.size <= max_points, "can have at most 100,000 points"
+
+// This has room for `max_points` at full precision, even if they're indented.
+pub const route_limits = http.Options { max_body: 10 << 20, cpu: 2s }
+
+pub fn accept(points: Points) -> Voltammogram {
+  Voltammogram.of(points.map(point => point.0), points.map(point => point.1))
+    else fail error.new(422, "the potential has to turn back exactly once", code: "not_one_turn")
+}
+
+pub data Curve is Row { potentials_v: List<Volts>, currents_a: List<Amperes> }
+
+pub fn Curve.voltammogram(self) -> Voltammogram {
+  Voltammogram.of(@potentials_v, @currents_a) else panic("a saved curve turns back once")
+}
+
+pub fn Curve.points(self) -> List<(F64, F64)> {
+  List.filled_by(@potentials_v.size, i => (@potentials_v[i], @currents_a[i]))
+}
