@@ -146,7 +146,7 @@ pub fn all_members(admin: Staff<Bearer>) -> sql.Writable<Members, sql.Everyone> 
   Members.whole().for_staff(admin)
 }
 
-// ## Studies and sweeps
+// ## Studies, sweeps and blanks
 // Every member may read and write all of their group's.
 
 pub type Studies {}
@@ -198,4 +198,24 @@ pub fn sweeps(group: GroupAccess) -> sql.Writable<Sweeps> { Sweeps.writable(grou
 
 pub fn sweeps_of(group: GroupAccess, study_id: Id<Studies>) -> sql.Writable<Sweeps> {
   sweeps(group).where("study_id = {study_id}")
+}
+
+pub type Blanks {}
+
+Blanks is tables.OfTenant {
+  Tenant = GroupKind
+  name = "blank"
+  tenant_column = "group_id"
+  fixed = ["study_id", "scan_rate_v_per_s", "area_cm2", "potentials_v", "currents_a", "turn_index"]
+}
+
+pub Blanks is row_ids.Table {
+  Key = Uuid
+  fn column() -> row_ids.Column { Blanks.whole().ids_in("id") }
+}
+
+pub fn blanks(group: GroupAccess) -> sql.Writable<Blanks> { Blanks.writable(group) }
+
+pub fn blanks_of(group: GroupAccess, study_id: Id<Studies>) -> sql.Writable<Blanks> {
+  blanks(group).where("study_id = {study_id}")
 }

@@ -97,6 +97,28 @@ pub fn add_study_of(by: TestClient, sweeps: [Sweep], compound: Str = "ferrocene"
   study
 }
 
+pub data Blank is Json { scan_rate_v_per_s: F64, area_cm2: F64 = 0.07, points: List<(F64, F64)> }
+
+// Takes currents in microamperes, and returns them in amperes.
+pub fn micro(points: [(F64, F64)]) -> List<(F64, F64)> {
+  points.map(((potential, current)) => (potential, current * 1e-6))
+}
+
+// A charging current of k² µA, at k²/10 V/s.
+pub fn base_blank(k: F64) -> Blank {
+  c = k * k
+  Blank { scan_rate_v_per_s: c / 10.0, points: micro([(0.0, c), (0.5, c), (0.4, -c), (0.0, -c)]) }
+}
+
+pub fn upload_blank(by: TestClient, study: Str, blank: Blank) -> Reply {
+  by.post("{study}/blanks", json.encode(blank))
+}
+
+// Returns the blank's path.
+pub fn add_blank(by: TestClient, study: Str, blank: Blank) -> Text {
+  "{study}/blanks/{upload_blank(by, study, blank).text_at("id")}"
+}
+
 // Waits for the study's result.
 pub fn settled(by: TestClient, study: Str) -> Reply {
   expect becomes_true(2m, () => by.get(study).text_at("status") != "pending")
@@ -129,4 +151,8 @@ pub fn refuses_field(reply: Reply, name: Str) -> Bool {
   reply.status() == 400
     and reply.text_at("error").starts_with(name)
     and reply.text_at("field") == name
+}
+
+pub fn is_refused(reply: Reply, status: Int, code: Str) -> Bool {
+  reply.status() == status and reply.text_at("code") == code
 }

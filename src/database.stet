@@ -312,5 +312,48 @@ pub Migrations is db.Schema {
           diffusion_cm2_per_s = null, correlation = null, slope = null, intercept_a = null
         """,
     ).block_rollback(),
+
+    // An older build would judge a study as if it had no blanks.
+    db.step(
+      "create_blank",
+      """
+        create table blank (
+          id uuid primary key default gen_random_uuid(),
+          group_id uuid not null,
+          study_id uuid not null,
+          scan_rate_v_per_s float8 not null check (scan_rate_v_per_s > 0),
+          area_cm2 float8 not null check (area_cm2 > 0),
+          potentials_v float8[] not null,
+          currents_a float8[] not null check (cardinality(currents_a) = cardinality(potentials_v)),
+          turn_index int not null,
+          foreign key (group_id, study_id) references study (group_id, id) on delete cascade,
+          constraint one_blank_for_a_scan_rate unique (group_id, study_id, scan_rate_v_per_s));
+        create index blank_by_study on blank (study_id, scan_rate_v_per_s, id);
+        create constraint trigger blanks_withdraw_result
+          after insert or delete or update
+          on blank initially deferred for each row execute function require_withdrawal()
+        """,
+    ).block_rollback(),
+
+    // This has a column so that studies can be searched and sorted by it.
+    db.step("add_blank_count", "alter table study add column blank_count int not null default 0"),
+    db_rules.always(
+      "blanks_are_counted",
+      "study",
+      "blank_count = (select count(*) from blank where study_id = study.id)",
+    ),
+
+    // `sweeps_share_setup` gives the sweeps one area, so it's enough to compare with their least.
+    db_rules.always(
+      "blanks_share_area",
+      "study",
+      """
+        (select count(*) = 0
+            or min(area_cm2) = max(area_cm2)
+              and coalesce(
+                min(area_cm2) = (select min(area_cm2) from sweep where study_id = study.id), true)
+          from blank where study_id = study.id)
+        """,
+    ),
   ]
 }

@@ -11,6 +11,7 @@ import server/config
 import server/db { Db }
 import server/http
 import ./access { Bearer }
+import ./blanks
 import ./database
 import ./fitting
 import ./groups
@@ -26,6 +27,7 @@ fn add_routes(edit router: http.Router<Bearer>) {
   studies.add_routes(edit router)
   search.add_routes(edit router)
   sweeps.add_routes(edit router)
+  blanks.add_routes(edit router)
   router.background(peak_finding.run)
   router.background(fitting.run)
   router.health("/healthz", () => true)

@@ -15,9 +15,9 @@ import server/scenarios {
 import server/test_db
 import server/two_worlds
 import ./clients {
-  Sweep, add_group, add_member, add_study, add_study_of, add_sweep, admin, admin_token, base_sweep,
-  base_sweeps, has_coefficient, has_failed, is_near, is_pending, new_lead, refuses_field, settled,
-  shaped_wave, upload, wave, with_token,
+  Blank, Sweep, add_blank, base_blank, is_refused, upload_blank, add_group, add_member, add_study,
+  add_study_of, add_sweep, admin, admin_token, base_sweep, base_sweeps, has_coefficient, has_failed,
+  is_near, is_pending, new_lead, refuses_field, settled, shaped_wave, upload, wave, with_token,
 }
 
 with scenarios
@@ -740,6 +740,109 @@ test "stored studies are judged by all six tests, and show no wrong coefficient 
   })
 }
 
+// ## Storing blanks
+
+test "a blank reads back exactly as it was sent, and the list has the slowest first" {
+  with_server(() => {
+    ann = new_lead("ann")
+    study = add_study(ann)
+    points: List<(F64, F64)> = [(0.1 + 0.2, 5e-324), (1.0 / 3.0, -1.23456789e-7), (-100.0, 1000.0)]
+    added = upload_blank(ann, study, Blank { scan_rate_v_per_s: 0.25, points })
+    id = added.text_at("id")
+    fields = `"id":"` + id + `","scan_rate_v_per_s":0.25,"area_cm2":0.07,"turn_index":1`
+    expect added.status() == 201 and added.body == "\{{fields}}"
+    expect ann.get("{study}/blanks/{id}").body == "\{{fields},\"points\":{json.encode(points)}}"
+
+    for k in [3.0, 1.0, 2.0] { _ = add_blank(ann, study, base_blank(k)) }
+    listed = pages(ann, "{study}/blanks?")
+    expect listed.map(page => page.json_at("items.0.scan_rate_v_per_s"))
+      == ["0.1", "0.25", "0.4", "0.9"]
+    expect listed[1].json_at("items.0") == added.body
+    expect ann.get(study).int_at("blank_count") == 4
+
+    expect ann.delete("{study}/blanks/{id}").status() == 204
+    expect ann.delete("{study}/blanks/{id}").status() == 404
+    expect ann.get(study).int_at("blank_count") == 3
+    expect ann.delete(study).status() == 204
+    expect test_db.rows("select id from blank").is_empty()
+  })
+}
+
+test "a blank can only be reached by its own group, and under its own study" {
+  with_server(() => {
+    (ann, bo) = (new_lead("ann"), new_lead("bo"))
+    study = add_study(ann)
+    blank = add_blank(ann, study, base_blank(1.0))
+    expect bo.get("{study}/blanks").status() == 404
+    expect upload_blank(bo, study, base_blank(each(1.0, 2.0))).status() == 404
+    for (by, path) in [
+      (copy bo, copy blank),
+      (copy bo, blank.replace(study, add_study(bo))),
+      (copy ann, blank.replace(study, add_study(ann))),
+    ] {
+      expect by.get(path).status() == 404 and by.delete(path).status() == 404
+    }
+
+    expect ann.get(blank).status() == 200 and ann.get(study).int_at("blank_count") == 1
+  })
+}
+
+test "a blank is refused as a sweep is, or if its scan rate has one already" {
+  with_server(() => {
+    ann = new_lead("ann")
+    study = add_study(ann)
+    _ = add_blank(ann, study, base_blank(1.0))
+    expect has_failed(settled(ann, study), ["scan_rates"])
+
+    fast = Blank { ..base_blank(1.0), scan_rate_v_per_s: 2.0 }
+    for (bad, status, code) in [
+      (base_blank(1.0), 409, "blank_exists"),
+      (Blank { ..base_blank(1.0), area_cm2: 0.08 }, 409, "blank_exists"),
+      (Blank { ..fast, area_cm2: 0.08 }, 409, "different_setup"),
+      (Blank { ..fast, points: [(0.0, 0.0), (0.5, 0.0)] }, 422, "not_one_turn"),
+    ] {
+      expect is_refused(upload_blank(ann, study, bad), status, code)
+    }
+
+    for bad in [
+      Blank { ..fast, scan_rate_v_per_s: 0.0 },
+      Blank { ..fast, area_cm2: -0.07 },
+      Blank { ..fast, points: [(0.0, 0.0), (500.0, 1e-6), (0.0, 0.0)] },
+      Blank { ..fast, points: [(0.0, 0.0), (0.5, 1000.1), (0.0, 0.0)] },
+    ] {
+      expect upload_blank(ann, study, bad).status() == 400
+    }
+
+    wider = Sweep { ..wave(0.1), area_cm2: 0.08 }
+    expect is_refused(upload(ann, study, wider), 409, "different_setup")
+    expect has_failed(ann.get(study), ["scan_rates"]) and ann.get(study).int_at("blank_count") == 1
+    expect is_refused(upload_blank(ann, add_study_of(ann, [wider]), fast), 409, "different_setup")
+  })
+}
+
+test "blanks and sweeps that arrive at once share one area, and a scan rate gets one blank" {
+  with_server(() => {
+    ann = new_lead("ann")
+    study = add_study(ann)
+    statuses = simulate(only: [], () => tasks.map_index(3, i => match i {
+      0 => upload(ann, study, Sweep { ..wave(0.1), area_cm2: 0.02 }).status()
+      else => upload_blank(ann, study, base_blank(1.0)).status()
+    }))
+
+    expect statuses.sorted() == [201, 409, 409]
+  })
+}
+
+test "a retry of a blank gets its first reply, even if that was lost" {
+  with_server(() => {
+    ann = new_lead("ann")
+    (study, retrying) = (add_study(ann), ann.with_header("idempotency-key", "k"))
+    _ = simulate(only: [:lost_reply], () => upload_blank(retrying, study, base_blank(1.0)))
+    expect upload_blank(retrying, study, base_blank(1.0)).status() == 201
+    expect ann.get(study).int_at("blank_count") == 1
+  })
+}
+
 // ## Races and faults
 
 test "a result is right after uploads, a deletion and a new threshold race with the jobs" {
@@ -1120,6 +1223,25 @@ test "the database refuses a direction that isn't the sweep's own" {
   })
 }
 
+test "the database keeps a study's blanks counted, at its area, and no newer than its result" {
+  with_server(() => {
+    ann = new_lead("ann")
+    study = add_study(ann)
+    for k in [1.0, 2.0] { _ = add_blank(ann, study, base_blank(k)) }
+    _ = settled(ann, study)
+    expect broken_rule(["delete from blank", "update study set blank_count = 0"])
+      == "blanks_withdraw_result"
+    expect broken_rule([withdraw(), "delete from blank"]) == "blanks_are_counted"
+    expect broken_rule([withdraw(), "update study set blank_count = 0"]) == "blanks_are_counted"
+    expect broken_rule([withdraw(), "update blank set area_cm2 = scan_rate_v_per_s"])
+      == "blanks_share_area"
+
+    _ = add_sweep(ann, study, wave(0.1))
+    expect broken_rule([withdraw(), "update blank set area_cm2 = 1"]) == "blanks_share_area"
+    expect broken_rule([withdraw(), "update sweep set area_cm2 = 1"]) == "blanks_share_area"
+  })
+}
+
 // ## Search
 
 fn search_path(filter: Str, sort: Str) -> Text {
@@ -1312,7 +1434,7 @@ test "every list refuses just the query parameters that it doesn't take" {
       expect by.get("{path}?%6cimit=1").status() == 200 and by.get("{path}?=x").status() == 400
     }
 
-    expect lists >= 4
+    expect lists >= 5
   })
 }
 
@@ -1321,7 +1443,9 @@ test "every list refuses just the query parameters that it doesn't take" {
 // Returns the sweep. `two_worlds` tries each word of a scene in each input, so this has few.
 fn add_small_study(by: TestClient, area_cm2: F64) -> Reply {
   points: List<(F64, F64)> = [(0.0, 0.0), (1.0, 1.0), (0.0, 0.0)]
-  sweep = add_sweep(by, add_study(by), Sweep { scan_rate_v_per_s: 1.0, area_cm2, points })
+  study = add_study(by)
+  _ = add_blank(by, study, Blank { scan_rate_v_per_s: 1.0, area_cm2, points })
+  sweep = add_sweep(by, study, Sweep { scan_rate_v_per_s: 1.0, area_cm2, points })
   wait(2s)
   by.get(sweep)
 }
@@ -1481,6 +1605,9 @@ fn set_up_group(name: Str) -> Customer {
     study = add_study(student, "{name} compound", "{name} solvent")
     for rate in [0.1, 0.2, 0.5] { _ = add_sweep(student, study, wave(rate)) }
   }
+
+  corrected = add_study_of(student, [wave(0.1)], "{name} corrected")
+  for k in [1.0, 2.0] { _ = add_blank(student, corrected, base_blank(k)) }
 
   expect found(student, `solvent contains "solvent"`, "-compound").contains(name)
   Customer {

@@ -52,6 +52,7 @@ fn searchable_studies(me: Member) -> db_query.Table {
       column("date", :date),
       column("electrons", :int),
       column("temperature_k", :float),
+      column("blank_count", :int),
       column("status", :text),
       column("diffusion_cm2_per_s", :float),
       column("failed_tests", :text),

@@ -31,6 +31,7 @@ pub data Study is Row {
   date: Date,
   electrons: Electrons,
   temperature_k: Kelvins,
+  blank_count: Int,
   status: Status,
   diffusion_cm2_per_s: F64?,
   failed_tests: json.AsText<List<Test>>,
@@ -111,7 +112,7 @@ fn show_corrected(me: Member, edit tx: Tx, id: Id<Studies>) -> Study? {
   tx.find<Study>(access.studies(me.group), id)
 }
 
-// Its sweeps go with it.
+// Its sweeps and blanks go with it.
 fn delete_study(me: Member, edit tx: Tx, id: Id<Studies>) {
   tx.must_change("delete from {access.study(me.group, id)}")
 }

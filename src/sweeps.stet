@@ -10,6 +10,7 @@ import server/row_ids { Id }
 import server/verbs { Verbs }
 import ./access { Bearer, Member, Studies, Sweeps }
 import ./analysis { Area, Concentration, ScanRate, Test }
+import ./blanks
 import ./curves { Curve, Points }
 import ./fitting
 import ./lists { Paging }
@@ -98,6 +99,7 @@ fn upload(me: Member, edit tx: Tx, study_id: Id<Studies>, new: Upload) -> Create
   study = studies.find(edit tx, me, study_id)
   curve = curves.accept(new.points)
   require_fit_with_others(edit tx, access.sweeps_of(me.group, study.id), new)
+  blanks.require_their_area(edit tx, me, study, new.area_cm2)
   added = row.required(tx.execute_one<Summary>("""
     insert into {access.sweeps(me.group)} (
       study_id, scan_rate_v_per_s, area_cm2, concentration_mmol_per_l,

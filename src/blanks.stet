@@ -1,0 +1,124 @@
+// Uploading a study's blanks, which are sweeps of the electrolyte alone, and reading them back.
+// A blank can be deleted, but not changed.
+import error
+import format
+import json { Json }
+import sql { Row }
+import server/db { Page, Tx }
+import server/http { Created }
+import server/row
+import server/row_ids { Id }
+import server/verbs { Verbs }
+import ./access { Bearer, Blanks, Member, Studies }
+import ./analysis { Area, ScanRate }
+import ./curves { Curve, Points }
+import ./fitting
+import ./lists { Paging }
+import ./studies { Study }
+
+const max_blanks_per_study = 1000
+
+pub fn add_routes(edit router: http.Router<Bearer>) {
+  router.with(curves.route_limits, large => {
+    large.change("POST /studies/:study_id/blanks", upload)
+    large.query("GET /studies/:study_id/blanks/:id", show_blank)
+  })
+
+  router.query("GET /studies/:study_id/blanks", list_blanks)
+  router.change("DELETE /studies/:study_id/blanks/:id", delete_blank)
+}
+
+data Upload is Json { scan_rate_v_per_s: ScanRate, area_cm2: Area, points: Points }
+
+// A blank without its points.
+data Summary is Json, Row { id: Id<Blanks>, scan_rate_v_per_s: F64, area_cm2: F64, turn_index: Int }
+
+const summary_columns: Sql = "id, scan_rate_v_per_s, area_cm2, turn_index"
+
+fn upload(me: Member, edit tx: Tx, study_id: Id<Studies>, new: Upload) -> Created<Summary> {
+  study = studies.find(edit tx, me, study_id)
+  curve = curves.accept(new.points)
+  require_fit_with_others(edit tx, me, study, new)
+  added = row.required(tx.execute_one<Summary>("""
+    insert into {access.blanks(me.group)} (
+      study_id, scan_rate_v_per_s, area_cm2, potentials_v, currents_a, turn_index)
+    values (
+      {study.id}, {new.scan_rate_v_per_s}, {new.area_cm2},
+      {curve.potentials}::float8[], {curve.currents}::float8[], {curve.turn})
+    returning {summary_columns}
+    """))
+
+  tx.must_change("update {access.study(me.group, study.id)} set blank_count = blank_count + 1")
+  fitting.start_over(edit tx, access.study(me.group, study.id))
+  Created(added)
+}
+
+fn require_fit_with_others(edit tx: Tx, me: Member, study: Study, new: Upload) {
+  same_rate = tx.one<Id<Blanks>>("""
+    select id from {access.blanks_of(me.group, study.id)}
+    where scan_rate_v_per_s = {new.scan_rate_v_per_s}
+    """)
+
+  if same_rate is not none {
+    fail error.conflict("the study already has a blank for that scan rate", code: "blank_exists")
+  }
+
+  if study.blank_count >= max_blanks_per_study {
+    fail error.conflict(
+      "a study can have at most {max_blanks_per_study} blanks",
+      code: "study_full",
+    )
+  }
+
+  require_their_area(edit tx, me, study, new.area_cm2)
+  sweeps = access.sweeps_of(me.group, study.id)
+  if tx.one<F64>("select area_cm2 from {sweeps} limit 1") is some(area) and area != new.area_cm2 {
+    fail error.conflict(
+      "the study's sweeps have a different electrode area",
+      code: "different_setup",
+    )
+  }
+}
+
+// Refuses a sweep or a blank whose area isn't that of the study's blanks.
+pub fn require_their_area(edit tx: Tx, me: Member, study: Study, area_cm2: Area) {
+  if study.blank_count == 0 { return }
+
+  blanks = access.blanks_of(me.group, study.id)
+  if row.required(tx.one<F64>("select area_cm2 from {blanks} limit 1")) != area_cm2 {
+    fail error.conflict(
+      "the study's blanks have a different electrode area",
+      code: "different_setup",
+    )
+  }
+}
+
+fn list_blanks(
+  me: Member,
+  edit tx: Tx,
+  study_id: Id<Studies>,
+  request: http.Request,
+  paging: Paging,
+) -> Page<Summary> {
+  wanted = lists.wanted_page(request, paging)
+  study = studies.find(edit tx, me, study_id)
+  tx.page<Summary>(access.blanks_of(me.group, study.id), "scan_rate_v_per_s, id", wanted)
+}
+
+data Stored is Row { summary: Summary, curve: Curve }
+data Whole is Json { blank: format.Flat<Summary>, points: List<(F64, F64)> }
+
+fn show_blank(me: Member, edit tx: Tx, study_id: Id<Studies>, id: Id<Blanks>) -> Whole {
+  Stored { summary, curve } = error.found(tx.one<Stored>("""
+    select {summary_columns}, potentials_v, currents_a
+    from {access.blanks_of(me.group, study_id)} where id = {id}
+    """))
+
+  Whole { blank: format.Flat(summary), points: curve.points() }
+}
+
+fn delete_blank(me: Member, edit tx: Tx, study_id: Id<Studies>, id: Id<Blanks>) {
+  tx.must_change("delete from {access.blanks_of(me.group, study_id)} where id = {id}")
+  tx.must_change("update {access.study(me.group, study_id)} set blank_count = blank_count - 1")
+  fitting.start_over(edit tx, access.study(me.group, study_id))
+}
