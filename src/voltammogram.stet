@@ -7,6 +7,9 @@ import sql { Row }
 pub type Volts = F64 where -100.0 <= it <= 100.0, "must be from -100 to 100 volts"
 pub type Amperes = F64 where -1000.0 <= it <= 1000.0, "must be from -1000 to 1000 amperes"
 
+// A current, less any blank's. That can double it, and rounding can add a little more.
+pub type NetAmperes = F64 where -2001.0 <= it <= 2001.0
+
 // The forward half is the points up to and including `turn`, and the reverse half is the rest.
 pub type Voltammogram {
   pub readonly potentials: List<Volts>,
@@ -77,7 +80,7 @@ pub fn Voltammogram.sets_off(self) -> Direction {
   if @potentials[0] < @potentials[@turn] { :rising } else { :falling }
 }
 
-fn Direction.allows(self, from: Volts, to: Volts) -> Bool {
+pub fn Direction.allows(self, from: Volts, to: Volts) -> Bool {
   match self {
     :rising => from <= to
     :falling => from >= to
