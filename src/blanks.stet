@@ -1,5 +1,7 @@
 // Uploading a study's blanks, which are sweeps of the electrolyte alone, and reading them back.
 // A blank can be deleted, but not changed.
+//
+// A sweep's `blank_id` is always the blank that fits it. Whichever of the two comes second sets it.
 import error
 import format
 import json { Json }
@@ -9,12 +11,15 @@ import server/http { Created }
 import server/row
 import server/row_ids { Id }
 import server/verbs { Verbs }
-import ./access { Bearer, Blanks, Member, Studies }
+import ./access { Bearer, Blanks, Member, Studies, Sweeps }
 import ./analysis { Area, ScanRate }
 import ./curves { Curve, Points }
 import ./fitting
 import ./lists { Paging }
+import ./peak_finding
 import ./studies { Study }
+import ./subtraction { Extent }
+import ./voltammogram { Voltammogram }
 
 const max_blanks_per_study = 1000
 
@@ -48,6 +53,8 @@ fn upload(me: Member, edit tx: Tx, study_id: Id<Studies>, new: Upload) -> Create
     returning {summary_columns}
     """))
 
+  fitted = sweeps_that_it_fits(edit tx, me, study, new.scan_rate_v_per_s, curve)
+  change_blank(edit tx, me, access.sweeps(me.group).where("id = any({fitted})"), added.id)
   tx.must_change("update {access.study(me.group, study.id)} set blank_count = blank_count + 1")
   fitting.start_over(edit tx, access.study(me.group, study.id))
   Created(added)
@@ -118,7 +125,62 @@ fn show_blank(me: Member, edit tx: Tx, study_id: Id<Studies>, id: Id<Blanks>) ->
 }
 
 fn delete_blank(me: Member, edit tx: Tx, study_id: Id<Studies>, id: Id<Blanks>) {
+  change_blank(edit tx, me, access.sweeps_of(me.group, study_id).where("blank_id = {id}"), none)
   tx.must_change("delete from {access.blanks_of(me.group, study_id)} where id = {id}")
   tx.must_change("update {access.study(me.group, study_id)} set blank_count = blank_count - 1")
   fitting.start_over(edit tx, access.study(me.group, study_id))
+}
+
+// ## Pairing sweeps with blanks
+
+// This reads an Extent without sending all of the points. SQL's arrays count from 1.
+const extent_columns: Sql = """
+  potentials_v[1] as start_v, potentials_v[turn_index + 1] as turn_v,
+  potentials_v[cardinality(potentials_v)] as end_v
+  """
+
+data BlankExtent is Row { id: Id<Blanks>, extent: Extent }
+data SweepExtent is Row { id: Id<Sweeps>, extent: Extent }
+
+pub fn blank_that_fits(
+  edit tx: Tx,
+  me: Member,
+  study: Study,
+  scan_rate_v_per_s: ScanRate,
+  sweep: Voltammogram,
+) -> Id<Blanks>? {
+  if study.blank_count == 0 { return none }
+
+  blank = try tx.one<BlankExtent>("""
+    select id, {extent_columns} from {access.blanks_of(me.group, study.id)}
+    where scan_rate_v_per_s = {scan_rate_v_per_s}
+    """)
+
+  if subtraction.covers(blank.extent, subtraction.extent_of(sweep)) { blank.id } else { none }
+}
+
+fn sweeps_that_it_fits(
+  edit tx: Tx,
+  me: Member,
+  study: Study,
+  scan_rate_v_per_s: ScanRate,
+  blank: Voltammogram,
+) -> List<Id<Sweeps>> {
+  repeats = tx.all<SweepExtent>("""
+    select id, {extent_columns} from {access.sweeps_of(me.group, study.id)}
+    where scan_rate_v_per_s = {scan_rate_v_per_s}
+    """)
+
+  repeats
+    .filter(sweep => subtraction.covers(subtraction.extent_of(blank), sweep.extent))
+    .map(sweep => sweep.id)
+}
+
+// Gives these sweeps this blank, or none, and has their peaks found again.
+fn change_blank(edit tx: Tx, me: Member, sweeps: sql.Writable<Sweeps>, blank_id: Id<Blanks>?) {
+  changed = tx.execute_all<Id<Sweeps>>(
+    "update {sweeps} set blank_id = {blank_id}, peaks = null, peaks_blank_id = null returning id"
+  )
+
+  for id in changed { peak_finding.schedule(edit tx, me.group, id) }
 }

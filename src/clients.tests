@@ -110,6 +110,44 @@ pub fn base_blank(k: F64) -> Blank {
   Blank { scan_rate_v_per_s: c / 10.0, points: micro([(0.0, c), (0.5, c), (0.4, -c), (0.0, -c)]) }
 }
 
+pub fn base_blanks() -> List<Blank> { [base_blank(1.0), base_blank(2.0), base_blank(3.0)] }
+
+// `base_sweep`, on top of `base_blank`.
+pub fn charged_sweep(k: F64) -> Sweep {
+  c = k * k
+  Sweep {
+    scan_rate_v_per_s: c / 10.0,
+    points: micro([
+      (0.0, c),
+      (0.28, 29.0 * k + c),
+      (0.5, 12.0 * k + c),
+      (0.22, -21.0 * k - c),
+      (0.0, -c),
+    ]),
+  }
+}
+
+// These are reported as 3.079e-5 cm²/s, or with `base_blanks` as 2.378e-5.
+pub fn charged_sweeps() -> List<Sweep> {
+  [charged_sweep(1.0), charged_sweep(2.0), charged_sweep(3.0)]
+}
+
+// The paths of a study, and of its sweeps and blanks.
+pub data Paths { study: Text, sweeps: List<Text>, blanks: List<Text> }
+
+pub fn add_corrected_study(
+  by: TestClient,
+  sweeps: [Sweep] = charged_sweeps(),
+  blanks: [Blank] = base_blanks(),
+) -> Paths {
+  study = add_study(by)
+  Paths {
+    sweeps: sweeps.map(sweep => add_sweep(by, study, sweep)),
+    blanks: blanks.map(blank => add_blank(by, study, blank)),
+    study,
+  }
+}
+
 pub fn upload_blank(by: TestClient, study: Str, blank: Blank) -> Reply {
   by.post("{study}/blanks", json.encode(blank))
 }
@@ -128,6 +166,16 @@ pub fn settled(by: TestClient, study: Str) -> Reply {
 // Whether a number in the reply is within a millionth of what's expected.
 pub fn is_near(reply: Reply, path: Str, expected: F64) -> Bool {
   reply.json_at(path).to_float() is some(found) and (found / expected - 1.0).abs() < 1e-6
+}
+
+// Whether a sweep's corrected points are these, which are in microamperes.
+pub fn has_corrected_points(sweep: Reply, expected: [(F64, F64)]) -> Bool {
+  points = json.try_decode<List<(F64, F64)>>(sweep.json_at("corrected_points")) else return false
+  points.map(((potential, current)) => (potential, (current * 1e15).round() / 1e9)) == expected
+}
+
+pub fn has_blank(sweep: Reply, blank_path: Str) -> Bool {
+  blank_path.ends_with("/blanks/{sweep.text_at("blank_id")}")
 }
 
 pub fn has_coefficient(study: Reply, expected: F64) -> Bool {

@@ -23,6 +23,8 @@ pub fn Curve.voltammogram(self) -> Voltammogram {
   Voltammogram.of(@potentials_v, @currents_a) else panic("a saved curve turns back once")
 }
 
-pub fn Curve.points(self) -> List<(F64, F64)> {
-  List.filled_by(@potentials_v.size, i => (@potentials_v[i], @currents_a[i]))
+pub fn Curve.points(self) -> List<(F64, F64)> { @points_with(@currents_a) }
+
+pub fn Curve.points_with(self, currents_a: [F64]) -> List<(F64, F64)> {
+  List.filled_by(@potentials_v.size, i => (@potentials_v[i], currents_a[i]))
 }

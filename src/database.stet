@@ -328,7 +328,7 @@ pub Migrations is db.Schema {
           turn_index int not null,
           foreign key (group_id, study_id) references study (group_id, id) on delete cascade,
           constraint one_blank_for_a_scan_rate unique (group_id, study_id, scan_rate_v_per_s));
-        create index blank_by_study on blank (study_id, scan_rate_v_per_s, id);
+        create unique index blank_by_study on blank (study_id, scan_rate_v_per_s, id);
         create constraint trigger blanks_withdraw_result
           after insert or delete or update
           on blank initially deferred for each row execute function require_withdrawal()
@@ -354,6 +354,51 @@ pub Migrations is db.Schema {
                 min(area_cm2) = (select min(area_cm2) from sweep where study_id = study.id), true)
           from blank where study_id = study.id)
         """,
+    ),
+
+    // A sweep's blank is of its own study and scan rate. `peaks_blank_id` is the one that its peaks
+    // were found with, so they can't outlast it, or be saved by a job that had read an earlier one.
+    db.step(
+      "add_sweep_blank",
+      """
+        alter table sweep add column blank_id uuid, add column peaks_blank_id uuid,
+          add constraint blank_is_of_its_study_and_rate
+            foreign key (study_id, scan_rate_v_per_s, blank_id)
+            references blank (study_id, scan_rate_v_per_s, id),
+          add foreign key (study_id, scan_rate_v_per_s, peaks_blank_id)
+            references blank (study_id, scan_rate_v_per_s, id),
+          add constraint peaks_are_for_its_blank
+            check (peaks is null or peaks_blank_id is not distinct from blank_id);
+        create constraint trigger pairing_withdraws_result after update of blank_id
+          on sweep initially deferred for each row execute function require_withdrawal()
+        """,
+    ),
+
+    // A corrected current isn't one that was sent, so its peak is tied to a point by its potential.
+    db.step(
+      "corrected_peaks_are_in_their_halves",
+      """
+        alter table sweep drop constraint peaks_are_in_their_halves,
+          add constraint peaks_are_in_their_halves check (peaks is null or coalesce(
+            (peaks -> 'forward' ->> 'index')::int <= turn_index
+            and (peaks -> 'reverse' ->> 'index')::int > turn_index
+            and case when blank_id is null then
+              (peaks -> 'forward' ->> 'current_a')::float8
+                = currents_a[(peaks -> 'forward' ->> 'index')::int + 1]
+              and (peaks -> 'reverse' ->> 'current_a')::float8
+                = currents_a[(peaks -> 'reverse' ->> 'index')::int + 1]
+            else
+              (peaks -> 'forward' ->> 'potential_v')::float8
+                = potentials_v[(peaks -> 'forward' ->> 'index')::int + 1]
+              and (peaks -> 'reverse' ->> 'potential_v')::float8
+                = potentials_v[(peaks -> 'reverse' ->> 'index')::int + 1]
+            end,
+            false)) not valid
+        """,
+    ),
+    db.step(
+      "validate_corrected_peaks",
+      "alter table sweep validate constraint peaks_are_in_their_halves",
     ),
   ]
 }

@@ -15,9 +15,11 @@ import server/scenarios {
 import server/test_db
 import server/two_worlds
 import ./clients {
-  Blank, Sweep, add_blank, base_blank, is_refused, upload_blank, add_group, add_member, add_study,
-  add_study_of, add_sweep, admin, admin_token, base_sweep, base_sweeps, has_coefficient, has_failed,
-  is_near, is_pending, new_lead, refuses_field, settled, shaped_wave, upload, wave, with_token,
+  Blank, Sweep, add_corrected_study, base_blanks, charged_sweep, charged_sweeps, has_blank,
+  has_corrected_points, micro, add_blank, base_blank, is_refused, upload_blank, add_group,
+  add_member, add_study, add_study_of, add_sweep, admin, admin_token, base_sweep, base_sweeps,
+  has_coefficient, has_failed, is_near, is_pending, new_lead, refuses_field, settled, shaped_wave,
+  upload, wave, with_token,
 }
 
 with scenarios
@@ -840,6 +842,164 @@ test "a retry of a blank gets its first reply, even if that was lost" {
     _ = simulate(only: [:lost_reply], () => upload_blank(retrying, study, base_blank(1.0)))
     expect upload_blank(retrying, study, base_blank(1.0)).status() == 201
     expect ann.get(study).int_at("blank_count") == 1
+  })
+}
+
+// ## Subtracting blanks
+
+test "blanks are subtracted, whether they come before their sweeps or after" {
+  with_server(() => {
+    ann = new_lead("ann")
+    study = add_study(ann)
+    var sweeps = List<Text>(), blanks = List<Text>()
+    if each("blanks first", "sweeps first") == "blanks first" {
+      blanks = base_blanks().map(blank => add_blank(ann, study, blank))
+      sweeps = charged_sweeps().map(sweep => add_sweep(ann, study, sweep))
+    } else {
+      sweeps = charged_sweeps().map(sweep => add_sweep(ann, study, sweep))
+      before = settled(ann, study)
+      expect has_coefficient(before, 3.079e-5) and before.int_at("blank_count") == 0
+      expect ann.get(sweeps[2]).json_at("blank_id") == "null"
+      expect ann.get(sweeps[2]).json_at("corrected_points") == "null"
+      blanks = base_blanks().map(blank => add_blank(ann, study, blank))
+    }
+
+    expect has_coefficient(settled(ann, study), 2.378e-5)
+    third = ann.get(sweeps[2])
+    expect has_blank(third, blanks[2])
+    expect is_near(third, "peaks.forward.current_a", 87e-6)
+    expect is_near(third, "peaks.reverse.current_a", -63e-6)
+    expect is_near(third, "peaks.current_ratio", (63.0 + 0.485 * 36.0) / 87.0 + 0.086)
+    expect third.json_at("points") == json.encode(charged_sweep(3.0).points)
+    expect has_corrected_points(third, [
+      (0.0, 0.0),
+      (0.28, 87.0),
+      (0.5, 36.0),
+      (0.22, -63.0),
+      (0.0, 0.0),
+    ])
+    expect ann.get("{study}/sweeps").text_at("items.2.blank_id") == third.text_at("blank_id")
+  })
+}
+
+fn negated(points: [(F64, F64)]) -> List<(F64, F64)> { points.map(((e, i)) => (-e, -i)) }
+
+test "blanks are subtracted from reductions too" {
+  with_server(() => {
+    ann = new_lead("ann")
+    added = add_corrected_study(
+      ann,
+      charged_sweeps().map(sweep => Sweep { ..sweep, points: negated(sweep.points) }),
+      base_blanks().map(blank => Blank { ..blank, points: negated(blank.points) }),
+    )
+
+    expect has_coefficient(settled(ann, added.study), 2.378e-5)
+  })
+}
+
+// The base study's sweeps, with these points in microamperes for the slowest.
+fn with_first_sweep(points: [(F64, F64)]) -> List<Sweep> {
+  [Sweep { scan_rate_v_per_s: 0.1, points: micro(points) }, charged_sweep(2.0), charged_sweep(3.0)]
+}
+
+fn with_first_blank(points: [(F64, F64)]) -> List<Blank> {
+  [Blank { scan_rate_v_per_s: 0.1, points: micro(points) }, base_blank(2.0), base_blank(3.0)]
+}
+
+test "a blank takes off a solvent wall that would be taken for the peak" {
+  with_server(() => {
+    ann = new_lead("ann")
+    sweeps = with_first_sweep([(0.0, 0.0), (0.28, 35.0), (0.5, 52.0), (0.22, -24.6), (0.0, 0.0)])
+    added = add_corrected_study(ann, sweeps, [])
+    expect has_failed(settled(ann, added.study), ["correlation", "peak_separation"])
+    expect ann.get(added.sweeps[0]).int_at("peaks.forward.index") == 2
+
+    wall = [(0.0, 0.0), (0.2, 2.0), (0.4, 12.0), (0.5, 40.0), (0.3, -2.0), (0.1, -6.0), (0.0, 0.0)]
+    for blank in with_first_blank(wall) { _ = add_blank(ann, added.study, blank) }
+    expect has_coefficient(settled(ann, added.study), 2.378e-5)
+    first = ann.get(added.sweeps[0])
+    expect first.int_at("peaks.forward.index") == 1
+    expect is_near(first, "peaks.forward.current_a", 29e-6)
+    expect is_near(first, "peaks.reverse.current_a", -21e-6)
+  })
+}
+
+test "a blank's repeated potential counts once, and its turning point counts in both halves" {
+  with_server(() => {
+    ann = new_lead("ann")
+    added = add_corrected_study(
+      ann,
+      with_first_sweep([
+        (0.0, 1.0),
+        (0.28, 32.0),
+        (0.5, 16.0),
+        (0.45, 10.0),
+        (0.22, -23.0),
+        (0.0, -2.0),
+      ]),
+      with_first_blank([
+        (0.0, 1.0),
+        (0.28, 5.0),
+        (0.28, 3.0),
+        (0.5, 4.0),
+        (0.4, -2.0),
+        (0.0, -2.0),
+      ]),
+    )
+
+    expect has_corrected_points(ann.get(added.sweeps[0]), [
+      (0.0, 0.0),
+      (0.28, 29.0),
+      (0.5, 12.0),
+      (0.45, 9.0),
+      (0.22, -21.0),
+      (0.0, 0.0),
+    ])
+  })
+}
+
+test "a blank serves all of its repeats, and a spare one is only counted" {
+  with_server(() => {
+    ann = new_lead("ann")
+    spare = Blank { ..base_blank(1.0), scan_rate_v_per_s: 5.0 }
+    added =
+      add_corrected_study(ann, charged_sweeps() + [charged_sweep(2.0)], base_blanks() + [spare])
+    judged = settled(ann, added.study)
+    expect has_coefficient(judged, 2.378e-5) and judged.int_at("blank_count") == 4
+    expect has_blank(ann.get(added.sweeps[3]), added.blanks[1])
+
+    _ = add_study(ann, "no blanks")
+    expect found(ann, "blank_count > 0") == "ferrocene"
+    expect found(ann, "", "-blank_count") == "ferrocene, no blanks"
+    expect found(ann, "", "blank_count") == "no blanks, ferrocene"
+  })
+}
+
+test "a corrected peak may be larger than any current that can be sent" {
+  with_server(() => {
+    ann = new_lead("ann")
+    points: List<(F64, F64)> = [(0.0, 1000.0), (0.5, 1000.0), (0.0, -1000.0)]
+    added = add_corrected_study(
+      ann,
+      [Sweep { scan_rate_v_per_s: 0.1, points }],
+      [Blank { scan_rate_v_per_s: 0.1, points: points.map(((e, i)) => (e, -i)) }],
+    )
+
+    _ = settled(ann, added.study)
+    expect ann.get(added.sweeps[0]).int_at("peaks.forward.current_a") == 2000
+    expect ann.get(added.sweeps[0]).int_at("peaks.reverse.current_a") == -2000
+  })
+}
+
+test "a retried sweep gets its first reply, even if its blank has been deleted" {
+  with_server(() => {
+    ann = new_lead("ann")
+    (study, retrying) = (add_study(ann), ann.with_header("idempotency-key", "k"))
+    blank = add_blank(ann, study, base_blank(1.0))
+    first = upload(retrying, study, charged_sweep(1.0))
+    expect has_blank(first, blank) and ann.delete(blank).status() == 204
+    retried = upload(retrying, study, charged_sweep(1.0))
+    expect retried.status() == 201 and retried.body == first.body
   })
 }
 

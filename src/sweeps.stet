@@ -8,7 +8,7 @@ import server/http { Created }
 import server/row
 import server/row_ids { Id }
 import server/verbs { Verbs }
-import ./access { Bearer, Member, Studies, Sweeps }
+import ./access { Bearer, Blanks, Member, Studies, Sweeps }
 import ./analysis { Area, Concentration, ScanRate, Test }
 import ./blanks
 import ./curves { Curve, Points }
@@ -17,6 +17,7 @@ import ./lists { Paging }
 import ./peak_finding
 import ./reversibility { Conditions }
 import ./studies
+import ./subtraction
 import ./voltammogram { Direction, Peak, Peaks }
 
 const max_sweeps_per_study = 1000
@@ -46,23 +47,28 @@ data Summary is Row {
   concentration_mmol_per_l: F64,
   turn_index: Int,
   sets_off: Direction,
+  blank_id: Id<Blanks>?,
   peaks: json.AsText<Peaks>?,
 }
 
 const summary_columns: Sql =
-  "id, scan_rate_v_per_s, area_cm2, concentration_mmol_per_l, turn_index, sets_off, peaks"
+  "id, scan_rate_v_per_s, area_cm2, concentration_mmol_per_l, turn_index, sets_off, blank_id, peaks"
 
-// `peaks` is null until they've been found.
+// `blank_id` is null if no blank fits, and `peaks` is null until they've been found.
 data SweepView {
   id: Id<Sweeps>,
   scan_rate_v_per_s: F64,
   area_cm2: F64,
   concentration_mmol_per_l: F64,
   turn_index: Int,
+  blank_id: Id<Blanks>?,
   peaks: PeaksView?,
 }
 
 SweepView is Json { writes_null = true }
+
+// A retried upload still gets its first reply if the blank has been deleted since.
+SweepView is row_ids.Searchable { skip blank_id }
 
 data PeaksView {
   forward: Peak,
@@ -81,6 +87,7 @@ fn Summary.view(self, conditions: Conditions) -> SweepView {
     area_cm2: @area_cm2,
     concentration_mmol_per_l: @concentration_mmol_per_l,
     turn_index: @turn_index,
+    blank_id: @blank_id,
     peaks: @peaks.map(saved => view_peaks(saved.value, @sets_off, conditions)),
   }
 }
@@ -100,13 +107,15 @@ fn upload(me: Member, edit tx: Tx, study_id: Id<Studies>, new: Upload) -> Create
   curve = curves.accept(new.points)
   require_fit_with_others(edit tx, access.sweeps_of(me.group, study.id), new)
   blanks.require_their_area(edit tx, me, study, new.area_cm2)
+  blank_id = blanks.blank_that_fits(edit tx, me, study, new.scan_rate_v_per_s, curve)
   added = row.required(tx.execute_one<Summary>("""
     insert into {access.sweeps(me.group)} (
       study_id, scan_rate_v_per_s, area_cm2, concentration_mmol_per_l,
-      potentials_v, currents_a, turn_index, sets_off)
+      potentials_v, currents_a, turn_index, sets_off, blank_id)
     values (
       {study.id}, {new.scan_rate_v_per_s}, {new.area_cm2}, {new.concentration_mmol_per_l},
-      {curve.potentials}::float8[], {curve.currents}::float8[], {curve.turn}, {curve.sets_off()})
+      {curve.potentials}::float8[], {curve.currents}::float8[], {curve.turn}, {curve.sets_off()},
+      {blank_id})
     returning {summary_columns}
     """))
 
@@ -155,7 +164,14 @@ fn list_sweeps(
 }
 
 data Stored is Row { summary: Summary, curve: Curve }
-data Whole is Json { sweep: format.Flat<SweepView>, points: List<(F64, F64)> }
+
+data Whole {
+  sweep: format.Flat<SweepView>,
+  points: List<(F64, F64)>,
+  corrected_points: List<(F64, F64)>?,
+}
+
+Whole is Json { writes_null = true }
 
 fn show_sweep(me: Member, edit tx: Tx, study_id: Id<Studies>, id: Id<Sweeps>) -> Whole {
   study = studies.find(edit tx, me, study_id)
@@ -164,7 +180,20 @@ fn show_sweep(me: Member, edit tx: Tx, study_id: Id<Studies>, id: Id<Sweeps>) ->
     from {access.sweeps_of(me.group, study.id)} where id = {id}
     """))
 
-  Whole { sweep: format.Flat(summary.view(study.conditions())), points: curve.points() }
+  corrected_points = summary.blank_id.map(blank_id => {
+    blank = row.required(
+      tx.one<Curve>(
+        "select potentials_v, currents_a from {access.blanks(me.group)} where id = {blank_id}"
+      )
+    )
+    curve.points_with(subtraction.subtract(curve.voltammogram(), blank.voltammogram()))
+  })
+
+  Whole {
+    sweep: format.Flat(summary.view(study.conditions())),
+    points: curve.points(),
+    corrected_points,
+  }
 }
 
 fn delete_sweep(me: Member, edit tx: Tx, study_id: Id<Studies>, id: Id<Sweeps>) {

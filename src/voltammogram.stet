@@ -107,46 +107,61 @@ fn end_of_run(potentials: [Volts], start: Size, direction: Direction) -> Size {
 
 // ## Peaks
 
-pub data Peak { index: Size, potential_v: Volts, current_a: Amperes }
+pub data Peak { index: Size, potential_v: Volts, current_a: NetAmperes }
 
 // All that the analysis needs of a sweep's currents. The switching current is the one at the turn.
-pub data Peaks { forward: Peak, reverse: Peak, switching_current_a: Amperes }
+pub data Peaks { forward: Peak, reverse: Peak, switching_current_a: NetAmperes }
   where switching_current_a.abs() <= forward.current_a.abs()
 
 pub Peaks is Json { is_saved = true }
 
 pub fn Voltammogram.peaks(self) -> Peaks {
   claim never panics
-  claim @is_peak_of(result.forward, 0, @turn + 1)
-  claim @is_peak_of(result.reverse, @turn + 1, @currents.size)
-  claim identical(result.switching_current_a, @currents[@turn])
+  claim @are_peaks_of(result, @currents)
+
+  @peaks_of(@currents.map(current => NetAmperes(current)))
+}
+
+// The peaks that it has with these currents in place of its own.
+pub fn Voltammogram.peaks_of(self, currents: [NetAmperes]) -> Peaks {
+  require currents.size == @potentials.size
+
+  claim never panics
+  claim @are_peaks_of(result, currents)
 
   Peaks {
-    forward: @peak_between(0, @turn + 1),
-    reverse: @peak_between(@turn + 1, @currents.size),
-    switching_current_a: @currents[@turn],
+    forward: @peak_between(currents, 0, @turn + 1),
+    reverse: @peak_between(currents, @turn + 1, currents.size),
+    switching_current_a: currents[@turn],
   }
+}
+
+spec fn Voltammogram.are_peaks_of(self, peaks: Peaks, currents: [F64]) -> Bool {
+  @is_peak_of(peaks.forward, currents, 0, @turn + 1)
+    and @is_peak_of(peaks.reverse, currents, @turn + 1, currents.size)
+    and identical(peaks.switching_current_a, currents[@turn])
 }
 
 // The peak is one of the points from `start` up to `end`, and none of those has a larger current.
 // It's the earliest that's so large.
-spec fn Voltammogram.is_peak_of(self, peak: Peak, start: Int, end: Int) -> Bool {
-  0 <= start <= peak.index < end <= @currents.size
+spec fn Voltammogram.is_peak_of(self, peak: Peak, currents: [F64], start: Int, end: Int) -> Bool {
+  0 <= start <= peak.index < end <= currents.size
+    and currents.size == @potentials.size
     and identical(peak.potential_v, @potentials[peak.index])
-    and identical(peak.current_a, @currents[peak.index])
-    and every i in start..end { @currents[i].abs() <= peak.current_a.abs() }
-    and every i in start..peak.index { @currents[i].abs() < peak.current_a.abs() }
+    and identical(peak.current_a, currents[peak.index])
+    and every i in start..end { currents[i].abs() <= peak.current_a.abs() }
+    and every i in start..peak.index { currents[i].abs() < peak.current_a.abs() }
 }
 
-fn Voltammogram.peak_between(self, start: Size, end: Size) -> Peak {
-  require start < end <= @currents.size
+fn Voltammogram.peak_between(self, currents: [NetAmperes], start: Size, end: Size) -> Peak {
+  require start < end <= currents.size, currents.size == @potentials.size
 
-  claim @is_peak_of(result, start, end)
+  claim @is_peak_of(result, currents, start, end)
 
   var index = start
   for at in start..end {
-    if @currents[at].abs() > @currents[index].abs() { index = at }
+    if currents[at].abs() > currents[index].abs() { index = at }
   }
 
-  Peak { index, potential_v: @potentials[index], current_a: @currents[index] }
+  Peak { index, potential_v: @potentials[index], current_a: currents[index] }
 }
