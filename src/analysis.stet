@@ -22,6 +22,7 @@ pub data Measurement {
   concentration_mmol_per_l: Concentration,
   sets_off: Direction,
   peaks: Peaks,
+  is_corrected: Bool,  // whether a blank was subtracted
 }
 
 pub type Test =
@@ -31,6 +32,7 @@ pub type Test =
   | peak_current_ratio
   | same_couple
   | coefficient_size
+  | blanks
 
 pub Test is Json { is_saved = true }
 
@@ -46,13 +48,21 @@ pub type Outcome {
 // Nothing in a solution diffuses faster, so a larger coefficient usually means wrong units.
 const largest_diffusion_cm2_per_s = 1e-3
 
-pub fn judge(sweeps: [Measurement], conditions: Conditions, threshold: Threshold) -> Outcome {
+pub fn judge(
+  sweeps: [Measurement],
+  conditions: Conditions,
+  threshold: Threshold,
+  has_blanks: Bool,
+) -> Outcome {
+  require has_blanks or every sweep in sweeps { not sweep.is_corrected }
   require every sweep in sweeps {
     sweep.area_cm2 == sweeps[0].area_cm2
       and sweep.concentration_mmol_per_l == sweeps[0].concentration_mmol_per_l
   }
 
   spec has_three = any_three_differ(sweeps)
+  spec lacks_none = not has_blanks or every sweep in sweeps { sweep.is_corrected }
+  spec is_fitted = has_three and lacks_none
   spec is_linear = result.line is some(line) and line.correlation > threshold
   spec are_separated = every sweep in sweeps {
     has_reversible_separation(sweep.peaks, sweep.sets_off, conditions)
@@ -60,7 +70,7 @@ pub fn judge(sweeps: [Measurement], conditions: Conditions, threshold: Threshold
 
   spec are_balanced = every sweep in sweeps { has_reversible_ratio(sweep.peaks) }
   spec are_alike = are_one_couple(sweeps, conditions)
-  spec passes_the_rest = has_three and is_linear and are_separated and are_balanced and are_alike
+  spec passes_the_rest = is_fitted and is_linear and are_separated and are_balanced and are_alike
   spec is_possible = not sweeps.is_empty()
     and result.line is some(line)
     and diffusion_coefficient(line.slope, sweeps[0], conditions) <= 1e-3
@@ -68,17 +78,25 @@ pub fn judge(sweeps: [Measurement], conditions: Conditions, threshold: Threshold
   claim never panics
   claim (result.diffusion_cm2_per_s is not none) == (passes_the_rest and is_possible)
   claim result.failed_tests.has(:scan_rates) == not has_three
-  claim result.failed_tests.has(:correlation) == (has_three and not is_linear)
+  claim result.failed_tests.has(:correlation) == (is_fitted and not is_linear)
   claim result.failed_tests.has(:peak_separation) == not are_separated
   claim result.failed_tests.has(:peak_current_ratio) == not are_balanced
   claim result.failed_tests.has(:same_couple) == not are_alike
   claim result.failed_tests.has(:coefficient_size) == (passes_the_rest and not is_possible)
+  claim result.failed_tests.has(:blanks) == not lacks_none
 
   // The line is fitted to every one of these sweeps' forward peaks, and to nothing else.
   spec root_rates = sweeps.map(sweep => sweep.scan_rate_v_per_s.sqrt())
   spec heights = sweeps.map(sweep => sweep.peaks.forward.current_a.abs())
-  claim if has_three { identical(result.line, line_fit.fit(root_rates, heights)) }
-  claim if not has_three { result.line is none }
+  claim if is_fitted { identical(result.line, line_fit.fit(root_rates, heights)) }
+  claim if not is_fitted { result.line is none }
+
+  // No fit or coefficient comes from a mix of corrected and uncorrected sweeps.
+  claim if result.line is not none or result.diffusion_cm2_per_s is not none {
+    every a in sweeps {
+      every b in sweeps { a.is_corrected == b.is_corrected }
+    }
+  }
 
   // The coefficient is the one that accounts for that line's slope, with any sweep's setup.
   claim if result.diffusion_cm2_per_s is some(found) {
@@ -105,13 +123,14 @@ pub fn judge(sweeps: [Measurement], conditions: Conditions, threshold: Threshold
   }
 
   var failed_tests = List<Test>(), line: Line? = none
-  if has_three_scan_rates(sweeps) {
+  lacks_blanks = sweeps.any(sweep => lacks_blank(sweep.is_corrected, has_blanks))
+  if not has_three_scan_rates(sweeps) {
+    failed_tests.push(:scan_rates)
+  } else if not lacks_blanks {
     line = fit_peak_currents(sweeps)
     if not (line is some(fitted) and fitted.correlation > threshold) {
       failed_tests.push(:correlation)
     }
-  } else {
-    failed_tests.push(:scan_rates)
   }
 
   if not sweeps.all(sweep => has_reversible_separation(sweep.peaks, sweep.sets_off, conditions)) {
@@ -123,6 +142,7 @@ pub fn judge(sweeps: [Measurement], conditions: Conditions, threshold: Threshold
   }
 
   if not are_one_couple(sweeps, conditions) { failed_tests.push(:same_couple) }
+  if lacks_blanks { failed_tests.push(:blanks) }
 
   var diffusion_cm2_per_s: F64? = none
   if failed_tests.is_empty() and line is some(fitted) {
@@ -137,16 +157,27 @@ pub fn judge(sweeps: [Measurement], conditions: Conditions, threshold: Threshold
   Outcome { line, failed_tests, diffusion_cm2_per_s }
 }
 
-// Returns the tests of reversibility that one sweep fails.
-pub fn failed_by(peaks: Peaks, sets_off: Direction, conditions: Conditions) -> List<Test> {
+// Returns the tests that one sweep fails.
+pub fn failed_by(
+  peaks: Peaks,
+  sets_off: Direction,
+  conditions: Conditions,
+  is_corrected: Bool,
+  has_blanks: Bool,
+) -> List<Test> {
   claim result.has(:peak_separation) == not has_reversible_separation(peaks, sets_off, conditions)
   claim result.has(:peak_current_ratio) == not has_reversible_ratio(peaks)
+  claim result.has(:blanks) == (has_blanks and not is_corrected)
 
   var failed = List<Test>()
   if not has_reversible_separation(peaks, sets_off, conditions) { failed.push(:peak_separation) }
   if not has_reversible_ratio(peaks) { failed.push(:peak_current_ratio) }
+  if lacks_blank(is_corrected, has_blanks) { failed.push(:blanks) }
   failed
 }
+
+// Once a study has any blank, each of its sweeps needs one.
+fn lacks_blank(is_corrected: Bool, has_blanks: Bool) -> Bool { has_blanks and not is_corrected }
 
 // Each is over 5% faster than the one before.
 spec fn any_three_differ(sweeps: [Measurement]) -> Bool {

@@ -1,4 +1,5 @@
 import ./simulated_cell { Cell }
+import ./subtraction
 import ./voltammogram { Amperes, Peak }
 
 const usual = Conditions { electrons: 1, temperature_k: 298.15 }
@@ -12,6 +13,7 @@ fn measure(cell: Cell, scan_rates: [F64]) -> List<Measurement> {
       concentration_mmol_per_l: cell.concentration_mmol_per_l,
       sets_off: sweep.sets_off(),
       peaks: sweep.peaks(),
+      is_corrected: false,
     }
   })
 }
@@ -23,19 +25,43 @@ test "a simulated cell's diffusion coefficient is recovered to within 1%" {
     Cell { diffusion_cm2_per_s: 3e-7, electrons: 2, temperature_k: 233.0, area_cm2: 0.002 },
   )
   conditions = Conditions { electrons: cell.electrons, temperature_k: cell.temperature_k }
-  outcome = judge(measure(cell, [0.5, 0.02, 0.1]), conditions, 0.9999)
+  outcome = judge(measure(cell, [0.5, 0.02, 0.1]), conditions, 0.9999, has_blanks: false)
   expect outcome.diffusion_cm2_per_s is some(found)
+    and (found / cell.diffusion_cm2_per_s - 1.0).abs() < 0.01
+}
+
+test "blanks take off the charging current that makes a dilute solution's coefficient too high" {
+  cell = Cell {
+    concentration_mmol_per_l: 0.2,
+    farads_per_cm2: 30e-6,
+    is_reduction: each(false, true),
+  }
+
+  raw = measure(cell, [0.025, 0.1, 0.25, 1.0])
+  expect judge(raw, usual, 0.99, has_blanks: false).diffusion_cm2_per_s is some(too_high)
+    and too_high > 1.2 * cell.diffusion_cm2_per_s
+
+  // The blank goes further than the sweep, so their points are at different potentials.
+  electrolyte = Cell { ..cell, concentration_mmol_per_l: 0.0, turn_at: 13.0 }
+  corrected = raw.map(measured => {
+    (sweep, blank) =
+      (cell.sweep(measured.scan_rate_v_per_s), electrolyte.sweep(measured.scan_rate_v_per_s))
+    peaks = sweep.peaks_of(subtraction.subtract(sweep, blank))
+    Measurement { ..measured, peaks, is_corrected: true }
+  })
+
+  expect judge(corrected, usual, 0.9999, has_blanks: true).diffusion_cm2_per_s is some(found)
     and (found / cell.diffusion_cm2_per_s - 1.0).abs() < 0.01
 }
 
 test "one sweep that isn't reversible fails the study" {
   cell = Cell { decay_per_s: 0.2 }
-  expect judge(measure(cell, [5.0, 10.0, 20.0]), usual, 0.99).failed_tests == []
-  expect judge(measure(cell, [5.0, 10.0, 0.3, 20.0]), usual, 0.99).failed_tests
+  expect judge(measure(cell, [5.0, 10.0, 20.0]), usual, 0.99, has_blanks: false).failed_tests == []
+  expect judge(measure(cell, [5.0, 10.0, 0.3, 20.0]), usual, 0.99, has_blanks: false).failed_tests
     == [:peak_current_ratio]
 
   // Slower still, the return peak is smaller than the current just after the turn.
-  expect judge(measure(cell, [5.0, 10.0, 0.1, 20.0]), usual, 0.99).failed_tests
+  expect judge(measure(cell, [5.0, 10.0, 0.1, 20.0]), usual, 0.99, has_blanks: false).failed_tests
     == [:peak_separation, :peak_current_ratio]
 }
 
@@ -50,6 +76,7 @@ fn reversible(scan_rate_v_per_s: ScanRate, current_a: Amperes) -> Measurement {
       reverse: Peak { index: 3, potential_v: 0.22, current_a: -0.72 * current_a },
       switching_current_a: 0.4 * current_a,
     },
+    is_corrected: false,
   }
 }
 
@@ -59,6 +86,7 @@ fn failures(rates: [F64], currents: [F64]) -> List<Test> {
     List.filled_by(rates.size, i => reversible(rates[i], currents[i] * 1e-6)),
     usual,
     0.99,
+    has_blanks: false,
   ).failed_tests
 }
 
@@ -95,6 +123,7 @@ test "only a study that passes every other test fails on its coefficient's size"
     [couple_at(1.25), reversible(4.0, 2.0), reversible(9.0, 3.0)],
     usual,
     0.99,
+    has_blanks: false,
   ).failed_tests == [:same_couple]
 }
 
@@ -123,15 +152,33 @@ test "midpoints may span exactly 100 mV, wherever they are" {
 }
 
 test "the reversible sweeps are still compared when another one isn't reversible" {
-  expect judge([couple_at(0.25, 0.2), couple_at(0.25), couple_at(1.25)], usual, 0.99).failed_tests
-    == [:scan_rates, :peak_separation, :same_couple]
+  expect judge(
+    [couple_at(0.25, 0.2), couple_at(0.25), couple_at(1.25)],
+    usual,
+    0.99,
+    has_blanks: false,
+  ).failed_tests == [:scan_rates, :peak_separation, :same_couple]
+}
+
+test "a sweep that lacks a blank stops the fit, and is listed after the other tests" {
+  corrected =
+    [1.0, 4.0, 9.0].map(rate => Measurement { ..reversible(rate, 1.0), is_corrected: true })
+  mixed = judge(corrected + [reversible(2.0, 1.0)], usual, 0.99, has_blanks: true)
+  expect mixed.failed_tests == [:blanks] and mixed.line is none
+  expect judge(corrected, usual, 0.99, has_blanks: true).failed_tests == [:correlation]
+  expect judge([], usual, 0.99, has_blanks: true).failed_tests == [:scan_rates]
+
+  sweeps = [couple_at(0.25, 0.2), couple_at(0.25), couple_at(1.25), reversible(1.0, 0.0)]
+  expect judge(sweeps, usual, 0.99, has_blanks: true).failed_tests
+    == [:scan_rates, :peak_separation, :peak_current_ratio, :same_couple, :blanks]
 }
 
 test "a correlation that only equals the threshold fails" {
   sweeps = [reversible(1.0, 1e-6), reversible(4.0, 2.2e-6), reversible(9.0, 3e-6)]
-  correlation = judge(sweeps, usual, 0.0).line?.correlation else panic("there are three rates")
-  expect judge(sweeps, usual, correlation).failed_tests == [:correlation]
-  expect judge(sweeps, usual, correlation.nextafter(0.0)).failed_tests == []
+  correlation = judge(sweeps, usual, 0.0, has_blanks: false).line?.correlation
+    else panic("there are three rates")
+  expect judge(sweeps, usual, correlation, has_blanks: false).failed_tests == [:correlation]
+  expect judge(sweeps, usual, correlation.nextafter(0.0), has_blanks: false).failed_tests == []
 }
 
 test "every number in an outcome is finite, and a coefficient is above zero" (
@@ -147,6 +194,7 @@ test "every number in an outcome is finite, and a coefficient is above zero" (
     }),
     usual,
     0.0,
+    has_blanks: false,
   )
 
   if outcome.line is some(line) {

@@ -55,8 +55,7 @@ fn upload(me: Member, edit tx: Tx, study_id: Id<Studies>, new: Upload) -> Create
 
   fitted = sweeps_that_it_fits(edit tx, me, study, new.scan_rate_v_per_s, curve)
   change_blank(edit tx, me, access.sweeps(me.group).where("id = any({fitted})"), added.id)
-  tx.must_change("update {access.study(me.group, study.id)} set blank_count = blank_count + 1")
-  fitting.start_over(edit tx, access.study(me.group, study.id))
+  recount(edit tx, access.study(me.group, study.id), 1)
   Created(added)
 }
 
@@ -127,8 +126,13 @@ fn show_blank(me: Member, edit tx: Tx, study_id: Id<Studies>, id: Id<Blanks>) ->
 fn delete_blank(me: Member, edit tx: Tx, study_id: Id<Studies>, id: Id<Blanks>) {
   change_blank(edit tx, me, access.sweeps_of(me.group, study_id).where("blank_id = {id}"), none)
   tx.must_change("delete from {access.blanks_of(me.group, study_id)} where id = {id}")
-  tx.must_change("update {access.study(me.group, study_id)} set blank_count = blank_count - 1")
-  fitting.start_over(edit tx, access.study(me.group, study_id))
+  recount(edit tx, access.study(me.group, study_id), -1)
+}
+
+// The result goes first, since the database checks any that a study has as it's updated.
+fn recount(edit tx: Tx, study: sql.Writable<Studies>, added: Int) {
+  fitting.start_over(edit tx, study)
+  tx.must_change("update {study} set blank_count = blank_count + {added}")
 }
 
 // ## Pairing sweeps with blanks

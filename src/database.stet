@@ -400,5 +400,24 @@ pub Migrations is db.Schema {
       "validate_corrected_peaks",
       "alter table sweep validate constraint peaks_are_in_their_halves",
     ),
+
+    // Checking as a fit is saved is enough, since a change of blanks has to withdraw it.
+    db.step(
+      "fit_lacks_no_blank",
+      """
+        create function require_blanks() returns trigger language plpgsql as $$
+        begin
+          if exists (select 1 from sweep where study_id = new.id and blank_id is null) then
+            raise 'a fitted sweep lacks a blank' using errcode = '23R01', constraint = tg_name;
+          end if;
+          return null;
+        end $$;
+        create constraint trigger fit_lacks_no_blank
+          after update on study initially deferred for each row
+          when (new.blank_count > 0 and coalesce(
+            new.correlation, new.slope, new.intercept_a, new.diffusion_cm2_per_s) is not null)
+          execute function require_blanks()
+        """,
+    ),
   ]
 }

@@ -37,12 +37,13 @@ fn fit_study(worker: Worker, edit tx: Tx, id: Str) {
     return
   }
 
-  conditions = row.required(tx.one<Conditions>("select electrons, temperature_k from {study}"))
+  SavedStudy { conditions, blank_count } =
+    row.required(tx.one<SavedStudy>("select electrons, temperature_k, blank_count from {study}"))
   threshold = row.required(
     tx.one<Threshold>("select correlation_threshold from {access.own_group(worker.group)}")
   )
 
-  outcome = analysis.judge(sweeps, conditions, threshold)
+  outcome = analysis.judge(sweeps, conditions, threshold, has_blanks: blank_count > 0)
   status: Status = if outcome.failed_tests.is_empty() { :reported } else { :failed }
   tx.must_change("""
     update {study} set status = {status}, fit_due_at = null,
@@ -54,19 +55,23 @@ fn fit_study(worker: Worker, edit tx: Tx, id: Str) {
     """)
 }
 
+data SavedStudy is Row { conditions: Conditions, blank_count: Int }
+
 data SavedSweep is Row {
   scan_rate_v_per_s: ScanRate,
   area_cm2: Area,
   concentration_mmol_per_l: Concentration,
   sets_off: Direction,
   peaks: json.AsText<Peaks>?,
+  is_corrected: Bool,
 }
 
 // Returns none if any sweep's peaks haven't been found yet. They're in a fixed order, so that the
 // same sweeps always round to the same result.
 fn read_measurements(edit tx: Tx, group: GroupAccess, study_id: Str) -> List<Measurement>? {
   saved = tx.all<SavedSweep>("""
-    select scan_rate_v_per_s, area_cm2, concentration_mmol_per_l, sets_off, peaks
+    select scan_rate_v_per_s, area_cm2, concentration_mmol_per_l, sets_off, peaks,
+      blank_id is not null as is_corrected
     from {access.sweeps(group)}
     where study_id = {study_id}::uuid order by scan_rate_v_per_s, id
     """)
@@ -79,6 +84,7 @@ fn read_measurements(edit tx: Tx, group: GroupAccess, study_id: Str) -> List<Mea
       concentration_mmol_per_l: sweep.concentration_mmol_per_l,
       sets_off: sweep.sets_off,
       peaks: (try sweep.peaks).value,
+      is_corrected: sweep.is_corrected,
     })
   }
 

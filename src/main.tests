@@ -15,7 +15,7 @@ import server/scenarios {
 import server/test_db
 import server/two_worlds
 import ./clients {
-  Blank, Sweep, add_corrected_study, base_blanks, charged_sweep, charged_sweeps, has_blank,
+  Blank, Paths, Sweep, add_corrected_study, base_blanks, charged_sweep, charged_sweeps, has_blank,
   has_corrected_points, micro, add_blank, base_blank, is_refused, upload_blank, add_group,
   add_member, add_study, add_study_of, add_sweep, admin, admin_token, base_sweep, base_sweeps,
   has_coefficient, has_failed, is_near, is_pending, new_lead, refuses_field, settled, shaped_wave,
@@ -975,6 +975,79 @@ test "a blank serves all of its repeats, and a spare one is only counted" {
   })
 }
 
+test "once a study has any blank, every sweep needs one" {
+  with_server(() => {
+    ann = new_lead("ann")
+    Paths { study, sweeps, blanks } = add_corrected_study(ann)
+    expect has_coefficient(settled(ann, study), 2.378e-5)
+
+    expect ann.delete(blanks[1]).status() == 204
+    judged = settled(ann, study)
+    expect has_failed(judged, ["blanks"])
+    for field in ["correlation", "slope", "intercept_a"] { expect judged.json_at(field) == "null" }
+    second = ann.get(sweeps[1])
+    expect second.json_at("blank_id") == "null" and second.json_at("corrected_points") == "null"
+    expect is_near(second, "peaks.forward.current_a", 62e-6)
+    expect peak_fields(ann, study, "failed_tests") == ["[]", `["blanks"]`, "[]"]
+    expect found(ann, `failed_tests contains "blanks"`) == "ferrocene"
+
+    near = add_blank(ann, study, Blank { ..base_blank(2.0), scan_rate_v_per_s: 0.41 })
+    expect has_failed(settled(ann, study), ["blanks"])
+
+    for blank in [copy blanks[0], copy blanks[2]] { expect ann.delete(blank).status() == 204 }
+    expect has_failed(settled(ann, study), ["blanks"])
+    expect peak_fields(ann, study, "failed_tests") == List.filled(3, `["blanks"]`)
+
+    expect ann.delete(near).status() == 204
+    expect has_coefficient(settled(ann, study), 3.079e-5)
+    expect peak_fields(ann, study, "failed_tests") == ["[]", "[]", "[]"]
+  })
+}
+
+test "a blank has to set off as its sweep does, and cover both halves to within 10 mV" {
+  with_server(() => {
+    ann = new_lead("ann")
+    are_blanks_first = each(false, true)
+    cases: List<(List<(F64, F64)>, Bool)> = [
+      ([(0.0, 1.0), (0.495, 1.0), (0.4, -1.0), (0.0, -1.0)], true),
+      ([(0.0, 1.0), (0.48, 1.0), (0.4, -1.0), (0.0, -1.0)], false),
+      ([(0.0, 1.0), (0.5, 1.0), (0.4, -1.0), (0.02, -1.0)], false),
+      ([(0.02, 1.0), (0.5, 1.0), (0.4, -1.0), (0.0, -1.0)], false),
+      ([(0.5, -1.0), (0.0, -1.0), (0.1, 1.0), (0.5, 1.0)], false),
+    ]
+    for (points, fits) in cases {
+      study = add_study_of(ann, if are_blanks_first { List<Sweep>() } else { charged_sweeps() })
+      for blank in with_first_blank(points) { _ = add_blank(ann, study, blank) }
+      if are_blanks_first {
+        for sweep in charged_sweeps() { _ = add_sweep(ann, study, sweep) }
+      }
+
+      judged = settled(ann, study)
+      expect if fits { has_coefficient(judged, 2.378e-5) } else { has_failed(judged, ["blanks"]) }
+    }
+  })
+}
+
+test "a blank may fit one repeat and not another, and never fits another study's sweep" {
+  with_server(() => {
+    (ann, bo) = (new_lead("ann"), new_lead("bo"))
+    (hers, his) = (add_study_of(ann, charged_sweeps()), add_study_of(bo, charged_sweeps()))
+    moved = charged_sweep(2.0).with_potentials(e => e + 0.05)
+    added = add_corrected_study(ann, charged_sweeps() + [moved])
+    expect has_failed(settled(ann, added.study), ["blanks"])
+    expect has_blank(ann.get(added.sweeps[1]), added.blanks[1])
+    expect ann.get(added.sweeps[3]).json_at("blank_id") == "null"
+    expect ann.delete(added.sweeps[3]).status() == 204
+    expect has_coefficient(settled(ann, added.study), 2.378e-5)
+
+    for (by, study) in [(ann, hers), (bo, his)] {
+      expect has_coefficient(settled(by, study), 3.079e-5)
+      _ = add_blank(by, study, Blank { ..base_blank(1.0), scan_rate_v_per_s: 5.0 })
+      expect upload(by, study, charged_sweep(1.0)).json_at("blank_id") == "null"
+    }
+  })
+}
+
 test "a corrected peak may be larger than any current that can be sent" {
   with_server(() => {
     ann = new_lead("ann")
@@ -1399,6 +1472,20 @@ test "the database keeps a study's blanks counted, at its area, and no newer tha
     _ = add_sweep(ann, study, wave(0.1))
     expect broken_rule([withdraw(), "update blank set area_cm2 = 1"]) == "blanks_share_area"
     expect broken_rule([withdraw(), "update sweep set area_cm2 = 1"]) == "blanks_share_area"
+  })
+}
+
+test "the database refuses a fit while a sweep lacks a blank" {
+  with_server(() => {
+    ann = new_lead("ann")
+    added = add_corrected_study(ann, blanks: base_blanks()[..2])
+    expect has_failed(settled(ann, added.study), ["blanks"])
+    expect broken_rule([report(0.999)]) == "fit_lacks_no_blank"
+    expect broken_rule(["update study set slope = 1e-4"]) == "fit_lacks_no_blank"
+
+    _ = add_blank(ann, added.study, base_blank(3.0))
+    expect has_coefficient(settled(ann, added.study), 2.378e-5)
+    expect broken_rule([report(0.999)]) == ""
   })
 }
 

@@ -9,8 +9,9 @@ pub data Cell {
   electrons: Int = 1,
   temperature_k: F64 = 298.15,
   is_reduction: Bool = false,
-  decay_per_s: F64 = 0.0,  // how fast the product reacts away
-  turn_at: F64 = 12.0,     // how far beyond the couple's potential it turns back, in RT/nF
+  decay_per_s: F64 = 0.0,     // how fast the product reacts away
+  farads_per_cm2: F64 = 0.0,  // the double layer's capacitance
+  turn_at: F64 = 12.0,        // how far beyond the couple's potential it turns back, in RT/nF
 }
 
 const steps_each_way = 600
@@ -26,6 +27,7 @@ pub fn Cell.sweep(self, scan_rate_v_per_s: F64) -> Voltammogram {
   dt = span * thermal_v / F64(steps_each_way) / scan_rate_v_per_s
   dx = (@diffusion_cm2_per_s * dt / mixing).sqrt()
   amperes = sign * charge * @area_cm2 * @diffusion_cm2_per_s * @concentration_mmol_per_l * 1e-6
+  charging_a = sign * @farads_per_cm2 * @area_cm2 * scan_rate_v_per_s
 
   var reactant = List.filled(boxes, 1.0), product = List.filled(boxes, 0.0)
   var potentials = List<Volts>(), currents = List<Amperes>()
@@ -42,7 +44,9 @@ pub fn Cell.sweep(self, scan_rate_v_per_s: F64) -> Voltammogram {
 
     // Two points would give the gradient half a box out, where the peaks come late.
     gradient = (4.0 * reactant[1] - 3.0 * reactant[0] - reactant[2]) / (2.0 * dx)
-    currents.push(amperes * gradient)
+    currents.push(
+      amperes * gradient + if step <= steps_each_way { charging_a } else { -charging_a }
+    )
   }
 
   Voltammogram.of(potentials, currents) else panic("it turns back once")

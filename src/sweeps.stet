@@ -15,8 +15,8 @@ import ./curves { Curve, Points }
 import ./fitting
 import ./lists { Paging }
 import ./peak_finding
-import ./reversibility { Conditions }
-import ./studies
+import ./reversibility
+import ./studies { Study }
 import ./subtraction
 import ./voltammogram { Direction, Peak, Peaks }
 
@@ -80,7 +80,7 @@ data PeaksView {
 
 PeaksView is Json { writes_null = true }
 
-fn Summary.view(self, conditions: Conditions) -> SweepView {
+fn Summary.view(self, study: Study) -> SweepView {
   SweepView {
     id: @id,
     scan_rate_v_per_s: @scan_rate_v_per_s,
@@ -88,17 +88,23 @@ fn Summary.view(self, conditions: Conditions) -> SweepView {
     concentration_mmol_per_l: @concentration_mmol_per_l,
     turn_index: @turn_index,
     blank_id: @blank_id,
-    peaks: @peaks.map(saved => view_peaks(saved.value, @sets_off, conditions)),
+    peaks: @peaks.map(saved => @view_peaks(saved.value, study)),
   }
 }
 
-fn view_peaks(peaks: Peaks, sets_off: Direction, conditions: Conditions) -> PeaksView {
+fn Summary.view_peaks(self, peaks: Peaks, study: Study) -> PeaksView {
   PeaksView {
     forward: peaks.forward,
     reverse: peaks.reverse,
-    separation_mv: reversibility.separation_mv(peaks, sets_off),
+    separation_mv: reversibility.separation_mv(peaks, @sets_off),
     current_ratio: reversibility.current_ratio(peaks),
-    failed_tests: analysis.failed_by(peaks, sets_off, conditions),
+    failed_tests: analysis.failed_by(
+      peaks,
+      @sets_off,
+      study.conditions(),
+      is_corrected: @blank_id is not none,
+      has_blanks: study.blank_count > 0,
+    ),
   }
 }
 
@@ -121,7 +127,7 @@ fn upload(me: Member, edit tx: Tx, study_id: Id<Studies>, new: Upload) -> Create
 
   peak_finding.schedule(edit tx, me.group, added.id)
   fitting.start_over(edit tx, access.study(me.group, study.id))
-  Created(added.view(study.conditions()))
+  Created(added.view(study))
 }
 
 data Setup is Row { area_cm2: F64, concentration_mmol_per_l: F64, sweeps: Int }
@@ -160,7 +166,7 @@ fn list_sweeps(
   study = studies.find(edit tx, me, study_id)
   sweeps = access.sweeps_of(me.group, study.id)
   page = tx.page<Summary>(sweeps, "scan_rate_v_per_s, id", wanted)
-  Page { items: page.items.map(sweep => sweep.view(study.conditions())), next: page.next }
+  Page { items: page.items.map(sweep => sweep.view(study)), next: page.next }
 }
 
 data Stored is Row { summary: Summary, curve: Curve }
@@ -189,11 +195,7 @@ fn show_sweep(me: Member, edit tx: Tx, study_id: Id<Studies>, id: Id<Sweeps>) ->
     curve.points_with(subtraction.subtract(curve.voltammogram(), blank.voltammogram()))
   })
 
-  Whole {
-    sweep: format.Flat(summary.view(study.conditions())),
-    points: curve.points(),
-    corrected_points,
-  }
+  Whole { sweep: format.Flat(summary.view(study)), points: curve.points(), corrected_points }
 }
 
 fn delete_sweep(me: Member, edit tx: Tx, study_id: Id<Studies>, id: Id<Sweeps>) {
