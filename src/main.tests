@@ -1076,7 +1076,212 @@ test "a retried sweep gets its first reply, even if its blank has been deleted" 
   })
 }
 
+// ## Changing blanks
+
+test "a change of blanks withdraws the result at once, and the peaks of just the sweeps that it fits" {
+  with_server(() => {
+    ann = new_lead("ann")
+    Paths { study, sweeps, blanks } = add_corrected_study(ann)
+    expect has_coefficient(settled(ann, study), 2.378e-5)
+    postpone_new_jobs()
+    match each("delete", "replace", "add a spare") {
+      "delete" => {
+        expect ann.delete(blanks[1]).status() == 204
+        expect ann.get(sweeps[1]).json_at("peaks") == "null"
+        expect ann.get(sweeps[1]).json_at("corrected_points") == "null"
+      }
+      "replace" => {
+        expect ann.delete(blanks[1]).status() == 204
+        weaker = add_blank(ann, study, Blank { ..base_blank(1.0), scan_rate_v_per_s: 0.4 })
+        second = ann.get(sweeps[1])
+        expect has_blank(second, weaker) and second.json_at("peaks") == "null"
+        expect has_corrected_points(second, [
+          (0.0, 3.0),
+          (0.28, 61.0),
+          (0.5, 27.0),
+          (0.22, -45.0),
+          (0.0, -3.0),
+        ])
+      }
+      else => _ = add_blank(ann, study, base_blank(4.0))
+    }
+
+    expect is_pending(ann.get(study))
+    expect is_near(ann.get(sweeps[0]), "peaks.forward.current_a", 29e-6)
+  })
+}
+
+test "a result isn't withdrawn again by a job that had nothing left to do" {
+  with_server(() => {
+    ann = new_lead("ann")
+    added = add_corrected_study(ann)
+    expect has_coefficient(settled(ann, added.study), 2.378e-5)
+    expect broken_rule([
+      """
+        create function refuse() returns trigger language plpgsql as $$
+        begin raise 'peaks were saved twice'; end $$
+        """,
+      """
+        create trigger refuse before update on sweep for each row
+        when (old.peaks is not null and new.peaks is not null) execute function refuse()
+        """,
+    ]) == ""
+
+    // Each of these leaves a job for the same sweep.
+    expect ann.delete(added.blanks[0]).status() == 204
+    expect ann.delete(add_blank(ann, added.study, base_blank(1.0))).status() == 204
+    _ = add_blank(ann, added.study, base_blank(1.0))
+    expect becomes_true(1m, () => test_db.rows("select id from st_jobs").is_empty())
+    expect has_coefficient(settled(ann, added.study), 2.378e-5)
+  })
+}
+
+type Slot = Int where 0 <= it <= 2
+type Edit = toggle_sweep(Slot) | toggle_blank(Slot) | let_jobs_run
+type Edits = List<Edit> where it.size <= 10
+
+// Each sweep shows its blank, and either no peaks or the ones for that blank.
+fn expect_current_peaks(by: TestClient, sweeps: [Text?], blanks: [Text?]) {
+  for slot, path in sweeps {
+    shown = by.get(path else continue)
+    k = F64(slot + 1)
+    expect if blanks[slot] is some(blank) {
+      has_blank(shown, blank)
+    } else {
+      shown.json_at("blank_id") == "null"
+    }
+
+    height_ua = if blanks[slot] is none { 29.0 * k + k * k } else { 29.0 * k }
+    expect shown.json_at("peaks") == "null"
+      or is_near(shown, "peaks.forward.current_a", height_ua * 1e-6)
+  }
+}
+
+test "the peaks and the result don't depend on the order of uploads and deletions" (edits: Edits) {
+  set_time_limit(3m)
+  with_server(() => {
+    ann = new_lead("ann")
+    study = add_study(ann)
+    var sweeps = List<Text?>.filled(3, none), blanks = List<Text?>.filled(3, none)
+    for step in edits {
+      match step {
+        :toggle_sweep(slot) => if sweeps[slot].take() is some(path) {
+          expect ann.delete(path).status() == 204
+        } else {
+          sweeps[slot] = add_sweep(ann, study, charged_sweeps()[slot])
+        }
+        :toggle_blank(slot) => if blanks[slot].take() is some(path) {
+          expect ann.delete(path).status() == 204
+        } else {
+          blanks[slot] = add_blank(ann, study, base_blanks()[slot])
+        }
+        :let_jobs_run => wait(1s)
+      }
+
+      expect_current_peaks(ann, sweeps, blanks)
+    }
+
+    for slot in 0..3 {
+      if sweeps[slot] is none { sweeps[slot] = add_sweep(ann, study, charged_sweeps()[slot]) }
+    }
+
+    judged = settled(ann, study)
+    expect_current_peaks(ann, sweeps, blanks)
+    blank_count = blanks.count(blank => blank is not none)
+    expect judged.int_at("blank_count") == blank_count
+    expect match blank_count {
+      0 => has_coefficient(judged, 3.079e-5)
+      3 => has_coefficient(judged, 2.378e-5)
+      else => has_failed(judged, ["blanks"])
+    }
+  })
+}
+
+// A study as the release before blanks left it, with `charged_sweeps`.
+const stored_without_blanks: [Sql] = [
+  "insert into research_group (name) values ('Volta')",
+  """
+    insert into study (group_id, compound, compound_key, solvent, solvent_key, date, electrons,
+      temperature_k)
+    select id, 'Fc', 'fc', 'DMF', 'dmf', '2027-01-07', 1, 298.15 from research_group
+    """,
+  """
+    insert into sweep (group_id, study_id, scan_rate_v_per_s, area_cm2, concentration_mmol_per_l,
+      potentials_v, currents_a, turn_index, sets_off, peaks)
+    select group_id, id, rate, 0.07, 1, array[0, 0.28, 0.5, 0.22, 0],
+      array[c, peak, turn, back, -c], 2, 'rising', jsonb_build_object(
+        'forward', jsonb_build_object('index', 1, 'potential_v', 0.28, 'current_a', peak),
+        'reverse', jsonb_build_object('index', 3, 'potential_v', 0.22, 'current_a', back),
+        'switching_current_a', turn)
+    from study, (values
+      (0.1, 1e-6, 30e-6, 13e-6, -22e-6),
+      (0.4, 4e-6, 62e-6, 28e-6, -46e-6),
+      (0.9, 9e-6, 96e-6, 45e-6, -72e-6)) outline (rate, c, peak, turn, back)
+    """,
+  """
+    update study set status = 'reported', fit_due_at = null, diffusion_cm2_per_s = 3.079e-5,
+      correlation = 0.9998, slope = 1.0436e-4, intercept_a = -3.33e-6
+    """,
+]
+
+test "a study that was stored before there were blanks keeps its result, and can be given some" {
+  test_db.run(main, database.Migrations.steps[..28], inserts: stored_without_blanks, () => {
+    ann = add_member(admin().get("/groups").text_at("items.0.id"), "ann", "student").client
+    study = "/studies/{ann.get("/studies").text_at("items.0.id")}"
+    expect has_coefficient(ann.get(study), 3.079e-5) and ann.get(study).int_at("blank_count") == 0
+    expect peak_fields(ann, study, "failed_tests") == ["[]", "[]", "[]"]
+
+    for blank in base_blanks() { _ = add_blank(ann, study, blank) }
+    expect has_coefficient(settled(ann, study), 2.378e-5)
+  })
+}
+
 // ## Races and faults
+
+test "a result is right after sweeps and changes of blanks race with each other and the jobs" {
+  set_time_limit(3m)
+  with_server(() => {
+    group = add_group("Volta")
+    (ann, bo) = (add_member(group, "ann", "lead").client, add_member(group, "bo", "student").client)
+    wrong = Blank { ..base_blank(3.0), scan_rate_v_per_s: 0.1 }
+    Paths { study, blanks, .. } = add_corrected_study(ann, charged_sweeps()[..2], [wrong])
+    since = checkpoint()
+    statuses = simulate(only: [], () => tasks.map_index(4, i => match i {
+      0 => upload(ann, study, charged_sweep(3.0)).status()
+      1 => upload_blank(bo, study, base_blank(3.0)).status()
+      2 => upload_blank(ann, study, base_blank(2.0)).status()
+      else => {
+        expect bo.delete(blanks[0]).status() == 204
+        upload_blank(bo, study, base_blank(1.0)).status()
+      }
+    }))
+
+    expect statuses == [201, 201, 201, 201]
+    expect has_coefficient(settled(ann, study), 2.378e-5)
+    expect not since.was_logged("broke the rule")
+      and not since.was_logged("peaks_are_for_its_blank")
+  })
+}
+
+test "whatever fails as a blank is added and subtracted, the study ends with the right result" {
+  set_time_limit(5m)
+  with_server(() => {
+    ann = new_lead("ann")
+    study = add_corrected_study(ann, blanks: base_blanks()[..2]).study
+    retrying = ann.with_header("idempotency-key", "k")
+    expect has_failed(settled(ann, study), ["blanks"])
+    simulate(() => {
+      _ = upload_blank(retrying, study, base_blank(3.0))
+      wait(1s)
+    })
+
+    expect becomes_true(
+      2m,
+      () => upload_blank(retrying, study, base_blank(3.0)).end is :status(201),
+    )
+    expect has_coefficient(settled(ann, study), 2.378e-5)
+  })
+}
 
 test "a result is right after uploads, a deletion and a new threshold race with the jobs" {
   set_time_limit(3m)
@@ -1475,6 +1680,46 @@ test "the database keeps a study's blanks counted, at its area, and no newer tha
   })
 }
 
+test "the database refuses a sweep's peaks for another blank, or a blank that isn't its own" {
+  with_server(() => {
+    ann = new_lead("ann")
+    added = add_corrected_study(ann)
+    _ = add_corrected_study(new_lead("bo"), [], [base_blank(1.0)])
+    expect has_coefficient(settled(ann, added.study), 2.378e-5)
+
+    slips: List<(sql.Statement, Text)> = [
+      ("update sweep set peaks_blank_id = null", "peaks_are_for_its_blank"),
+      (
+        """
+          update sweep set peaks = null,
+            blank_id = (select id from blank where scan_rate_v_per_s = 0.9)
+          """,
+        "blank_is_of_its_study_and_rate",
+      ),
+      (
+        """
+          update sweep set peaks = null, blank_id = (select id from blank where group_id <> sweep.group_id)
+          where scan_rate_v_per_s = 0.1
+          """,
+        "blank_is_of_its_study_and_rate",
+      ),
+      ("update sweep set blank_id = null, peaks_blank_id = null", "peaks_are_in_their_halves"),
+      (
+        "update sweep set peaks = jsonb_set(peaks, array['forward', 'index'], '2')",
+        "peaks_are_in_their_halves",
+      ),
+      (
+        "update sweep set peaks = jsonb_set(peaks, array['reverse', 'index'], '5')",
+        "peaks_are_in_their_halves",
+      ),
+    ]
+    for (slip, rule) in slips { expect broken_rule([withdraw(), slip]).contains(rule) }
+
+    expect broken_rule(["update sweep set blank_id = blank_id"]) == "pairing_withdraws_result"
+    expect ann.delete(added.study).status() == 204
+  })
+}
+
 test "the database refuses a fit while a sweep lacks a blank" {
   with_server(() => {
     ann = new_lead("ann")
@@ -1751,9 +1996,9 @@ fn pages(by: TestClient, path: Str) -> List<Reply> {
 }
 
 // Returns what Bo can learn from searches and refusals. `hers` is the path of Ann's sweep.
-fn snoop(bo: TestClient, his: Str, hers: Str) -> List<Text> {
-  var replies = [bo.get("/group")] + pages(bo, "{his}/sweeps?")
-  for sort in ["", "compound", "status,solvent", "-diffusion_cm2_per_s"] {
+fn snoop(bo: TestClient, his: Str, hers: Str, her_blank: Str) -> List<Text> {
+  var replies = [bo.get("/group")] + pages(bo, "{his}/sweeps?") + pages(bo, "{his}/blanks?")
+  for sort in ["", "compound", "status,solvent", "-diffusion_cm2_per_s", "-blank_count"] {
     replies.append(pages(bo, search_path("", sort)))
   }
 
@@ -1764,16 +2009,25 @@ fn snoop(bo: TestClient, his: Str, hers: Str) -> List<Text> {
     `not (compound contains "benz")`,
     "id = {json.quote(her_study.trim_prefix("/studies/"))}",
     "electrons > 99999999999",
+    "blank_count > 0",
   ] {
     replies.append(pages(bo, search_path(filter, "")))
   }
 
-  for path in [copy her_study, copy hers, hers.replace(her_study, his)] {
+  for path in [
+    copy her_study,
+    copy hers,
+    hers.replace(her_study, his),
+    copy her_blank,
+    her_blank.replace(her_study, his),
+  ] {
     replies.append([bo.get(path), bo.delete(path)])
   }
 
   replies.append([bo.get("{her_study}/sweeps"), bo.patch(her_study, `{"electrons":0}`)])
+  replies.push(bo.get("{her_study}/blanks"))
   for study in [her_study, his] {
+    replies.push(upload_blank(bo, study, Blank { ..base_blank(1.0), area_cm2: 0.02 }))
     replies.push(upload(bo, study, Sweep { ..wave(0.2), area_cm2: 0.02 }))
     replies.push(upload(bo, study, Sweep { ..wave(0.2), points: [] }))
   }
@@ -1788,26 +2042,27 @@ test "Bo's lists, pages and refusals stay the same, whatever another group does"
     _ = add_judged_study(bo, "benzoquinone", "2027-01-10", 0.5)
     hers = add_study(ann, "viologen")
     her_sweep = add_sweep(ann, hers, Sweep { ..wave(0.2), area_cm2: 0.02 })
-    before = snoop(bo, his, her_sweep)
+    her_blank = add_blank(ann, hers, Blank { ..base_blank(1.0), area_cm2: 0.02 })
+    before = snoop(bo, his, her_sweep, her_blank)
 
     // These sort before, between and after his, by name, by date and by coefficient.
     _ = add_judged_study(ann, "anthracene", "2027-01-01", 0.1)
     _ = add_judged_study(ann, "cobaltocene", "2027-01-15", 0.7)
     _ = add_judged_study(ann, "TEMPO", "2027-02-28", 2.0)
-    expect snoop(bo, his, her_sweep) == before
+    expect snoop(bo, his, her_sweep, her_blank) == before
 
     // He's still judged by his own threshold, when it's done again.
     expect ann.patch("/group", `{"correlation_threshold":0.9999}`).status() == 200
-    expect snoop(bo, his, her_sweep) == before
+    expect snoop(bo, his, her_sweep, her_blank) == before
     expect bo.patch("/group", `{"correlation_threshold":0.99}`).status() == 200
     wait(5s)
-    expect snoop(bo, his, her_sweep) == before
+    expect snoop(bo, his, her_sweep, her_blank) == before
 
     // So nothing above told him that these ever existed.
-    expect ann.delete(her_sweep).status() == 204
-    expect snoop(bo, his, her_sweep) == before
+    expect ann.delete(her_sweep).status() == 204 and ann.delete(her_blank).status() == 204
+    expect snoop(bo, his, her_sweep, her_blank) == before
     expect ann.delete(hers).status() == 204
-    expect snoop(bo, his, her_sweep) == before
+    expect snoop(bo, his, her_sweep, her_blank) == before
   })
 }
 
