@@ -1111,11 +1111,14 @@ test "a change of blanks withdraws the result at once, and the peaks of just the
   })
 }
 
+// Ends `postpone_new_jobs`, and makes the jobs that it held back due.
+fn resume_jobs() {
+  expect broken_rule(["drop function postpone cascade", "update st_call set next = 0"]) == ""
+}
+
 test "a result isn't withdrawn again by a job that had nothing left to do" {
   with_server(() => {
     ann = new_lead("ann")
-    added = add_corrected_study(ann)
-    expect has_coefficient(settled(ann, added.study), 2.378e-5)
     expect broken_rule([
       """
         create function refuse() returns trigger language plpgsql as $$
@@ -1127,12 +1130,38 @@ test "a result isn't withdrawn again by a job that had nothing left to do" {
         """,
     ]) == ""
 
-    // Each of these leaves a job for the same sweep.
-    expect ann.delete(added.blanks[0]).status() == 204
-    expect ann.delete(add_blank(ann, added.study, base_blank(1.0))).status() == 204
-    _ = add_blank(ann, added.study, base_blank(1.0))
+    // Each sweep has two jobs, one of its own and one of its blank's.
+    postpone_new_jobs()
+    (study, since) = (add_corrected_study(ann).study, checkpoint())
+    resume_jobs()
+    expect has_coefficient(settled(ann, study), 2.378e-5)
     expect becomes_true(1m, () => test_db.rows("select id from st_jobs").is_empty())
-    expect has_coefficient(settled(ann, added.study), 2.378e-5)
+    expect not since.was_logged("find_peaks failed")
+  })
+}
+
+// The job reads its sweep while a blank's upload waits for the group's lock, and saves after it.
+test "a job drops the peaks that it found if its sweep's blank has changed meanwhile" {
+  with_server(() => {
+    ann = new_lead("ann")
+    (study, other) = (add_study(ann), add_study(ann))
+    _ = (settled(ann, study), settled(ann, other))
+    postpone_new_jobs()
+    (sweep, since) = (add_sweep(ann, study, charged_sweep(1.0)), checkpoint())
+    expect broken_rule(["drop function postpone cascade"]) == ""
+    during_slow_change(ann, other, () => {
+      _ = tasks.all(
+        () => add_blank(ann, study, base_blank(1.0)),
+        () => {
+          wait(1s)
+          expect broken_rule(["update st_call set next = 0"]) == ""
+        },
+      )
+    })
+
+    _ = settled(ann, study)
+    expect is_near(ann.get(sweep), "peaks.forward.current_a", 29e-6)
+    expect not since.was_logged("find_peaks failed")
   })
 }
 
@@ -1258,8 +1287,7 @@ test "a result is right after sweeps and changes of blanks race with each other 
 
     expect statuses == [201, 201, 201, 201]
     expect has_coefficient(settled(ann, study), 2.378e-5)
-    expect not since.was_logged("broke the rule")
-      and not since.was_logged("peaks_are_for_its_blank")
+    expect not since.was_logged("broke the rule") and not since.was_logged("find_peaks failed")
   })
 }
 

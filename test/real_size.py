@@ -1,5 +1,5 @@
 #!/usr/bin/env python3
-"""Runs two copies of the built server on one database, with the largest sweep and study."""
+"""Runs two copies of the built server on one database, with the largest sweep, blank and study."""
 import json
 import math
 import os
@@ -12,7 +12,7 @@ from concurrent.futures import ThreadPoolExecutor
 
 ADMIN = secrets.token_hex(16)
 PORTS = [int(os.environ["PORT"]), int(os.environ["PORT"]) + 1]
-MAX_POINTS, MAX_SWEEPS = 100_000, 1000
+MAX_POINTS, MAX_SWEEPS, MAX_BLANKS = 100_000, 1000, 1000
 DIFFUSION = 2.4e-5
 
 
@@ -61,6 +61,26 @@ def sweep(rate, size):
     return {"scan_rate_v_per_s": rate, "area_cm2": 0.07, "concentration_mmol_per_l": 1, "points": points}
 
 
+def background(rate, potential, is_forward):
+    """A charging current, on a slope that puts the largest current at the turn."""
+    return (1 if is_forward else -1) * 3e-5 * rate + 1e-3 * potential
+
+
+def charged_sweep(rate, size):
+    plain = sweep(rate, size)
+    points = [[e, i + background(rate, e, at < size // 2)] for at, (e, i) in enumerate(plain["points"])]
+    return {**plain, "points": points}
+
+
+def blank(rate, size):
+    """It goes further than a sweep, so that their points are at different potentials."""
+    half = size // 2
+    potentials = [0.53 * i / (half - 1) for i in range(half)]
+    potentials += [0.53 - 0.53 * (i + 1) / (size - half) for i in range(size - half)]
+    points = [[e, background(rate, e, at < half)] for at, e in enumerate(potentials)]
+    return {"scan_rate_v_per_s": rate, "area_cm2": 0.07, "points": points}
+
+
 def add_study(token):
     details = {"compound": "ferrocene", "solvent": "acetonitrile", "date": "2027-01-07"}
     return "/studies/" + must(201, call(token, "POST", "/studies", details))["id"]
@@ -102,6 +122,43 @@ def check_largest_study(token):
     must(204, call(token, "DELETE", study))
 
 
+def check_largest_blanks(token):
+    study = add_study(token)
+    for rate in [0.05, 0.2, 1.0]:
+        sent, sent_blank = charged_sweep(rate, MAX_POINTS), blank(rate, MAX_POINTS)
+        added = must(201, call(token, "POST", f"{study}/sweeps", sent))
+        added_blank = must(201, call(token, "POST", f"{study}/blanks", sent_blank, copy=1, indent=4))
+    check_coefficient(token, study)
+
+    assert must(200, call(token, "GET", f"{study}/blanks/{added_blank['id']}"))["points"] == sent_blank["points"]
+    kept = must(200, call(token, "GET", f"{study}/sweeps/{added['id']}"))
+    assert kept["points"] == sent["points"] and len(kept["corrected_points"]) == MAX_POINTS
+    for corrected, wave in zip(kept["corrected_points"], sweep(1.0, MAX_POINTS)["points"]):
+        assert corrected[0] == wave[0] and abs(corrected[1] - wave[1]) < 1e-15, (corrected, wave)
+    must(400, call(token, "POST", f"{study}/blanks", blank(2.0, MAX_POINTS + 1)))
+
+
+def check_most_blanks(token):
+    """One of the blanks serves nearly all of the sweeps."""
+    study = add_study(token)
+    sweep_rates = [0.25, 0.5] + [1.0] * (MAX_SWEEPS - 2)
+
+    def upload(kind, body, i):
+        return call(token, "POST", f"{study}/{kind}", body, copy=i % 2)
+
+    with ThreadPoolExecutor(8) as pool:
+        list(pool.map(lambda i: must(201, upload("sweeps", charged_sweep(sweep_rates[i], 100), i)), range(MAX_SWEEPS)))
+        replies = list(pool.map(lambda i: upload("blanks", blank(0.25 * (i + 1), 100), i), range(MAX_BLANKS + 5)))
+    assert [body["code"] for status, body in replies if status != 201] == ["study_full"] * 5
+    check_coefficient(token, study)
+    assert must(200, call(token, "GET", study))["blank_count"] == MAX_BLANKS
+
+    must(204, call(token, "DELETE", f"{study}/blanks/{replies[3][1]['id']}"))
+    must(201, upload("blanks", blank(1.0, 100), 1))
+    check_coefficient(token, study)
+    must(204, call(token, "DELETE", study))
+
+
 servers = []
 try:
     for port in PORTS:
@@ -113,6 +170,8 @@ try:
     ann = must(201, call(ADMIN, "POST", f"/groups/{group}/members", {"name": "ann", "role": "lead"}))
     check_largest_sweeps(ann["token"])
     check_largest_study(ann["token"])
+    check_largest_blanks(ann["token"])
+    check_most_blanks(ann["token"])
 finally:
     for server in servers:
         server.terminate()
