@@ -2,7 +2,7 @@
 import json { Json }
 import ./line_fit { Line }
 import ./reversibility { Conditions, Kelvins, has_reversible_ratio, has_reversible_separation }
-import ./voltammogram { Direction, Peaks }
+import ./voltammogram { Direction, Peaks, Volts }
 
 part proofs/analysis
 
@@ -241,9 +241,7 @@ spec fn spans_at_most(span_mv: F64, volts: [F64]) -> Bool {
 
 const widest_span_mv = 100.0
 
-fn are_close(midpoints: [F64]) -> Bool {
-  require every midpoint in midpoints { -100.0 <= midpoint <= 100.0 }
-
+fn are_close(midpoints: [Volts]) -> Bool {
   claim if spans_at_most(100.0 + 1e-7, midpoints) { result }
   claim if result { spans_at_most(100.0 + 2e-6, midpoints) }
 
@@ -255,7 +253,7 @@ fn Measurement.is_reversible(self, conditions: Conditions) -> Bool {
   has_reversible_separation(@peaks, @sets_off, conditions) and has_reversible_ratio(@peaks)
 }
 
-fn Measurement.midpoint_v(self) -> F64 {
+fn Measurement.midpoint_v(self) -> Volts {
   (@peaks.forward.potential_v + @peaks.reverse.potential_v) / 2.0
 }
 

@@ -87,6 +87,15 @@ pub fn Direction.allows(self, from: Volts, to: Volts) -> Bool {
   }
 }
 
+// No potential comes after one that it's behind.
+pub spec fn Direction.orders(self, potentials: [F64]) -> Bool {
+  every i in 0..potentials.size {
+    every j in i..potentials.size {
+      if self is :rising { potentials[i] <= potentials[j] } else { potentials[i] >= potentials[j] }
+    }
+  }
+}
+
 // Returns the last point that's reached from `start` with no step against `direction`.
 fn end_of_run(potentials: [Volts], start: Size, direction: Direction) -> Size {
   require start < potentials.size
