@@ -39,15 +39,13 @@ proof fn within_is_fitting(blank: Voltammogram, sweep: Voltammogram) {
   claim covers(extent_of(blank), extent_of(sweep))
 
   halves_lie_between_ends(blank)
-  halves_lie_between_ends(sweep)
-  spec end = blank.potentials.size - 1
   spec (theirs, ours) = (extent_of(blank), extent_of(sweep))
+
+  // The sweep's start, turn and end are each near the blank's same half.
+  spec end = blank.potentials.size - 1
   near_is_by_ends(0.01 - 1e-12, blank.potentials, 0, blank.turn, ours.start_v)
   near_is_by_ends(0.01 - 1e-12, blank.potentials, 0, blank.turn, ours.turn_v)
   near_is_by_ends(0.01 - 1e-12, blank.potentials, blank.turn, end, ours.end_v)
-  prove is_near_ends(0.01 - 1e-12, theirs.start_v, theirs.turn_v, ours.start_v)
-  prove is_near_ends(0.01 - 1e-12, theirs.start_v, theirs.turn_v, ours.turn_v)
-  prove is_near_ends(0.01 - 1e-12, theirs.turn_v, theirs.end_v, ours.end_v)
   near_ends_are_covered(theirs, ours)
 }
 
