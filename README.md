@@ -1,19 +1,23 @@
 # Scan Rate Study Archive
 
 An HTTP service on Postgres that stores each group's cyclic voltammograms. In the background it
-finds their peaks, fits peak current against the square root of scan rate, and works out a
-diffusion coefficient by the Randles–Ševčík equation. It reports one only if the fit is linear, the
-sweeps are reversible and of one couple, and the result is of a possible size. Otherwise it says
-which tests failed. NOTES.md has their limits, and the other choices that SPEC.md left open.
+subtracts any blanks, finds the peaks, fits peak current against the square root of scan rate, and
+works out a diffusion coefficient by the Randles–Ševčík equation. It reports one only if the fit is
+linear, the sweeps are reversible and of one couple, all or none of them have blanks, and the result
+is of a possible size. Otherwise it says which tests failed. NOTES.md has their limits, and the
+other choices that SPEC.md left open.
 
 ## Recording sweeps
 - **Sweep at least 150/n mV past the forward peak before you turn back,** for n electrons at room
   temperature. A peak is the largest current in its half, so after an early turn the forward wave's
   tail is taken for the return peak. Even an ideal couple fails if it's turned back 90/n mV or less
-  past its peak. But stop short of the solvent wall, or that's taken for the forward peak.
-- **Charging current raises the coefficient, with no warning,** since no background is taken off.
-  For 1 mM at 0.07 cm² and 0.05 to 0.5 V/s, 3 µF adds 6% and 10 µF adds 22%. Subtract a blank sweep
-  before you upload.
+  past its peak. Without a blank, stop short of the solvent wall, or that's taken for the peak.
+- **Upload a blank for each scan rate,** which is a sweep of the electrolyte alone, and send your
+  sweeps as they were measured. Without blanks, charging current raises the coefficient with no
+  warning. For 1 mM at 0.07 cm² and 0.05 to 0.5 V/s, 3 µF adds 6% and 10 µF adds 22%.
+- **Run the blank as you ran the sweep.** It needs exactly the same scan rate and area, has to set
+  off the same way, and has to cover each half to within 10 mV. Once a study has any blank, it fails
+  `blanks` until every sweep has one that fits. Look for the sweeps whose `blank_id` is null.
 - **Check your units.** A coefficient over 1e-3 cm²/s is withheld, and the study fails
   `coefficient_size`. That usually means wrong units, such as currents in microamperes or a
   concentration in moles a liter. Smaller slips go unnoticed, as does any that lowers the coefficient.
@@ -26,7 +30,7 @@ Build it with `stet build`. It needs Postgres 14 or later, and creates its own t
     tmp/main &
 
 It listens on 127.0.0.1:8080, unless you set HOST or PORT. HOSTS lists the public names that it
-answers to. Several copies can share a database. This adds a group, a member and a study:
+answers to. Several copies can share a database. This adds a group, a member and a study with blanks:
 
     api() { token=$1 path=$2; shift 2; curl -s "127.0.0.1:8080$path" -H "Authorization: Bearer $token" "$@"; }
     field() { python3 -c "import json, sys; print(json.load(sys.stdin)['$1'])"; }
@@ -37,18 +41,30 @@ answers to. Several copies can share a database. This adds a group, a member and
 
     sweep() {
       api $ann /studies/$study/sweeps --json '{"scan_rate_v_per_s": '$1', "area_cm2": 0.07,
-        "concentration_mmol_per_l": 1, "points": [[0, 0], [0.28, '$2'], [0.5, '$3'], [0.22, '$4'], [0, 0]]}'
+        "concentration_mmol_per_l": 1,
+        "points": [[0, '$2'], [0.28, '$3'], [0.5, '$4'], [0.22, '$5'], [0, -'$2']]}'
     }
-    sweep 0.1 29e-6 12e-6 -21e-6
-    sweep 0.4 58e-6 23e-6 -42e-6
-    sweep 0.9 87e-6 35e-6 -63e-6
+    sweep 0.1 1e-6 30e-6 13e-6 -22e-6
+    sweep 0.4 4e-6 62e-6 28e-6 -46e-6
+    sweep 0.9 9e-6 96e-6 45e-6 -72e-6
+
+    blank() {
+      api $ann /studies/$study/blanks --json '{"scan_rate_v_per_s": '$1', "area_cm2": 0.07,
+        "points": [[0, '$2'], [0.5, '$2'], [0.4, -'$2'], [0, -'$2']]}'
+    }
+    blank 0.1 1e-6
+    blank 0.4 4e-6
+    blank 0.9 9e-6
 
     sleep 3
     api $ann /studies -G -d sort=-diffusion_cm2_per_s --data-urlencode 'filter=solvent = "mecn" and status = "reported"'
 
-**To upgrade from a release that had four tests, stop all of its copies first.** Once the database
-has been migrated, they can't take uploads or list the right failed tests, and they won't start
-again. Every stored study is `pending` until it has been judged by all six.
+That study is reported as 2.378e-5 cm²/s. Without its blanks, it would be 3.079e-5.
+
+**To upgrade from a release that had no blanks, stop all of its copies first.** They don't pair a
+new sweep with its blank or know the `blanks` test, and once the database has been migrated they
+won't start again. Stored studies keep their results. But those from a release that had only four
+tests are `pending` until they've been judged again.
 
 ## Routes
 Each takes a bearer token, apart from `GET /healthz`. A list returns `items`, up to `limit` of them
@@ -68,13 +84,16 @@ reply.
 | `GET`, `PATCH`, `DELETE /studies/:id` | member | any of those |
 | `GET /studies` | member | `filter` and `sort` |
 | `POST`, `GET /studies/:id/sweeps` | member | `scan_rate_v_per_s`, `area_cm2`, `concentration_mmol_per_l`, and `points` as `[volts, amperes]` pairs |
-| `GET`, `DELETE /studies/:id/sweeps/:id` | member | This is the only reply that has the points |
+| `GET`, `DELETE /studies/:id/sweeps/:id` | member | Getting one adds its `points` as they were sent, and its `corrected_points`, which are null if no blank fits |
+| `POST`, `GET /studies/:id/blanks` | member | `scan_rate_v_per_s`, `area_cm2` and `points`. The list has the slowest first |
+| `GET`, `DELETE /studies/:id/blanks/:id` | member | Getting one adds its `points` |
 
 **A study's `status`** is `pending`, `reported` with a `diffusion_cm2_per_s`, or `failed` with
 `failed_tests`. Those are listed in the order `scan_rates`, `correlation`, `peak_separation`,
-`peak_current_ratio`, `same_couple` and `coefficient_size`. It also shows the fit's `correlation`,
-`slope` in A/√(V/s) and `intercept_a`. Each sweep's `peaks` has its two peaks, their separation and
-ratio, and which of those two tests it failed.
+`peak_current_ratio`, `same_couple`, `coefficient_size` and `blanks`. It also shows its
+`blank_count`, and the fit's `correlation`, `slope` in A/√(V/s) and `intercept_a`. Each sweep shows
+the `blank_id` of the blank that fits it. Its `peaks` has its two peaks, their separation and ratio,
+and which of those two tests and `blanks` it failed.
 
 **A search** can use any field of a study. A filter has `=`, `!=`, `<`, `<=`, `>`, `>=`, `in (…)`,
 `contains`, `starts_with`, `and`, `or` and `not`, as in `compound contains "ferro" and date >=
@@ -84,8 +103,16 @@ descending.
 
 ## What's proved and what's tested
 **Proved, for every input.** These proofs are about the calculations. They don't see the database.
-- The check on a sweep passes it exactly when its potential turns back once, and keeps its points.
-- Each peak is a point inside its half, and the earliest whose current is the largest there in size.
+- The check on a sweep or a blank passes it exactly when its potential turns back once, and keeps its
+  points.
+- A blank passes the check of its direction and range exactly when it sets off as the sweep does, and
+  covers both halves to within 10 mV, give or take a picovolt. Finding the one of the same study and
+  scan rate, and reading where a stored curve starts, turns and ends, are only tested.
+- Subtracting takes from each current the blank's at that potential, in the same half. That's the
+  last current of a potential that the blank has, the straight line's between two of them as floats
+  round it, and the end's beyond an end.
+- Each peak is a point inside its half, and the earliest whose current is the largest there in size,
+  among the currents that are searched. That those are the corrected ones is only tested.
 - A sweep passes the separation and ratio tests if it's within NOTES.md's limits, ends included. It
   fails if it's more than 2 nV or 2e-9 outside them, or if its return peak isn't on its starting side
   of the forward one.
@@ -94,9 +121,12 @@ descending.
   more.
 - Judging a study gives a coefficient exactly when it has three scan rates that are each over 5%
   faster than the last, the fit's correlation is above the threshold, every sweep passes the
-  separation and ratio tests, the study passes `same_couple`, and the coefficient is at most 1e-3
-  cm²/s. Otherwise it names exactly the tests that failed, and `coefficient_size` only if no other
-  did. Their order is only tested.
+  separation and ratio tests, the study passes `same_couple`, it has no blanks or every sweep is
+  corrected, and the coefficient is at most 1e-3 cm²/s. Otherwise it names exactly the tests that
+  failed, with `correlation` only if it tried a fit, and `coefficient_size` only if no other test
+  failed. Their order is only tested.
+- Judging never gives a fit or a coefficient for a mix of corrected and uncorrected sweeps. A sweep
+  fails `blanks` exactly when its study has blanks and it isn't corrected.
 - The points that are fitted are the sizes of all the sweeps' forward peaks, against the square roots
   of their scan rates. That the line and the correlation are right for those points is only tested,
   and rounding decides a correlation that equals the threshold on paper.
@@ -104,7 +134,8 @@ descending.
   leaves out slopes that stand for a coefficient under 1e-40 or over 1e30 cm²/s.
 - A study never gets a coefficient from a falling line, or unless each sweep's two peaks have
   opposite signs.
-- Checking a sweep, finding its peaks, and judging sweeps that share a setup never panic.
+- Checking a sweep, subtracting a blank and finding peaks never panic. Nor does judging sweeps that
+  share a setup, and are only corrected if their study has blanks.
 
 It's also proved that a background job asks for its group's lock when it's admitted.
 
@@ -112,15 +143,20 @@ It's also proved that a background job asks for its group's lock when it's admit
 - A study that has a coefficient has three scan rates that are over 5% apart, a correlation above its
   group's threshold, and sweeps of one couple that are all within the reversible limits, give or take
   10 nV and 1e-8. The coefficient is at most 1e-3 cm²/s.
-- Adding or deleting a sweep, changing its scan rate, setup or peaks, or changing the electrons, the
-  temperature or the threshold, leaves each study that it affects pending, with no result, and due to
-  be judged again.
-- A study's sweeps have one area and one concentration.
-- Each saved peak has the index and the current of a point in its own half of that sweep, and the
-  direction that's saved for a sweep is the way that its points set off.
+- A study that has blanks has no fit or coefficient while any of its sweeps lacks one.
+- Adding or deleting a sweep or a blank, changing a sweep's scan rate, setup, blank or peaks, or
+  changing the electrons, the temperature or the threshold, leaves each study that it affects pending,
+  with no result, and due to be judged again.
+- A study's sweeps have one area and one concentration. Its blanks have that area and different scan
+  rates, and `blank_count` is their number.
+- A sweep's blank is of its own study and scan rate, and its peaks were saved for that blank.
+- Each saved peak has the index and the current of a point in its own half of that sweep. A corrected
+  one has the point's index and potential. The direction that's saved for a sweep is the way that its
+  points set off.
 
-The database doesn't work out the fit or the coefficient again, and doesn't withdraw a result if a
-sweep's points are edited by hand.
+The database doesn't check that a blank covers its sweep, or work out a corrected current, the fit or
+the coefficient again. It doesn't withdraw a result if a sweep's points are edited by hand, or the
+peaks if a blank's are.
 
 **Checked by the compiler:** a statement only gets a table from src/access.stet, and no code may use
 the library's opt-outs, such as reading another group's rows, apart from the job that finds due
@@ -128,11 +164,14 @@ studies. That the rows which src/access.stet gives are the caller's is only test
 
 **Only tested:**
 - The fit's sums, against exact ones on generated points. The whole calculation is also compared
-  with a simulated electrode, whose coefficient is recovered to within 1%.
+  with a simulated electrode, whose coefficient is recovered to within 1%. So is that of a 0.2 mM
+  solution on 30 µF/cm², once its blanks are subtracted.
+- That each sweep shows the blank that fits it, and only peaks for that blank, whatever order things
+  are sent or deleted in, and that what was sent reads back unchanged.
 - That the routes and jobs give the proved code the right rows, and save and show its answers, and
   that searches find the right studies.
-- That studies which an earlier release stored are judged again, and show no wrong coefficient
-  meanwhile.
+- That studies which an earlier release stored keep their results, or if it had four tests are judged
+  again, and show no wrong coefficient meanwhile.
 - That every list refuses the query parameters that it doesn't take, and that a date or a name which
   the database can't store gets a 400 that names its field.
 - That groups are kept apart. Every member's route is tried on another group's ids. A member's
@@ -142,4 +181,5 @@ studies. That the rows which src/access.stet gives are the caller's is only test
   waiting, and that a busy group doesn't keep another waiting for its whole queue.
 - That results stay current and uploads get analyzed through races, crashes and database outages,
   and that members' generated requests get no 500.
-- That two copies of the built server handle the largest sweep and the largest study.
+- That two copies of the built server handle the largest sweep and blank, and a study with the most
+  of each.
