@@ -1,7 +1,10 @@
 # Notes
 
 ## Open questions
-None.
+- **Should correcting the sweeps' area correct the study's blanks too?** The ticket for
+  `PATCH /studies/:id/sweeps` doesn't mention blanks, but rule 7 gives them the sweeps' area. For now
+  they get the new one, since it's the same electrode, and a blank's area is in no calculation. The
+  other way to keep rule 7 is to refuse a new area until the study's blanks have been deleted.
 
 ## Rules that must always hold
 1. Nobody outside my group can see, count or change our studies, or see, change or use our blanks.
@@ -15,10 +18,12 @@ None.
    either no blanks or one for every sweep.
 5. The peaks and the result that I see are for the sweeps, the blanks, the conditions and the
    threshold as they are now, whatever order things were sent or deleted in.
-6. A sweep that was accepted is kept as I sent it and gets analyzed, even if the server crashes.
-   Subtracting never changes a sweep or a blank that I sent.
+6. A sweep that was accepted is kept as I sent it, apart from a correction of its area or
+   concentration, and gets analyzed, even if the server crashes. Subtracting never changes a sweep or
+   a blank that I sent, and a correction never changes their points.
 7. A study's sweeps all have the same electrode area and concentration, and its blanks have that area.
 8. No fit or coefficient ever comes from a mix of corrected and uncorrected sweeps.
+9. A correction of the area or the concentration reaches all of a study's sweeps, or none of them.
 
 ## Other rules
 - A potential that's repeated isn't a turn, but any step back is, however small. The forward half
@@ -65,13 +70,20 @@ None.
   1e-3 cm²/s. It still shows its fit. There's no lower limit.
 - If every peak current is the same, there's no correlation, and that test fails. If a forward peak
   is under 1e-18 A, there's no ratio, and that test fails.
-- Adding or deleting a sweep or a blank, changing a study's electrons or temperature, or setting the
-  threshold makes the study `pending` at once, with no coefficient, until it has been judged again. A
-  new threshold applies to all of the group's studies.
+- Adding or deleting a sweep or a blank, changing a study's electrons or temperature or its sweeps'
+  area or concentration, or setting the threshold makes the study `pending` at once, with no
+  coefficient, until it has been judged again. A new threshold applies to all of the group's studies.
 - When a sweep gains or loses its blank, its `blank_id` and `corrected_points` change at once, and
   its `peaks` are null until they're found again. The study's other sweeps keep their peaks.
-- A sweep or a blank can't be edited. Delete it and upload it again. Deleting a study deletes its
-  sweeps and blanks.
+- Only the area and the concentration of a study's sweeps can be edited, and a new area goes to its
+  blanks too. Sweeps keep their ids, blanks and peaks. If neither value changes, the study keeps its
+  result. To change anything else in a sweep or a blank, delete it and upload it again. Deleting a
+  study deletes its sweeps and blanks.
+- A correction of the sweeps gets the first of 404, a 400 that names a bad, null or unknown field, and
+  409 `no_sweeps`. That last is for any study without sweeps, even if it has blanks or the body is
+  `{}`. A correction that's refused changes nothing.
+- A retried upload's reply has the area and the concentration that were sent, even if they've been
+  corrected since.
 - A sweep or a blank that doesn't turn back once gets 422 `not_one_turn`. One with another area than
   the study's sweeps or blanks gets 409 `different_setup`, as does a sweep of another concentration.
 - A study has at most one blank for a scan rate (409 `blank_exists`). A blank with several faults
