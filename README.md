@@ -21,6 +21,8 @@ other choices that SPEC.md left open.
 - **Check your units.** A coefficient over 1e-3 cm²/s is withheld, and the study fails
   `coefficient_size`. That usually means wrong units, such as currents in microamperes or a
   concentration in moles a liter. Smaller slips go unnoticed, as does any that lowers the coefficient.
+  To correct the concentration, or the area once the electrode has been calibrated, send it to
+  `PATCH /studies/:id/sweeps`. Both count twice, so an area that's 1% too small adds 2%.
 
 ## Running it
 Build it with `stet build`. It needs Postgres 14 or later, and creates its own tables.
@@ -84,6 +86,7 @@ reply.
 | `GET`, `PATCH`, `DELETE /studies/:id` | member | any of those |
 | `GET /studies` | member | `filter` and `sort` |
 | `POST`, `GET /studies/:id/sweeps` | member | `scan_rate_v_per_s`, `area_cm2`, `concentration_mmol_per_l`, and `points` as `[volts, amperes]` pairs |
+| `PATCH /studies/:id/sweeps` | member | `area_cm2`, `concentration_mmol_per_l` or both, for every sweep in the study. Its blanks get the new area too. The reply is the study, or 409 `no_sweeps` |
 | `GET`, `DELETE /studies/:id/sweeps/:id` | member | Getting one adds its `points` as they were sent, and its `corrected_points`, which are null if no blank fits |
 | `POST`, `GET /studies/:id/blanks` | member | `scan_rate_v_per_s`, `area_cm2` and `points`. The list has the slowest first |
 | `GET`, `DELETE /studies/:id/blanks/:id` | member | Getting one adds its `points` |

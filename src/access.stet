@@ -180,8 +180,6 @@ Sweeps is tables.OfTenant {
   fixed = [
     "study_id",
     "scan_rate_v_per_s",
-    "area_cm2",
-    "concentration_mmol_per_l",
     "potentials_v",
     "currents_a",
     "turn_index",
@@ -206,7 +204,7 @@ Blanks is tables.OfTenant {
   Tenant = GroupKind
   name = "blank"
   tenant_column = "group_id"
-  fixed = ["study_id", "scan_rate_v_per_s", "area_cm2", "potentials_v", "currents_a", "turn_index"]
+  fixed = ["study_id", "scan_rate_v_per_s", "potentials_v", "currents_a", "turn_index"]
 }
 
 pub Blanks is row_ids.Table {

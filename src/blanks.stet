@@ -1,5 +1,5 @@
 // Uploading a study's blanks, which are sweeps of the electrolyte alone, and reading them back.
-// A blank can be deleted, but not changed.
+// A blank can be deleted. Only its area can change, when that of its study's sweeps is corrected.
 //
 // A sweep's `blank_id` is always the blank that fits it. Whichever of the two comes second sets it.
 import error
@@ -97,6 +97,11 @@ pub fn require_their_area(edit tx: Tx, me: Member, study: Study, area_cm2: Area)
       code: "different_setup",
     )
   }
+}
+
+// The blanks were run on the sweeps' electrode, so they follow a correction of its area.
+pub fn correct_area(edit tx: Tx, me: Member, study: Study, area_cm2: F64) {
+  tx.execute("update {access.blanks_of(me.group, study.id)} set area_cm2 = {area_cm2}")
 }
 
 fn list_blanks(

@@ -157,6 +157,10 @@ pub fn add_blank(by: TestClient, study: Str, blank: Blank) -> Text {
   "{study}/blanks/{upload_blank(by, study, blank).text_at("id")}"
 }
 
+pub fn correct_sweeps(by: TestClient, study: Str, body: Str) -> Reply {
+  by.patch("{study}/sweeps", body)
+}
+
 // Waits for the study's result.
 pub fn settled(by: TestClient, study: Str) -> Reply {
   expect becomes_true(2m, () => by.get(study).text_at("status") != "pending")

@@ -19,7 +19,7 @@ import ./clients {
   has_corrected_points, micro, add_blank, base_blank, is_refused, upload_blank, add_group,
   add_member, add_study, add_study_of, add_sweep, admin, admin_token, base_sweep, base_sweeps,
   has_coefficient, has_failed, is_near, is_pending, new_lead, refuses_field, settled, shaped_wave,
-  upload, wave, with_token,
+  upload, wave, with_token, correct_sweeps,
 }
 
 with scenarios
@@ -1262,6 +1262,189 @@ test "a study that was stored before there were blanks keeps its result, and can
 
     for blank in base_blanks() { _ = add_blank(ann, study, blank) }
     expect has_coefficient(settled(ann, study), 2.378e-5)
+  })
+}
+
+// ## Correcting the area and the concentration
+
+// Whether the study has sweeps, and each shows this area and concentration.
+fn has_setup(by: TestClient, study: Str, area_cm2: F64, concentration_mmol_per_l: F64) -> Bool {
+  page = by.get("{study}/sweeps")
+  count = page.int_at("items.size")
+  setups = List.filled_by(
+    count,
+    i => (
+      page.json_at("items.{i}.area_cm2").to_float(),
+      page.json_at("items.{i}.concentration_mmol_per_l").to_float(),
+    ),
+  )
+
+  count > 0 and setups.all(setup => setup == (some(area_cm2), some(concentration_mmol_per_l)))
+}
+
+// All that the sweeps and the blanks show, including their points.
+fn Paths.curves_shown(self, by: TestClient) -> List<Text> {
+  (@sweeps + @blanks).map(path => by.get(path).body)
+}
+
+fn with_new_area(shown: [Text]) -> List<Text> {
+  shown.map(body => body.replace(`"area_cm2":0.07,`, `"area_cm2":0.0707,`))
+}
+
+test "a student corrects the area of a study's sweeps, and nothing else changes" {
+  with_server(() => {
+    group = add_group("Volta")
+    (ann, bo) = (add_member(group, "ann", "lead").client, add_member(group, "bo", "student").client)
+    (paths, twin) = (add_corrected_study(ann, blanks: []), add_study_of(ann, charged_sweeps()))
+    (study, before) = (paths.study, settled(ann, paths.study))
+    expect has_coefficient(before, 3.079e-5) and has_coefficient(settled(ann, twin), 3.079e-5)
+    expected = with_new_area(paths.curves_shown(ann))
+
+    corrected = correct_sweeps(bo, study, `{"area_cm2":0.0707}`)
+    expect corrected.status() == 200 and is_pending(corrected)
+    expect corrected.text_at("id") == before.text_at("id")
+    expect paths.curves_shown(ann) == expected and has_setup(ann, study, 0.0707, 1.0)
+    expect has_coefficient(ann.get(twin), 3.079e-5) and has_setup(ann, twin, 0.07, 1.0)
+
+    after = settled(ann, study)
+    expect has_coefficient(after, 3.019e-5) and is_near(after, "slope", 1.043552e-4)
+    expect after.json_at("slope") == before.json_at("slope")
+    expect paths.curves_shown(ann) == expected
+
+    // A later upload has to match the new area.
+    expect is_refused(upload(ann, study, charged_sweep(1.0)), 409, "different_setup")
+    expect upload(ann, study, Sweep { ..charged_sweep(1.0), area_cm2: 0.0707 }).status() == 201
+  })
+}
+
+test "a corrected area goes to all of the study's blanks, which still fit the same sweeps" {
+  with_server(() => {
+    ann = new_lead("ann")
+    paths = add_corrected_study(ann, blanks: base_blanks() + [base_blank(4.0)])
+    (study, twin) = (paths.study, add_corrected_study(ann))
+    _ = (settled(ann, study), settled(ann, twin.study))
+    (expected, twin_before) = (with_new_area(paths.curves_shown(ann)), twin.curves_shown(ann))
+
+    expect is_pending(correct_sweeps(ann, study, `{"area_cm2":0.0707}`))
+    expect paths.curves_shown(ann) == expected and twin.curves_shown(ann) == twin_before
+    expect paths.blanks.all(blank => ann.get(blank).json_at("area_cm2") == "0.0707")
+    expect has_coefficient(settled(ann, study), 2.331e-5)
+
+    expect is_pending(correct_sweeps(ann, study, `{"concentration_mmol_per_l":2}`))
+    expect has_coefficient(settled(ann, study), 5.828e-6)
+
+    expect is_refused(upload_blank(ann, study, base_blank(5.0)), 409, "different_setup")
+    expect upload_blank(ann, study, Blank { ..base_blank(5.0), area_cm2: 0.0707 }).status() == 201
+  })
+}
+
+test "a correction of the sweeps gives the concentration, or both values, or the area" {
+  with_server(() => {
+    ann = new_lead("ann")
+    study = add_study_of(ann, charged_sweeps())
+    _ = settled(ann, study)
+    for (body, area, concentration, coefficient) in [
+      (`{"concentration_mmol_per_l":2}`, 0.07, 2.0, 7.698e-6),
+      (`{"area_cm2":0.14,"concentration_mmol_per_l":0.25}`, 0.14, 0.25, 1.232e-4),
+      (`{"area_cm2":0.28}`, 0.28, 0.25, 3.079e-5),
+    ] {
+      expect is_pending(correct_sweeps(ann, study, body))
+      expect has_coefficient(settled(ann, study), coefficient)
+      expect has_setup(ann, study, area, concentration)
+    }
+  })
+}
+
+test "a corrected concentration can make a study pass `coefficient_size`, or fail it" {
+  with_server(() => {
+    ann = new_lead("ann")
+    molar = charged_sweeps().map(sweep => Sweep { ..sweep, concentration_mmol_per_l: 0.001 })
+    study = add_study_of(ann, molar)
+    expect has_failed(settled(ann, study), ["coefficient_size"])
+    expect is_pending(correct_sweeps(ann, study, `{"concentration_mmol_per_l":1}`))
+    expect has_coefficient(settled(ann, study), 3.079e-5)
+    expect is_pending(correct_sweeps(ann, study, `{"concentration_mmol_per_l":0.1}`))
+    expect has_failed(settled(ann, study), ["coefficient_size"])
+  })
+}
+
+test "a correction of the sweeps that changes neither value keeps the result" {
+  with_server(() => {
+    ann = new_lead("ann")
+    study = add_study_of(ann, charged_sweeps())
+    before = settled(ann, study)
+    expect has_coefficient(before, 3.079e-5)
+    postpone_new_jobs()
+    for body in [`{}`, `{"area_cm2":0.07}`, `{"area_cm2":7e-2,"concentration_mmol_per_l":1.0}`] {
+      kept = correct_sweeps(ann, study, body)
+      expect kept.status() == 200 and kept.body == before.body
+    }
+  })
+}
+
+test "a correction of the sweeps has an upload's ranges, and one that's refused changes nothing" {
+  with_server(() => {
+    (ann, outsider) = (new_lead("ann"), new_lead("bo"))
+    study = add_study_of(ann, charged_sweeps())
+    before = settled(ann, study)
+    for (body, field) in [
+      (`{"area_cm2":0.0707,"concentration_mmol_per_l":0}`, "concentration_mmol_per_l"),
+      (`{"concentration_mmol_per_l":100001}`, "concentration_mmol_per_l"),
+      (`{"concentration_mmol_per_l":null}`, "concentration_mmol_per_l"),
+      (`{"area_cm2":null}`, "area_cm2"),
+      (`{"area_cm2":9e-17,"concentration_mmol_per_l":2}`, "area_cm2"),
+      (`{"area_cm2":1000001}`, "area_cm2"),
+      (`{"area_cm2":"0.0707"}`, "area_cm2"),
+      (`{"scan_rate_v_per_s":1}`, "scan_rate_v_per_s"),
+      (`{"area_cm2":0.0707,"points":null}`, "points"),
+    ] {
+      expect refuses_field(correct_sweeps(ann, study, body), field)
+      expect correct_sweeps(outsider, study, body).status() == 404
+    }
+
+    expect correct_sweeps(outsider, study, `{"area_cm2":0.0707}`).status() == 404
+    expect has_setup(ann, study, 0.07, 1.0) and ann.get(study).body == before.body
+
+    _ = correct_sweeps(ann, study, `{"area_cm2":1e-16,"concentration_mmol_per_l":1e-12}`)
+    expect has_failed(settled(ann, study), ["coefficient_size"])
+    _ = correct_sweeps(ann, study, `{"area_cm2":1e6,"concentration_mmol_per_l":1e5}`)
+    expect has_coefficient(settled(ann, study), 3.079e-5 * 0.07e-11 * 0.07e-11)
+  })
+}
+
+test "a study that has no sweeps can't have them corrected" {
+  with_server(() => {
+    ann = new_lead("ann")
+    study = add_study(ann)
+    for body in [`{"area_cm2":0.07}`, `{}`] {
+      expect is_refused(correct_sweeps(ann, study, body), 409, "no_sweeps")
+    }
+
+    expect refuses_field(correct_sweeps(ann, study, `{"area_cm2":0}`), "area_cm2")
+
+    blank = add_blank(ann, study, base_blank(1.0))
+    expect is_refused(correct_sweeps(ann, study, `{"area_cm2":0.0707}`), 409, "no_sweeps")
+    expect ann.get(blank).json_at("area_cm2") == "0.07"
+  })
+}
+
+test "a retried correction of the sweeps is saved once, and shows the study as it is now" {
+  with_server(() => {
+    ann = new_lead("ann")
+    study = add_study_of(ann, charged_sweeps())
+    (retrying, first) = (ann.with_header("idempotency-key", "k"), `{"concentration_mmol_per_l":2}`)
+    expect correct_sweeps(retrying, study, first).status() == 200
+    expect has_coefficient(settled(ann, study), 7.698e-6)
+    expect correct_sweeps(ann, study, `{"concentration_mmol_per_l":1}`).status() == 200
+    _ = settled(ann, study)
+
+    retried = correct_sweeps(retrying, study, first)
+    expect retried.status() == 200 and has_coefficient(retried, 3.079e-5)
+    expect has_setup(ann, study, 0.07, 1.0)
+    expect is_refused(correct_sweeps(retrying, study, `{}`), 409, "key_reused")
+
+    expect ann.delete(study).status() == 204
+    expect is_refused(correct_sweeps(retrying, study, first), 409, "already_done")
   })
 }
 

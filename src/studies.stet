@@ -108,7 +108,7 @@ fn correct_study(
   http.Noted { note: (), reply: id }
 }
 
-fn show_corrected(me: Member, edit tx: Tx, id: Id<Studies>) -> Study? {
+pub fn show_corrected(me: Member, edit tx: Tx, id: Id<Studies>) -> Study? {
   tx.find<Study>(access.studies(me.group), id)
 }
 

@@ -1,4 +1,5 @@
-// Uploading a study's sweeps, and reading them back. A sweep can be deleted, but not changed.
+// Uploading a study's sweeps, and reading them back. A sweep can be deleted. Only its area and its
+// concentration can be changed, and only for all of a study's sweeps at once.
 import error
 import format
 import json { Json }
@@ -30,6 +31,7 @@ pub fn add_routes(edit router: http.Router<Bearer>) {
 
   router.query("GET /studies/:study_id/sweeps", list_sweeps)
   router.change("DELETE /studies/:study_id/sweeps/:id", delete_sweep)
+  router.change_then("PATCH /studies/:study_id/sweeps", correct_setup, studies.show_corrected)
 }
 
 data Upload is Json {
@@ -132,13 +134,16 @@ fn upload(me: Member, edit tx: Tx, study_id: Id<Studies>, new: Upload) -> Create
 
 data Setup is Row { area_cm2: F64, concentration_mmol_per_l: F64, sweeps: Int }
 
-fn require_fit_with_others(edit tx: Tx, others: sql.Writable<Sweeps>, new: Upload) {
-  setup = tx.one<Setup>("""
-    select area_cm2, concentration_mmol_per_l, count(*) as sweeps from {others}
+// What a study's sweeps share. Returns none if it has no sweeps.
+fn setup_of(edit tx: Tx, sweeps: sql.Writable<Sweeps>) -> Setup? {
+  tx.one<Setup>("""
+    select area_cm2, concentration_mmol_per_l, count(*) as sweeps from {sweeps}
     group by area_cm2, concentration_mmol_per_l
     """)
-    else return
+}
 
+fn require_fit_with_others(edit tx: Tx, others: sql.Writable<Sweeps>, new: Upload) {
+  setup = setup_of(edit tx, others) else return
   if setup.sweeps >= max_sweeps_per_study {
     fail error.conflict(
       "a study can have at most {max_sweeps_per_study} sweeps",
@@ -196,6 +201,33 @@ fn show_sweep(me: Member, edit tx: Tx, study_id: Id<Studies>, id: Id<Sweeps>) ->
   })
 
   Whole { sweep: format.Flat(summary.view(study)), points: curve.points(), corrected_points }
+}
+
+data Correction { area_cm2: Area?, concentration_mmol_per_l: Concentration? }
+Correction is Json { null_is_none = false }
+
+// Peaks don't depend on the area or the concentration, so they're kept.
+fn correct_setup(
+  me: Member,
+  edit tx: Tx,
+  study_id: Id<Studies>,
+  body: http.Later<Correction>,
+) -> http.Noted<(), Id<Studies>> {
+  study = studies.find(edit tx, me, study_id)
+  correction = body.read()
+  sweeps = access.sweeps_of(me.group, study.id)
+  before = setup_of(edit tx, sweeps)
+    else fail error.conflict("the study has no sweeps to correct", code: "no_sweeps")
+
+  area = correction.area_cm2 else before.area_cm2
+  concentration = correction.concentration_mmol_per_l else before.concentration_mmol_per_l
+  if area != before.area_cm2 or concentration != before.concentration_mmol_per_l {
+    tx.execute("update {sweeps} set area_cm2 = {area}, concentration_mmol_per_l = {concentration}")
+    if area != before.area_cm2 { blanks.correct_area(edit tx, me, study, area) }
+    fitting.start_over(edit tx, access.study(me.group, study.id))
+  }
+
+  http.Noted { note: (), reply: study.id }
 }
 
 fn delete_sweep(me: Member, edit tx: Tx, study_id: Id<Studies>, id: Id<Sweeps>) {
