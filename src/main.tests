@@ -1282,6 +1282,14 @@ fn has_setup(by: TestClient, study: Str, area_cm2: F64, concentration_mmol_per_l
   count > 0 and setups.all(setup => setup == (some(area_cm2), some(concentration_mmol_per_l)))
 }
 
+fn blank_areas(by: TestClient, study: Str) -> List<F64> {
+  page = by.get("{study}/blanks")
+  List.filled_by(
+    page.int_at("items.size"),
+    i => json.decode<F64>(page.json_at("items.{i}.area_cm2")),
+  )
+}
+
 // All that the sweeps and the blanks show, including their points.
 fn Paths.curves_shown(self, by: TestClient) -> List<Text> {
   (@sweeps + @blanks).map(path => by.get(path).body)
@@ -1327,7 +1335,7 @@ test "a corrected area goes to all of the study's blanks, which still fit the sa
 
     expect is_pending(correct_sweeps(ann, study, `{"area_cm2":0.0707}`))
     expect paths.curves_shown(ann) == expected and twin.curves_shown(ann) == twin_before
-    expect paths.blanks.all(blank => ann.get(blank).json_at("area_cm2") == "0.0707")
+    expect blank_areas(ann, study) == List.filled(4, 0.0707)
     expect has_coefficient(settled(ann, study), 2.331e-5)
 
     expect is_pending(correct_sweeps(ann, study, `{"concentration_mmol_per_l":2}`))
@@ -1491,6 +1499,60 @@ test "whatever fails as a blank is added and subtracted, the study ends with the
       () => upload_blank(retrying, study, base_blank(3.0)).end is :status(201),
     )
     expect has_coefficient(settled(ann, study), 2.378e-5)
+  })
+}
+
+test "corrections that race with each other, uploads and the jobs reach every sweep and blank" {
+  set_time_limit(3m)
+  with_server(() => {
+    group = add_group("Volta")
+    (ann, bo) = (add_member(group, "ann", "lead").client, add_member(group, "bo", "student").client)
+    (study, since) = (add_corrected_study(ann).study, checkpoint())
+    statuses = simulate(only: [], () => tasks.map_index(4, i => match i {
+      0 => upload(ann, study, charged_sweep(3.0)).status()
+      1 => correct_sweeps(bo, study, `{"area_cm2":0.14}`).status()
+      2 => correct_sweeps(ann, study, `{"concentration_mmol_per_l":2}`).status()
+      else => upload_blank(bo, study, base_blank(4.0)).status()
+    }))
+
+    // An upload has the old values, so it's corrected with the rest or refused, as it comes.
+    expect statuses is [201 | 409, 200, 200, 201 | 409]
+    expect ann.get("{study}/sweeps").int_at("items.size") == if statuses[0] == 201 { 4 } else { 3 }
+    expect blank_areas(ann, study) == List.filled(if statuses[3] == 201 { 4 } else { 3 }, 0.14)
+    expect has_setup(ann, study, 0.14, 2.0)
+    expect has_coefficient(settled(ann, study), 2.378e-5 / 16.0)
+    expect not since.was_logged("broke the rule")
+  })
+}
+
+test "whatever fails during a correction, it reaches all of the sweeps and blanks or none" {
+  set_time_limit(5m)
+  with_server(() => {
+    ann = new_lead("ann")
+    paths = add_corrected_study(ann)
+    (study, retrying) = (paths.study, ann.with_header("idempotency-key", "k"))
+    expect has_coefficient(settled(ann, study), 2.378e-5)
+    before = paths.curves_shown(ann)
+    first = simulate(() => {
+      reply = correct_sweeps(retrying, study, `{"area_cm2":0.0707}`)
+      wait(1s)
+      reply
+    })
+
+    expect becomes_true(2m, () => ann.get(study).end is :status(200))
+    if paths.curves_shown(ann) == before {
+      expect first.end is not :status(200) and has_coefficient(ann.get(study), 2.378e-5)
+    } else {
+      expect paths.curves_shown(ann) == with_new_area(before)
+      expect has_coefficient(settled(ann, study), 2.331e-5)
+    }
+
+    expect becomes_true(
+      2m,
+      () => correct_sweeps(retrying, study, `{"area_cm2":0.0707}`).end is :status(200),
+    )
+    expect has_coefficient(settled(ann, study), 2.331e-5)
+    expect paths.curves_shown(ann) == with_new_area(before)
   })
 }
 
@@ -1724,6 +1786,7 @@ fn changes_to_inputs() -> List<(sql.Statement, Text)> {
     (copy_sweep(0.07, 1.0), "sweeps_withdraw_result"),
     ("delete from sweep where scan_rate_v_per_s = 0.2", "sweeps_withdraw_result"),
     ("update sweep set area_cm2 = 0.08", "sweeps_withdraw_result"),
+    ("update sweep set concentration_mmol_per_l = 2", "sweeps_withdraw_result"),
     ("update study set temperature_k = 300", "conditions_withdraw_result"),
     ("update study set electrons = 11", "conditions_withdraw_result"),
     ("update research_group set correlation_threshold = 0.98", "threshold_withdraws_results"),
@@ -2241,6 +2304,7 @@ fn snoop(bo: TestClient, his: Str, hers: Str, her_blank: Str) -> List<Text> {
     replies.push(upload_blank(bo, study, Blank { ..base_blank(1.0), area_cm2: 0.02 }))
     replies.push(upload(bo, study, Sweep { ..wave(0.2), area_cm2: 0.02 }))
     replies.push(upload(bo, study, Sweep { ..wave(0.2), points: [] }))
+    for body in [`{}`, `{"area_cm2":0}`] { replies.push(correct_sweeps(bo, study, body)) }
   }
 
   replies.map(reply => "{reply.status()} {reply.body}")
