@@ -86,14 +86,20 @@ def add_study(token):
     return "/studies/" + must(201, call(token, "POST", "/studies", details))["id"]
 
 
-def check_coefficient(token, study):
+def check_coefficient(token, study, expected=DIFFUSION):
     def settled():
         shown = must(200, call(token, "GET", study))
         return shown["status"] != "pending" and shown
 
     result = wait_for("a result", settled)
     assert result["status"] == "reported", result
-    assert abs(result["diffusion_cm2_per_s"] / DIFFUSION - 1) < 0.001, result
+    assert abs(result["diffusion_cm2_per_s"] / expected - 1) < 0.001, result
+
+
+def check_correction(token, study):
+    """Twice the area and twice the concentration each take the coefficient to a quarter."""
+    must(200, call(token, "PATCH", f"{study}/sweeps", {"area_cm2": 0.14, "concentration_mmol_per_l": 2}, copy=1))
+    check_coefficient(token, study, DIFFUSION / 16)
 
 
 def check_largest_sweeps(token):
@@ -137,6 +143,11 @@ def check_largest_blanks(token):
         assert corrected[0] == wave[0] and abs(corrected[1] - wave[1]) < 1e-15, (corrected, wave)
     must(400, call(token, "POST", f"{study}/blanks", blank(2.0, MAX_POINTS + 1)))
 
+    check_correction(token, study)
+    after = must(200, call(token, "GET", f"{study}/sweeps/{added['id']}"))
+    assert after == {**kept, "area_cm2": 0.14, "concentration_mmol_per_l": 2}
+    assert must(200, call(token, "GET", f"{study}/blanks/{added_blank['id']}"))["points"] == sent_blank["points"]
+
 
 def check_most_blanks(token):
     """One of the blanks serves nearly all of the sweeps."""
@@ -156,6 +167,7 @@ def check_most_blanks(token):
     must(204, call(token, "DELETE", f"{study}/blanks/{replies[3][1]['id']}"))
     must(201, upload("blanks", blank(1.0, 100), 1))
     check_coefficient(token, study)
+    check_correction(token, study)
     must(204, call(token, "DELETE", study))
 
 
