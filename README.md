@@ -72,8 +72,8 @@ tests are `pending` until they've been judged again.
 Each takes a bearer token, apart from `GET /healthz`. A list returns `items`, up to `limit` of them
 (at most 100), and a `next` to pass as `after`. It refuses a query parameter that it doesn't take,
 with a 400 that names it. A member's write that repeats an `Idempotency-Key` header within a day is
-saved once. A repeated correction shows the study as it is now, and any other repeat gets its first
-reply.
+saved once. A repeated correction of a study or its sweeps shows the study as it is now, and any other
+repeat gets its first reply.
 
 | Route | Who | Body or query |
 |-|-|-|
@@ -150,8 +150,8 @@ It's also proved that a background job asks for its group's lock when it's admit
 - Adding or deleting a sweep or a blank, changing a sweep's scan rate, setup, blank or peaks, or
   changing the electrons, the temperature or the threshold, leaves each study that it affects pending,
   with no result, and due to be judged again.
-- A study's sweeps have one area and one concentration. Its blanks have that area and different scan
-  rates, and `blank_count` is their number.
+- A study's sweeps have one area and one concentration, so a correction can't reach only some. Its
+  blanks have that area and different scan rates, and `blank_count` is their number.
 - A sweep's blank is of its own study and scan rate, and its peaks were saved for that blank.
 - Each saved peak has the index and the current of a point in its own half of that sweep. A corrected
   one has the point's index and potential. The direction that's saved for a sweep is the way that its
@@ -171,6 +171,8 @@ studies. That the rows which src/access.stet gives are the caller's is only test
   solution on 30 µF/cm², once its blanks are subtracted.
 - That each sweep shows the blank that fits it, and only peaks for that blank, whatever order things
   are sent or deleted in, and that what was sent reads back unchanged.
+- That a correction of the sweeps saves the values that were sent, even through races and faults, and
+  changes nothing else in a sweep or a blank. `stet test` also rejects any update of their points.
 - That the routes and jobs give the proved code the right rows, and save and show its answers, and
   that searches find the right studies.
 - That studies which an earlier release stored keep their results, or if it had four tests are judged
@@ -185,4 +187,4 @@ studies. That the rows which src/access.stet gives are the caller's is only test
 - That results stay current and uploads get analyzed through races, crashes and database outages,
   and that members' generated requests get no 500.
 - That two copies of the built server handle the largest sweep and blank, and a study with the most
-  of each.
+  of each, and can correct those.
