@@ -105,42 +105,51 @@ only be searched with `contains`. A sort is a list such as `solvent,-date`, wher
 descending.
 
 ## What's proved and what's tested
-**Proved, for every input.** These proofs are about the calculations. They don't see the database.
-- The check on a sweep or a blank passes it exactly when its potential turns back once, and keeps its
-  points.
-- A blank passes the check of its direction and range exactly when it sets off as the sweep does, and
-  covers both halves to within 10 mV, give or take a picovolt. Finding the one of the same study and
-  scan rate, and reading where a stored curve starts, turns and ends, are only tested.
-- Subtracting takes from each current the blank's at that potential, in the same half. That's the
-  last current of a potential that the blank has, the straight line's between two of them as floats
-  round it, and the end's beyond an end.
-- Each peak is a point inside its half, and the earliest whose current is the largest there in size,
-  among the currents that are searched. That those are the corrected ones is only tested.
-- A sweep passes the separation and ratio tests if it's within NOTES.md's limits, ends included. It
-  fails if it's more than 2 nV or 2e-9 outside them, or if its return peak isn't on its starting side
-  of the forward one.
-- A study passes `same_couple` if the sweeps that pass both of those tests set off the same way, and
-  their midpoints span at most 100 mV. It fails if their directions differ, or the span is over 2 nV
-  more.
-- Judging a study gives a coefficient exactly when it has three scan rates that are each over 5%
-  faster than the last, the fit's correlation is above the threshold, every sweep passes the
-  separation and ratio tests, the study passes `same_couple`, it has no blanks or every sweep is
-  corrected, and the coefficient is at most 1e-3 cm²/s. Otherwise it names exactly the tests that
-  failed, with `correlation` only if it tried a fit, and `coefficient_size` only if no other test
-  failed. Their order is only tested.
-- Judging never gives a fit or a coefficient for a mix of corrected and uncorrected sweeps. A sweep
-  fails `blanks` exactly when its study has blanks and it isn't corrected.
-- The points that are fitted are the sizes of all the sweeps' forward peaks, against the square roots
-  of their scan rates. That the line and the correlation are right for those points is only tested,
-  and rounding decides a correlation that equals the threshold on paper.
-- Put back in the Randles–Ševčík equation, a coefficient gives that line's slope to 12 digits. This
-  leaves out slopes that stand for a coefficient under 1e-40 or over 1e30 cm²/s.
-- A study never gets a coefficient from a falling line, or unless each sweep's two peaks have
-  opposite signs.
-- Checking a sweep, subtracting a blank and finding peaks never panic. Nor does judging sweeps that
-  share a setup, and are only corrected if their study has blanks.
+**Proved, for every input.** These proofs are about the calculations, and don't see the database.
+That the routes and jobs give them the right sweeps, blanks, currents and settings, and save and show
+their answers, is only tested. So is correcting an area or a concentration.
 
-It's also proved that a background job asks for its group's lock when it's admitted.
+Sweeps and blanks:
+- A sweep or a blank passes the check of its shape exactly when its potential turns back once. The
+  check doesn't change its points.
+- A blank passes the check against a sweep exactly when it sets off the same way, and covers both
+  halves to within 10 mV, give or take a picovolt. Finding the blank of the same study and scan rate
+  is only tested.
+- Subtracting takes from each current the blank's current at that potential, in the same half.
+  Between two of the blank's points it uses a straight line, and beyond an end it uses that end's
+  current. Where the blank repeats a potential, the last current counts.
+- Each peak is a point inside its half, and no current in that half is larger in size. In a tie, it's
+  the earliest. That the corrected currents are used when a blank fits is only tested.
+
+The tests:
+- A sweep passes the separation and ratio tests if it's within NOTES.md's limits, ends included. It
+  fails if it's more than 2 nV or 2e-9 outside them, or if its return peak is on the wrong side of
+  the forward one.
+- `same_couple` compares the sweeps that pass both of those tests. It passes if they set off the same
+  way, and their midpoints span at most 100 mV. It fails if their directions differ, or the span is
+  more than 2 nV over that.
+- A sweep fails `blanks` exactly when its study has blanks and none was subtracted from it.
+- A study gets a coefficient exactly when all of these hold:
+  - It has three scan rates, each over 5% faster than the one before.
+  - The fit's correlation is above the threshold.
+  - Every sweep passes the separation, ratio and `blanks` tests, and the study passes `same_couple`.
+  - The coefficient is at most 1e-3 cm²/s.
+- Otherwise it names exactly the tests that failed. It names `correlation` only if a fit was tried,
+  and `coefficient_size` only if no other test failed. Their order is only tested.
+
+The coefficient:
+- The fit is given the size of every sweep's forward peak, against the square root of its scan rate.
+  That it finds the right line and correlation for those points is only tested.
+- Put back in the Randles–Ševčík equation, a coefficient gives that line's slope to 12 digits. This
+  isn't proved for a slope whose true coefficient is under 1e-40 or over 1e30 cm²/s.
+- No fit or coefficient comes from a mix of corrected and uncorrected sweeps.
+- No coefficient comes from a falling line, or from a sweep whose two peak currents have the same sign.
+
+Checking a sweep, subtracting a blank and finding peaks never panic. Nor does judging a study, as long
+as its sweeps have one area and one concentration, and none is corrected unless the study has blanks.
+
+A background job is proved to ask for a lock as it starts a change. That this is its group's lock,
+and keeps the group's other changes out, is only tested.
 
 **Checked by the database at each commit,** whichever route or job made the change:
 - A study that has a coefficient has three scan rates that are over 5% apart, a correlation above its
@@ -173,8 +182,7 @@ studies. That the rows which src/access.stet gives are the caller's is only test
   are sent or deleted in, and that what was sent reads back unchanged.
 - That a correction of the sweeps saves the values that were sent, even through races and faults, and
   changes nothing else in a sweep or a blank. `stet test` also rejects any update of their points.
-- That the routes and jobs give the proved code the right rows, and save and show its answers, and
-  that searches find the right studies.
+- That searches find the right studies.
 - That studies which an earlier release stored keep their results, or if it had four tests are judged
   again, and show no wrong coefficient meanwhile.
 - That every list refuses the query parameters that it doesn't take, and that a date or a name which
