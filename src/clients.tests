@@ -73,6 +73,17 @@ pub fn base_sweeps() -> List<Sweep> {
   [base_sweep(1.0, 0.1), base_sweep(2.0, 0.4), base_sweep(3.0, 0.9)]
 }
 
+// Reversible waves at these scan rates, whose forward peaks are these many microamperes.
+pub fn waves_with_peaks(rates: [F64], peaks: [F64]) -> List<Sweep> {
+  List.filled_by(rates.size, i => {
+    h = peaks[i]
+    Sweep {
+      scan_rate_v_per_s: rates[i],
+      points: micro([(0.0, 0.0), (0.28, h), (0.5, 0.4 * h), (0.22, -0.72 * h), (0.0, 0.0)]),
+    }
+  })
+}
+
 pub fn Sweep.with_potentials(self, change: fn(F64) -> F64) -> Sweep {
   Sweep { ..self, points: @points.map(((potential, current)) => (change(potential), current)) }
 }

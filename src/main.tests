@@ -19,7 +19,7 @@ import ./clients {
   has_corrected_points, micro, add_blank, base_blank, is_refused, upload_blank, add_group,
   add_member, add_study, add_study_of, add_sweep, admin, admin_token, base_sweep, base_sweeps,
   has_coefficient, has_failed, is_near, is_pending, new_lead, refuses_field, settled, shaped_wave,
-  upload, wave, with_token, correct_sweeps,
+  upload, wave, with_token, correct_sweeps, waves_with_peaks,
 }
 
 with scenarios
@@ -739,6 +739,137 @@ test "stored studies are judged by all six tests, and show no wrong coefficient 
         has_failed(study, tests)
       }
     }
+  })
+}
+
+// ## Peaks out of proportion
+
+fn result_of(by: TestClient, sweeps: [Sweep]) -> Reply { settled(by, add_study_of(by, sweeps)) }
+
+test "peaks that grow with the scan rate itself fail `proportionality`, and still show their fit" {
+  with_server(() => {
+    ann = new_lead("ann")
+    sweeps = waves_with_peaks([0.05, 0.1, 0.2], [10.0, 20.0, 40.0])
+    study = add_study_of(ann, sweeps)
+    judged = settled(ann, study)
+    expect has_failed(judged, ["proportionality"])
+    expect is_near(judged, "correlation", 0.9958268) and is_near(judged, "slope", 1.353932e-4)
+    expect peak_fields(ann, study, "failed_tests") == ["[]", "[]", "[]"]
+
+    wide = sweeps.map(sweep => sweep.with_potentials(e => if e == 0.22 { 0.18 } else { e }))
+    expect has_failed(result_of(ann, wide), ["proportionality", "peak_separation"])
+
+    dilute = sweeps.map(sweep => Sweep { ..sweep, concentration_mmol_per_l: 0.001 })
+    expect has_failed(result_of(ann, dilute), ["proportionality"])
+
+    expect ann.patch("/group", `{"correlation_threshold":0.999}`).status() == 200
+    expect has_failed(settled(ann, study), ["correlation"])
+  })
+}
+
+test "one peak that's out of proportion fails the study, though the line fits" {
+  with_server(() => {
+    ann = new_lead("ann")
+    for (rates, peaks) in [
+      ([0.01, 0.04, 1.0][..], [9.0, 18.0, 117.0][..]),
+      ([0.01, 0.04, 0.09, 1.0][..], [9.0, 21.0, 27.0, 90.0][..]),
+    ] {
+      expect has_failed(result_of(ann, waves_with_peaks(rates, peaks)), ["proportionality"])
+    }
+
+    right = waves_with_peaks([0.01, 0.04, 1.0], [9.0, 18.0, 90.0])
+    expect has_coefficient(result_of(ann, right), 2.290e-5)
+  })
+}
+
+// The expected peaks are 30, 60 and 90 µA.
+fn offset_waves(offset: F64) -> List<Sweep> {
+  waves_with_peaks([0.1, 0.4, 0.9], [30.0 + offset, 60.0 + offset, 90.0 + offset])
+}
+
+test "a peak may be up to 10% above or below the expected one, in either sign convention" {
+  with_server(() => {
+    ann = new_lead("ann")
+    for sign in [1.0, -1.0] {
+      for (offset, passes) in [(2.9, true), (-2.9, true), (3.1, false), (-3.1, false)] {
+        sweeps = offset_waves(offset).map(sweep => sweep.with_currents(i => sign * i))
+        judged = result_of(ann, sweeps)
+        expect if passes {
+          has_coefficient(judged, 2.545e-5)
+        } else {
+          has_failed(judged, ["proportionality"])
+        }
+      }
+    }
+  })
+}
+
+test "where a blank fits, it's the corrected peak that has to be in proportion" {
+  with_server(() => {
+    ann = new_lead("ann")
+    study = add_study_of(ann, offset_waves(4.0))
+    expect has_failed(settled(ann, study), ["proportionality"])
+
+    for rate in [0.1, 0.4, 0.9] {
+      _ = add_blank(ann, study, Blank { ..base_blank(2.0), scan_rate_v_per_s: rate })
+    }
+
+    expect has_coefficient(settled(ann, study), 2.545e-5)
+  })
+}
+
+// Studies as the release with seven tests left them. Each is named for its fastest peak, in µA.
+const judged_by_seven_tests: [Sql] = [
+  "insert into research_group (name) values ('Volta')",
+  """
+    insert into study (group_id, compound, compound_key, solvent, solvent_key, date, electrons,
+      temperature_k)
+    select id, compound, compound, 'DMF', 'dmf', '2027-01-07', 1, 298.15
+    from research_group, unnest(array['90', '117', '117, dilute']) compound
+    """,
+  """
+    with outline (name, concentration, fastest) as (values
+      ('90', 1, 90e-6), ('117', 1, 117e-6), ('117, dilute', 0.001, 117e-6))
+    insert into sweep (group_id, study_id, scan_rate_v_per_s, area_cm2, concentration_mmol_per_l,
+      potentials_v, currents_a, turn_index, sets_off, peaks)
+    select group_id, id, rate, 0.07, concentration, array[0, 0.28, 0.5, 0.22, 0],
+      array[0, h, 0.4 * h, -0.72 * h, 0], 2, 'rising', jsonb_build_object(
+        'forward', jsonb_build_object('index', 1, 'potential_v', 0.28, 'current_a', h),
+        'reverse', jsonb_build_object('index', 3, 'potential_v', 0.22, 'current_a', -0.72 * h),
+        'switching_current_a', 0.4 * h)
+    from study join outline on name = compound,
+      lateral (values (0.01, 9e-6), (0.04, 18e-6), (1, fastest)) wave (rate, h)
+    """,
+  """
+    update study set status = 'reported', fit_due_at = null, diffusion_cm2_per_s = 2.290e-5,
+      correlation = 1, slope = 9e-5, intercept_a = 0
+    where compound = '90'
+    """,
+  """
+    update study set status = 'reported', fit_due_at = null, diffusion_cm2_per_s = 4.170e-5,
+      correlation = 0.9997, slope = 1.2144e-4, intercept_a = -4.62e-6
+    where compound = '117'
+    """,
+  """
+    update study set status = 'failed', fit_due_at = null, failed_tests = '["coefficient_size"]',
+      correlation = 0.9997, slope = 1.2144e-4, intercept_a = -4.62e-6
+    where compound = '117, dilute'
+    """,
+]
+
+test "stored studies are judged for `proportionality`, and show no wrong coefficient meanwhile" {
+  test_db.run(main, database.Migrations.steps[..36], inserts: judged_by_seven_tests, () => {
+    ann = add_member(admin().get("/groups").text_at("items.0.id"), "ann", "student").client
+    expect becomes_true(1m, () => {
+      expect found(ann, "diffusion_cm2_per_s > 3e-5") == ""
+      found(ann, `status = "pending"`) == ""
+    })
+
+    listed = ann.get(search_path("", "compound"))
+    studies = List.filled_by(3, i => ann.get("/studies/{listed.text_at("items.{i}.id")}"))
+    expect studies.map(study => study.text_at("compound")) == ["117", "117, dilute", "90"]
+    expect studies[..2].all(study => has_failed(study, ["proportionality"]))
+    expect has_coefficient(studies[2], 2.290e-5)
   })
 }
 
