@@ -105,6 +105,11 @@ pub fn judge(
       and every sweep in sweeps { explains_slope(found, line.slope, sweep, conditions) }
   }
 
+  // That slope accounts for every sweep's forward peak to within 10%, with no intercept.
+  claim if result.diffusion_cm2_per_s is not none {
+    result.line is some(line) and every sweep in sweeps { is_as_expected(sweep, line.slope) }
+  }
+
   // A wave that has no return peak never gets a coefficient, however well it fits.
   claim if result.diffusion_cm2_per_s is not none {
     every sweep in sweeps {
@@ -200,6 +205,11 @@ fn has_three_scan_rates(sweeps: [Measurement]) -> Bool {
   rates = sweeps.map(sweep => sweep.scan_rate_v_per_s)
   (slowest, fastest) = (rates.min() else return false, rates.max() else return false)
   rates.any(rate => slowest * least_rate_step < rate and rate * least_rate_step < fastest)
+}
+
+spec fn is_as_expected(sweep: Measurement, slope: F64) -> Bool {
+  expected = slope * sweep.scan_rate_v_per_s.sqrt()
+  (sweep.peaks.forward.current_a.abs() - expected).abs() <= 0.1 * expected
 }
 
 // Any two sweeps that pass both tests of reversibility set off the same way, and have midpoints

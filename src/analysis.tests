@@ -181,6 +181,25 @@ test "a correlation that only equals the threshold fails" {
   expect judge(sweeps, usual, correlation.nextafter(0.0), has_blanks: false).failed_tests == []
 }
 
+type Root = Int where 1 <= it <= 30
+type Percent = Int where -20 <= it <= 20
+
+// Each sweep gives a coefficient of its own, by the textbook's i = 2.686e5 A C √(Dv). This doesn't
+// look at the fit. A peak that's 10% off makes that 0.81 or 1.21 times as large.
+test "a coefficient is never far from the one that any of its sweeps gives alone" (
+  errors: List<(Root, Percent)>,
+) {
+  sweeps = errors.map(((root, percent)) => {
+    reversible(F64(root * root) / 100.0, F64(root * (100 + percent)) * 9e-8)
+  })
+
+  found = judge(sweeps, usual, 0.0, has_blanks: false).diffusion_cm2_per_s else return
+  for sweep in sweeps {
+    alone = (sweep.peaks.forward.current_a / (2.686e5 * 0.07e-6)).powi(2) / sweep.scan_rate_v_per_s
+    expect 0.809 < alone / found < 1.211
+  }
+}
+
 test "every number in an outcome is finite, and a coefficient is above zero" (
   points: List<(ScanRate, Amperes)>,
   area_cm2: Area,

@@ -419,5 +419,26 @@ pub Migrations is db.Schema {
           execute function require_blanks()
         """,
     ),
+
+    // This has slack and uses `numeric`, as `coefficient_passes_every_test` does. It also stops an
+    // older build that's still serving from reporting a study that fails `proportionality`.
+    db.step(
+      "sweeps_are_in_proportion",
+      """
+        create function require_proportion() returns trigger language plpgsql as $$
+        begin
+          if exists (select 1 from sweep where study_id = new.id and (
+              abs((peaks -> 'forward' ->> 'current_a')::numeric)
+                / nullif(new.slope::numeric * sqrt(scan_rate_v_per_s)::numeric, 0)
+              between 0.89999999 and 1.10000001) is not true) then
+            raise 'a peak is out of proportion' using errcode = '23R01', constraint = tg_name;
+          end if;
+          return null;
+        end $$;
+        create constraint trigger sweeps_are_in_proportion
+          after update on study initially deferred for each row when (new.status = 'reported')
+          execute function require_proportion()
+        """,
+    ),
   ]
 }

@@ -418,11 +418,9 @@ test "a sweep shows its setup, and is tested under its study's conditions as the
   })
 }
 
-// Its correlation is 0.9934.
+// Its correlation is 0.9934, and its slope is that of the plain waves.
 fn add_scattered_study(by: TestClient) -> Text {
-  study = add_study(by)
-  for sweep in [wave(0.1), wave(0.4, gain: 1.1), wave(0.9)] { _ = add_sweep(by, study, sweep) }
-  study
+  add_study_of(by, [wave(0.1, gain: 0.94), wave(0.4, gain: 1.07), wave(0.9, gain: 0.98)])
 }
 
 test "a new threshold applies to all of the group's studies, and to nobody else's" {
@@ -1872,10 +1870,14 @@ fn withdraw() -> sql.Statement {
     """
 }
 
-fn report(correlation: F64, diffusion_cm2_per_s: F64 = 1e-5) -> sql.Statement {
+fn report(
+  correlation: F64,
+  diffusion_cm2_per_s: F64 = 1e-5,
+  slope: F64? = 9.212e-5,
+) -> sql.Statement {
   """
     update study set status = 'reported', fit_due_at = null, failed_tests = '[]',
-      diffusion_cm2_per_s = {diffusion_cm2_per_s}, correlation = {correlation}, slope = 1e-4,
+      diffusion_cm2_per_s = {diffusion_cm2_per_s}, correlation = {correlation}, slope = {slope},
       intercept_a = 0
     """
 }
@@ -2010,6 +2012,27 @@ test "the database refuses a coefficient that the sweeps don't support" {
     expect has_coefficient(with_third(ann, at_limits), 2.378e-5)
     expect broken_rule([report(0.999, 1e-3)]) == ""
     expect broken_rule([report(0.999, 1.0000001e-3)]) == "sweeps_support_coefficient"
+  })
+}
+
+test "the database refuses a coefficient if a peak is over 10% from the expected one" {
+  with_server(() => {
+    ann = new_lead("ann")
+    for sign in [1.0, -1.0] {
+      // Over the roots of their rates, these are 95, 105 and 99 µA.
+      study = add_study_of(ann, waves_with_peaks([1.0, 4.0, 9.0], [sign * 95.0, 210.0, 297.0]))
+      _ = settled(ann, study)
+      for slope in [105e-6 / 1.1, 95e-6 / 0.9] {
+        expect broken_rule([report(0.999, slope: slope)]) == ""
+      }
+
+      wrong: [F64?] = [105e-6 / 1.1000001, 95e-6 / 0.8999999, -100e-6, 0.0, none]
+      for slope in wrong {
+        expect broken_rule([report(0.999, slope: slope)]) == "sweeps_are_in_proportion"
+      }
+
+      expect ann.delete(study).status() == 204
+    }
   })
 }
 
