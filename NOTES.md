@@ -12,10 +12,10 @@
 2. A peak is the largest current in its half of the sweep, and its index lies inside that half. Where
    a blank fits the sweep, that's the largest corrected current.
 3. A sweep or a blank whose potential doesn't turn back exactly once is refused.
-4. I'm never shown a diffusion coefficient for a study that fails any of the seven tests, whenever it
+4. I'm never shown a diffusion coefficient for a study that fails any of the eight tests, whenever it
    was stored, and I'm told which failed. It needs three scan rates that fit with a correlation above
-   my group's threshold, reversible sweeps that are all of one couple, a size that's possible, and
-   either no blanks or one for every sweep.
+   my group's threshold, no forward peak more than 10% from the expected one, reversible sweeps that
+   are all of one couple, a size that's possible, and either no blanks or one for every sweep.
 5. The peaks and the result that I see are for the sweeps, the blanks, the conditions and the
    threshold as they are now, whatever order things were sent or deleted in.
 6. A sweep that was accepted is kept as I sent it, apart from a correction of its area or
@@ -60,6 +60,10 @@
   two peak potentials) span more than 100 mV. The sign of the currents doesn't matter.
 - The forward peak is the one that's fitted, measured from zero. The line has a free intercept, and
   the correlation is Pearson's r, not r². Rounding may decide one that equals the threshold.
+- `proportionality` is tried whenever a study has a fit that passes `correlation`, even if other tests
+  fail. A sweep's expected peak is the slope times the square root of its scan rate, with no intercept,
+  and the size of its forward peak has to be within 10% of that. Rounding may decide exactly 10%. The
+  limit is the same for every group. A study that fails still shows its fit, and no sweep lists the test.
 - Three scan rates means three sweeps, each over 5% faster than the one before. Rounding may decide a
   step of exactly 5%. Repeats and near repeats all go into the fit.
 - So that rounding can't fail what's exactly at a limit, the separation and the midpoints' span may

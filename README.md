@@ -3,9 +3,9 @@
 An HTTP service on Postgres that stores each group's cyclic voltammograms. In the background it
 subtracts any blanks, finds the peaks, fits peak current against the square root of scan rate, and
 works out a diffusion coefficient by the Randles–Ševčík equation. It reports one only if the fit is
-linear, the sweeps are reversible and of one couple, all or none of them have blanks, and the result
-is of a possible size. Otherwise it says which tests failed. NOTES.md has their limits, and the
-other choices that SPEC.md left open.
+linear, the peaks are in proportion to the root of the scan rate, the sweeps are reversible and of one
+couple, all or none of them have blanks, and the result is of a possible size. Otherwise it says which
+tests failed. NOTES.md has their limits, and the other choices that SPEC.md left open.
 
 ## Recording sweeps
 - **Sweep at least 150/n mV past the forward peak before you turn back,** for n electrons at room
@@ -14,10 +14,16 @@ other choices that SPEC.md left open.
   past its peak. Without a blank, stop short of the solvent wall, or that's taken for the peak.
 - **Upload a blank for each scan rate,** which is a sweep of the electrolyte alone, and send your
   sweeps as they were measured. Without blanks, charging current raises the coefficient with no
-  warning. For 1 mM at 0.07 cm² and 0.05 to 0.5 V/s, 3 µF adds 6% and 10 µF adds 22%.
+  warning, until it's large enough to fail `proportionality`. For 1 mM at 0.07 cm² and 0.05 to
+  0.5 V/s, 3 µF adds 6% and 10 µF adds 22%, and both are reported.
 - **Run the blank as you ran the sweep.** It needs exactly the same scan rate and area, has to set
   off the same way, and has to cover each half to within 10 mV. Once a study has any blank, it fails
   `blanks` until every sweep has one that fits. Look for the sweeps whose `blank_id` is null.
+- **If a study fails `proportionality`, look for the sweep whose peak over the root of its rate stands
+  out.** Each forward peak has to be within 10% of the fit's `slope` times the square root of its scan
+  rate. If that quotient climbs steadily with the rate, suspect charging current or adsorption. An
+  error within the limit goes unnoticed. At 0.01, 0.04 and 1 V/s, a fastest sweep that's 9% too large
+  passes, and adds 22% to the coefficient.
 - **Check your units.** A coefficient over 1e-3 cm²/s is withheld, and the study fails
   `coefficient_size`. That usually means wrong units, such as currents in microamperes or a
   concentration in moles a liter. Smaller slips go unnoticed, as does any that lowers the coefficient.
@@ -63,10 +69,10 @@ answers to. Several copies can share a database. This adds a group, a member and
 
 That study is reported as 2.378e-5 cm²/s. Without its blanks, it would be 3.079e-5.
 
-**To upgrade from a release that had no blanks, stop all of its copies first.** They don't pair a
-new sweep with its blank or know the `blanks` test, and once the database has been migrated they
-won't start again. Stored studies keep their results. But those from a release that had only four
-tests are `pending` until they've been judged again.
+**To upgrade from a release that had no `proportionality` test, stop all of its copies first.** They
+don't try that test and can't show a study that failed it, and those that had no blanks don't pair a
+new sweep with its blank. Once the database has been migrated they won't start again. Every stored
+study is `pending` until it has been judged again.
 
 ## Routes
 Each takes a bearer token, apart from `GET /healthz`. A list returns `items`, up to `limit` of them
@@ -92,9 +98,9 @@ repeat gets its first reply.
 | `GET`, `DELETE /studies/:id/blanks/:id` | member | Getting one adds its `points` |
 
 **A study's `status`** is `pending`, `reported` with a `diffusion_cm2_per_s`, or `failed` with
-`failed_tests`. Those are listed in the order `scan_rates`, `correlation`, `peak_separation`,
-`peak_current_ratio`, `same_couple`, `coefficient_size` and `blanks`. It also shows its
-`blank_count`, and the fit's `correlation`, `slope` in A/√(V/s) and `intercept_a`. Each sweep shows
+`failed_tests`. Those are listed in the order `scan_rates`, `correlation`, `proportionality`,
+`peak_separation`, `peak_current_ratio`, `same_couple`, `coefficient_size` and `blanks`. It also shows
+its `blank_count`, and the fit's `correlation`, `slope` in A/√(V/s) and `intercept_a`. Each sweep shows
 the `blank_id` of the blank that fits it. Its `peaks` has its two peaks, their separation and ratio,
 and which of those two tests and `blanks` it failed.
 
@@ -132,10 +138,12 @@ The tests:
 - A study gets a coefficient exactly when all of these hold:
   - It has three scan rates, each over 5% faster than the one before.
   - The fit's correlation is above the threshold.
+  - Every forward peak is within 10% of the fit's slope times the square root of its scan rate.
   - Every sweep passes the separation, ratio and `blanks` tests, and the study passes `same_couple`.
   - The coefficient is at most 1e-3 cm²/s.
 - Otherwise it names exactly the tests that failed. It names `correlation` only if a fit was tried,
-  and `coefficient_size` only if no other test failed. Their order is only tested.
+  `proportionality` only if the fit passed `correlation`, and `coefficient_size` only if no other test
+  failed. Their order is only tested.
 
 The coefficient:
 - The fit is given the size of every sweep's forward peak, against the square root of its scan rate.
@@ -155,6 +163,8 @@ and keeps the group's other changes out, is only tested.
 - A study that has a coefficient has three scan rates that are over 5% apart, a correlation above its
   group's threshold, and sweeps of one couple that are all within the reversible limits, give or take
   10 nV and 1e-8. The coefficient is at most 1e-3 cm²/s.
+- Each forward peak of such a study is within 10% of its saved slope times the square root of the scan
+  rate, give or take 1e-8.
 - A study that has blanks has no fit or coefficient while any of its sweeps lacks one.
 - Adding or deleting a sweep or a blank, changing a sweep's scan rate, setup, blank or peaks, or
   changing the electrons, the temperature or the threshold, leaves each study that it affects pending,
@@ -178,13 +188,14 @@ studies. That the rows which src/access.stet gives are the caller's is only test
 - The fit's sums, against exact ones on generated points. The whole calculation is also compared
   with a simulated electrode, whose coefficient is recovered to within 1%. So is that of a 0.2 mM
   solution on 30 µF/cm², once its blanks are subtracted.
+- That the coefficient which any one sweep gives alone is 0.81 to 1.21 times the reported one.
 - That each sweep shows the blank that fits it, and only peaks for that blank, whatever order things
   are sent or deleted in, and that what was sent reads back unchanged.
 - That a correction of the sweeps saves the values that were sent, even through races and faults, and
   changes nothing else in a sweep or a blank. `stet test` also rejects any update of their points.
 - That searches find the right studies.
-- That studies which an earlier release stored keep their results, or if it had four tests are judged
-  again, and show no wrong coefficient meanwhile.
+- That studies which an earlier release stored are judged again, and show no wrong coefficient
+  meanwhile.
 - That every list refuses the query parameters that it doesn't take, and that a date or a name which
   the database can't store gets a 400 that names its field.
 - That groups are kept apart. Every member's route is tried on another group's ids. A member's

@@ -28,6 +28,7 @@ pub data Measurement {
 pub type Test =
   | scan_rates
   | correlation
+  | proportionality
   | peak_separation
   | peak_current_ratio
   | same_couple
@@ -64,13 +65,16 @@ pub fn judge(
   spec lacks_none = not has_blanks or every sweep in sweeps { sweep.is_corrected }
   spec is_fitted = has_three and lacks_none
   spec is_linear = result.line is some(line) and line.correlation > threshold
+  spec is_proportional = result.line is some(line)
+    and every sweep in sweeps { is_as_expected(sweep, line.slope) }
   spec are_separated = every sweep in sweeps {
     has_reversible_separation(sweep.peaks, sweep.sets_off, conditions)
   }
 
   spec are_balanced = every sweep in sweeps { has_reversible_ratio(sweep.peaks) }
   spec are_alike = are_one_couple(sweeps, conditions)
-  spec passes_the_rest = is_fitted and is_linear and are_separated and are_balanced and are_alike
+  spec passes_the_rest =
+    is_fitted and is_linear and is_proportional and are_separated and are_balanced and are_alike
   spec is_possible = not sweeps.is_empty()
     and result.line is some(line)
     and diffusion_coefficient(line.slope, sweeps[0], conditions) <= 1e-3
@@ -79,6 +83,7 @@ pub fn judge(
   claim (result.diffusion_cm2_per_s is not none) == (passes_the_rest and is_possible)
   claim result.failed_tests.has(:scan_rates) == not has_three
   claim result.failed_tests.has(:correlation) == (is_fitted and not is_linear)
+  claim result.failed_tests.has(:proportionality) == (is_linear and not is_proportional)
   claim result.failed_tests.has(:peak_separation) == not are_separated
   claim result.failed_tests.has(:peak_current_ratio) == not are_balanced
   claim result.failed_tests.has(:same_couple) == not are_alike
@@ -106,9 +111,7 @@ pub fn judge(
   }
 
   // That slope accounts for every sweep's forward peak to within 10%, with no intercept.
-  claim if result.diffusion_cm2_per_s is not none {
-    result.line is some(line) and every sweep in sweeps { is_as_expected(sweep, line.slope) }
-  }
+  claim if result.diffusion_cm2_per_s is not none { is_proportional }
 
   // A wave that has no return peak never gets a coefficient, however well it fits.
   claim if result.diffusion_cm2_per_s is not none {
@@ -133,7 +136,9 @@ pub fn judge(
     failed_tests.push(:scan_rates)
   } else if not lacks_blanks {
     line = fit_peak_currents(sweeps)
-    if not (line is some(fitted) and fitted.correlation > threshold) {
+    if line is some(fitted) and fitted.correlation > threshold {
+      if not are_in_proportion(sweeps, fitted.slope) { failed_tests.push(:proportionality) }
+    } else {
       failed_tests.push(:correlation)
     }
   }
@@ -210,6 +215,16 @@ fn has_three_scan_rates(sweeps: [Measurement]) -> Bool {
 spec fn is_as_expected(sweep: Measurement, slope: F64) -> Bool {
   expected = slope * sweep.scan_rate_v_per_s.sqrt()
   (sweep.peaks.forward.current_a.abs() - expected).abs() <= 0.1 * expected
+}
+
+const largest_peak_error = 0.1
+
+// Diffusion gives peaks in proportion to the root of the scan rate, so the intercept is left out.
+fn are_in_proportion(sweeps: [Measurement], slope: F64) -> Bool {
+  sweeps.all(sweep => {
+    expected = slope * sweep.scan_rate_v_per_s.sqrt()
+    (sweep.peaks.forward.current_a.abs() - expected).abs() <= largest_peak_error * expected
+  })
 }
 
 // Any two sweeps that pass both tests of reversibility set off the same way, and have midpoints

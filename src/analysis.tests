@@ -38,8 +38,10 @@ test "blanks take off the charging current that makes a dilute solution's coeffi
   }
 
   raw = measure(cell, [0.025, 0.1, 0.25, 1.0])
-  expect judge(raw, usual, 0.99, has_blanks: false).diffusion_cm2_per_s is some(too_high)
-    and too_high > 1.2 * cell.diffusion_cm2_per_s
+  uncorrected = judge(raw, usual, 0.99, has_blanks: false)
+  expect uncorrected.failed_tests == [:proportionality]
+  expect uncorrected.line is some(line)
+    and diffusion_coefficient(line.slope, raw[0], usual) > 1.2 * cell.diffusion_cm2_per_s
 
   // The blank goes further than the sweep, so their points are at different potentials.
   electrolyte = Cell { ..cell, concentration_mmol_per_l: 0.0, turn_at: 13.0 }
@@ -105,6 +107,11 @@ test failures {
   [1.0, 4.0, 9.0], [3.0, 2.0, 1.0]           => [:correlation]
   [1.0, 4.0, 9.0], [2.0, 2.0, 2.0]           => [:correlation]
   [1.0, 4.0, 9.0], [1.0, 4.0, 9.0]           => [:correlation]  // as for an adsorbed compound
+  [1.0, 4.0, 9.0], [1.0999, 2.0999, 3.0999]  => []
+  [1.0, 4.0, 9.0], [1.1001, 2.1001, 3.1001]  => [:proportionality]
+  [9.0, 4.0, 1.0], [2.9001, 1.9001, 0.9001]  => []
+  [9.0, 4.0, 1.0], [2.8999, 1.8999, 0.8999]  => [:proportionality]
+  [1.0, 4.0, 9.0], [0.0, 1.0, 2.0]           => [:proportionality, :peak_current_ratio]
   [1.0, 4.0, 9.0], [0.0, 0.0, 0.0]           => [:correlation, :peak_current_ratio]
 }
 
@@ -205,9 +212,14 @@ test "every number in an outcome is finite, and a coefficient is above zero" (
   area_cm2: Area,
   concentration_mmol_per_l: Concentration,
 ) {
+  // Unrelated currents hardly ever get a coefficient.
+  is_in_proportion = each(false, true)
   outcome = judge(
     points.map(((rate, current)) => Measurement {
-      ..reversible(rate, current),
+      ..reversible(
+        rate,
+        if is_in_proportion { points[0].1 * (rate / 1e9).sqrt() } else { current },
+      ),
       area_cm2,
       concentration_mmol_per_l,
     }),

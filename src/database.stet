@@ -440,5 +440,15 @@ pub Migrations is db.Schema {
           execute function require_proportion()
         """,
     ),
+
+    // A failed study may fail `proportionality` too, so every one is judged. An older build can't
+    // read that test's name.
+    db.step(
+      "judge_by_eight_tests",
+      """
+        update study set status = 'pending', fit_due_at = now(), failed_tests = '[]',
+          diffusion_cm2_per_s = null, correlation = null, slope = null, intercept_a = null
+        """,
+    ).block_rollback(),
   ]
 }

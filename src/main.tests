@@ -360,14 +360,14 @@ test "a retried correction is saved once, and doesn't show a coefficient that's 
   })
 }
 
-// The roots of the rates are 1, 2 and 3, and the forward peaks are 31, 49 and 71 µA. By hand, the
-// line is 20 µA × √v + 10⅓ µA. The reverse peaks would give another, since the ratios differ.
+// The roots of the rates are 1, 2 and 3, and the forward peaks are 21, 39 and 61 µA. By hand, the
+// line is 20 µA × √v + ⅓ µA. The reverse peaks would give another, since the ratios differ.
 test "a study shows the line through its forward peaks, and the coefficient for its setup" {
   with_server(() => {
     ann = new_lead("ann")
     study = add_study(ann)
     expect ann.patch(study, `{"electrons":2,"temperature_k":310}`).status() == 200
-    for (rate, peak, back) in [(9.0, -71e-6, 0.8), (1.0, -31e-6, 0.65), (4.0, -49e-6, 0.72)] {
+    for (rate, peak, back) in [(9.0, -61e-6, 0.8), (1.0, -21e-6, 0.65), (4.0, -39e-6, 0.72)] {
       _ = add_sweep(ann, study, Sweep {
         scan_rate_v_per_s: rate,
         area_cm2: 0.02,
@@ -377,11 +377,11 @@ test "a study shows the line through its forward peaks, and the coefficient for 
     }
 
     shown = settled(ann, study)
-    expect is_near(shown, "slope", 20e-6) and is_near(shown, "intercept_a", 31e-6 / 3.0)
+    expect is_near(shown, "slope", 20e-6) and is_near(shown, "intercept_a", 1e-6 / 3.0)
     expect is_near(shown, "correlation", 0.99833749)
     expect is_near(shown, "diffusion_cm2_per_s", 7.2032456e-06)
 
-    wanted = "slope > 1.9e-5 and intercept_a < 1.1e-5 and correlation > 0.998 and electrons = 2"
+    wanted = "slope > 1.9e-5 and intercept_a < 3.4e-7 and correlation > 0.998 and electrons = 2"
     listed = ann.get(search_path("{wanted} and temperature_k = 310", ""))
     expect listed.json_at("items") == "[{shown.body}]"
 
@@ -389,7 +389,7 @@ test "a study shows the line through its forward peaks, and the coefficient for 
     expect ann.patch("/group", `{"correlation_threshold":0.999}`).status() == 200
     failed = settled(ann, study)
     expect has_failed(failed, ["correlation"])
-    expect is_near(failed, "slope", 20e-6) and is_near(failed, "intercept_a", 31e-6 / 3.0)
+    expect is_near(failed, "slope", 20e-6) and is_near(failed, "intercept_a", 1e-6 / 3.0)
   })
 }
 
@@ -1382,11 +1382,12 @@ const stored_without_blanks: [Sql] = [
     """,
 ]
 
-test "a study that was stored before there were blanks keeps its result, and can be given some" {
+test "a study that was stored before there were blanks gets the same result, and can be given some" {
   test_db.run(main, database.Migrations.steps[..28], inserts: stored_without_blanks, () => {
     ann = add_member(admin().get("/groups").text_at("items.0.id"), "ann", "student").client
     study = "/studies/{ann.get("/studies").text_at("items.0.id")}"
-    expect has_coefficient(ann.get(study), 3.079e-5) and ann.get(study).int_at("blank_count") == 0
+    expect has_coefficient(settled(ann, study), 3.079e-5)
+    expect ann.get(study).int_at("blank_count") == 0
     expect peak_fields(ann, study, "failed_tests") == ["[]", "[]", "[]"]
 
     for blank in base_blanks() { _ = add_blank(ann, study, blank) }
