@@ -2266,6 +2266,69 @@ test "a search for studies whose failed tests equal a test's name is refused" {
   })
 }
 
+// Whether the search gets a 400 that quotes the word, and lists those that are allowed.
+fn refuses_word(by: TestClient, filter: Str, word: Str, allowed: [Text]) -> Bool {
+  reply = by.get(search_path(filter, ""))
+  reply.status() == 400
+    and reply.text_at("error").contains(`"` + word + `"`)
+    and reply.text_at("error").ends_with(allowed.join(", "))
+}
+
+const status_names: List<Text> = ["pending", "reported", "failed"]
+
+const test_names: List<Text> = [
+  "scan_rates", "correlation", "proportionality", "peak_separation", "peak_current_ratio",
+  "same_couple", "coefficient_size", "blanks",
+]
+
+test "a search for a misspelt status or test is refused, and told the right words" {
+  with_server(() => {
+    ann = new_lead("ann")
+    for (filter, word) in [
+      (`status = "Reported"`, "Reported"),
+      (`status != "faild"`, "faild"),
+      (`"faild" = status`, "faild"),
+      (`status in ("failed", "pendng")`, "pendng"),
+    ] {
+      expect refuses_word(ann, filter, word, status_names)
+    }
+
+    for (filter, word) in [
+      (`failed_tests contains "ratio"`, "ratio"),
+      (`solvent = "mecn" or not failed_tests contains "corelation"`, "corelation"),
+    ] {
+      expect refuses_word(ann, filter, word, test_names)
+    }
+  })
+}
+
+test "a search for a whole status or test finds its studies, and other searches take any word" {
+  with_server(() => {
+    ann = new_lead("ann")
+    for (name, sweeps) in [
+      ("first", waves_with_peaks([0.01, 0.04, 1.0], [9.0, 18.0, 90.0])),
+      ("second", waves_with_peaks([0.01, 0.04, 1.0], [9.0, 18.0, 117.0])),
+      ("third", waves_with_peaks([0.01, 0.04, 0.09, 1.0], [9.0, 21.0, 27.0, 90.0])),
+    ] {
+      _ = settled(ann, add_study_of(ann, sweeps, name))
+    }
+
+    for (filter, compounds) in [
+      (`failed_tests contains "proportionality"`, "second, third"),
+      (`status = " failed "`, "second, third"),
+      (`status starts_with "rep"`, "first"),
+      (`failed_tests contains "peak_separation"`, ""),
+      (`compound = "faild"`, ""),
+      (`status contains "AIL"`, "second, third"),
+      (`status like "rep%"`, "first"),
+      (`status > "g"`, "first"),
+      (`status != null and status != compound`, "first, second, third"),
+    ] {
+      expect found(ann, filter, "compound") == compounds
+    }
+  })
+}
+
 // This goes by the fields that a study shows, so it covers any that's added later.
 test "a search by any value that a study shows either finds it or is refused" {
   with_server(() => {
