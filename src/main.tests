@@ -21,6 +21,7 @@ import ./clients {
   has_coefficient, has_failed, is_near, is_pending, new_lead, refuses_field, settled, shaped_wave,
   upload, wave, with_token, correct_sweeps, waves_with_peaks,
 }
+import ./analysis
 
 with scenarios
 
@@ -2327,6 +2328,84 @@ test "a search for a whole status or test finds its studies, and other searches 
       expect found(ann, filter, "compound") == compounds
     }
   })
+}
+
+// Each of the program's statuses and tests, some slips in typing it, and some odd texts.
+fn search_words() -> List<Text> {
+  names = fitting.Status.all.map(status => "{status}") + analysis.Test.all.map(test => "{test}")
+  odd: List<Text> = [
+    "",
+    " ",
+    "%",
+    "[]",
+    `","`,
+    `a\b`,
+    "é\n",
+    "\{word}",
+    "\{allowed}",
+    "x".repeat(2000),
+  ]
+  odd + names.flat_map(name => [
+    copy name,
+    " {name} ",
+    name.upper_ascii(),
+    name + "s",
+    copy name[1..],
+    copy name[..name.size - 1],
+  ])
+}
+
+// The condition by itself, and in each way that a longer filter can hold it.
+fn placements(condition: Str) -> List<Text> {
+  [
+    "{condition}",
+    "true or {condition}",
+    "not ({condition}) and false",
+    "electrons = 1 and (false or not (true and {condition}))",
+  ]
+}
+
+test "a search is answered just when each status or test that it names exists" {
+  with_server(() => {
+    ann = new_lead("ann")
+    for word in search_words() {
+      text = `"` + word.replace(`\`, `\\`).replace(`"`, `\"`) + `"`
+      for (conditions, meant, allowed) in [
+        (
+          [
+            "status = {text}",
+            "status != {text}",
+            "{text} = status",
+            "{text} != status",
+            "status in ({text}, 'failed')",
+            "status not in ('failed', {text})",
+          ][..],
+          word.trim(),
+          status_names,
+        ),
+        (
+          ["failed_tests contains {text}", "failed_tests not contains {text}"][..],
+          word,
+          test_names,
+        ),
+      ] {
+        for filter in conditions.flat_map(placements) {
+          expect if allowed.has(meant) {
+            ann.get(search_path(filter, "")).status() == 200
+          } else {
+            refuses_word(ann, filter, meant, allowed)
+          }
+        }
+      }
+    }
+  })
+}
+
+// The failed tests are searched as one text, so such a name would find the other's studies too.
+test "no test's name is part of another's" {
+  for test in analysis.Test.all {
+    expect analysis.Test.all.count(other => other.name.contains(test.name)) == 1
+  }
 }
 
 // This goes by the fields that a study shows, so it covers any that's added later.
