@@ -24,6 +24,7 @@
 7. A study's sweeps all have the same electrode area and concentration, and its blanks have that area.
 8. No fit or coefficient ever comes from a mix of corrected and uncorrected sweeps.
 9. A correction of the area or the concentration reaches all of a study's sweeps, or none of them.
+10. A search for a status or a test that doesn't exist is refused.
 
 ## Other rules
 - A potential that's repeated isn't a turn, but any step back is, however small. The forward half

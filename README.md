@@ -107,8 +107,10 @@ and which of those two tests and `blanks` it failed.
 **A search** can use any field of a study. A filter has `=`, `!=`, `<`, `<=`, `>`, `>=`, `in (…)`,
 `contains`, `starts_with`, `and`, `or` and `not`, as in `compound contains "ferro" and date >=
 2027-01-01`, `diffusion_cm2_per_s > 1e-5` or `failed_tests contains "correlation"`. That list can
-only be searched with `contains`. A sort is a list such as `solvent,-date`, where a minus sign means
-descending.
+only be searched with `contains`, and the text after that has to be exactly one test's whole name. A
+text that's compared with `status` by `=`, `!=` or `in` has to be exactly `pending`, `reported` or
+`failed`, apart from spaces at its ends. Any other word gets a 400 that quotes it and lists those that
+are allowed. A sort is a list such as `solvent,-date`, where a minus sign means descending.
 
 ## What's proved and what's tested
 **Proved, for every input.** These proofs are about the calculations, and don't see the database.
@@ -193,7 +195,8 @@ studies. That the rows which src/access.stet gives are the caller's is only test
   are sent or deleted in, and that what was sent reads back unchanged.
 - That a correction of the sweeps saves the values that were sent, even through races and faults, and
   changes nothing else in a sweep or a blank. `stet test` also rejects any update of their points.
-- That searches find the right studies.
+- That searches find the right studies, and that one for a status or a test that doesn't exist is
+  refused.
 - That studies which an earlier release stored are judged again, and show no wrong coefficient
   meanwhile.
 - That every list refuses the query parameters that it doesn't take, and that a date or a name which

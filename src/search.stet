@@ -1,16 +1,21 @@
 // Searching and sorting a group's studies, by conditions that the member writes.
 import error
 import filters
+import json
 import unicode
 import server/db { Page, Tx }
 import server/db_query { column }
 import server/http
 import server/verbs { Verbs }
 import ./access { Bearer, Member, Studies }
+import ./analysis { Test }
+import ./fitting { Status }
 import ./lists { Paging }
 import ./studies { Study }
 
-pub fn add_routes(edit router: http.Router<Bearer>) { router.query("GET /studies", search) }
+pub fn add_routes(edit router: http.Router<Bearer>) {
+  router.with_errors(send_sentence, quoting => quoting.query("GET /studies", search))
+}
 
 data Search is http.Query { filter: Text = "", sort: Text = "" }
 
@@ -71,6 +76,7 @@ fn prepare(edit filter: filters.Filter) {
     :all_of(parts) | :any_of(parts) | :none_of(parts) => for edit part in parts {
       prepare(edit part)
     }
+    :compare(left, :contains, :value(value)) => refuse_unknown_test(left, value)
     :compare(_, :contains, _) | :exists(_, _) => {}
     :compare(left, comparison, right) => {
       refuse_list(left)
@@ -78,10 +84,16 @@ fn prepare(edit filter: filters.Filter) {
       if comparison is :starts_with | :like { return }
       if edit left is :value(value) { trim(edit value) }
       if edit right is :value(value) { trim(edit value) }
+      if comparison is not :equal { return }
+      if left is :value(value) { refuse_unknown_status(right, value) }
+      if right is :value(value) { refuse_unknown_status(left, value) }
     }
     :one_of(operand, values) => {
       refuse_list(operand)
-      for edit value in values { trim(edit value) }
+      for edit value in values {
+        trim(edit value)
+        refuse_unknown_status(operand, value)
+      }
     }
     :is_null(operand) => refuse_list(operand)
   }
@@ -89,9 +101,42 @@ fn prepare(edit filter: filters.Filter) {
 
 // The failed tests are saved as JSON, and comparing that whole text would quietly find nothing.
 fn refuse_list(operand: filters.Operand) {
-  if operand is :field(name) and name.text == "failed_tests" {
+  if is_field(operand, "failed_tests") {
     fail error.bad_request(`failed_tests is a list, so write failed_tests contains "correlation"`)
   }
+}
+
+fn is_field(operand: filters.Operand, wanted: Str) -> Bool {
+  operand is :field(name) and name.text == wanted
+}
+
+fn refuse_unknown_status(operand: filters.Operand, value: filters.Value) {
+  if is_field(operand, "status") and value is :text(word) and Status.from_name(word) is none {
+    fail unknown_word(word, "status", Status.all.map(status => status.name))
+  }
+}
+
+fn refuse_unknown_test(operand: filters.Operand, value: filters.Value) {
+  if is_field(operand, "failed_tests") and value is :text(word) and Test.from_name(word) is none {
+    fail unknown_word(word, "test", Test.all.map(test => test.name))
+  }
+}
+
+// The word is filled in last, since it may look like a placeholder.
+fn unknown_word(word: Str, kind: Str, allowed: [Str]) -> error.Error {
+  error.with_sentence(
+    error.bad_request("a filter names a status or a test that doesn't exist"),
+    `"{word}" isn't a {kind}, so use one of {allowed}`,
+    [("kind", kind), ("allowed", allowed.join(", ")), ("word", word)],
+  )
+}
+
+// An error's own message may be logged, so what a member wrote can only be sent back in a sentence.
+fn send_sentence(_: http.Request, e: error.Error) -> http.Response {
+  (sentence, values) = e.sentence() else fail e
+  var message = sentence
+  for (name, value) in values { message = message.replace("\{{name}}", value) }
+  http.json(e.status, json.object().put("error", message).finish())
 }
 
 fn trim(edit value: filters.Value) {
