@@ -251,6 +251,28 @@ test "a sweep is refused if it doesn't turn back exactly once, or a number is ou
   })
 }
 
+test "a sweep or a blank that's refused says where it turned, or that it never did" {
+  with_server(() => {
+    ann = new_lead("ann")
+    study = add_study(ann)
+    paths: List<(List<F64>, Text)> = [
+      ([0.0, 0.1, 0.2, 0.2, 0.19, 0.3, 0.5, 0.2, 0.0], "indexes 3 and 4"),
+      ([0.0, 0.25, 0.5, 0.25, 0.0, 0.0, 0.5, 0.0], "indexes 2 and 5"),
+      ([0.0, 0.25, 0.5], "never turns back"),
+      ([], "never turns back"),
+    ]
+    for (potentials, why) in paths {
+      points = potentials.map(e => (e, 1e-6))
+      for refused in [
+        upload(ann, study, Sweep { scan_rate_v_per_s: 0.1, points }),
+        upload_blank(ann, study, Blank { scan_rate_v_per_s: 0.1, points }),
+      ] {
+        expect is_refused(refused, 422, "not_one_turn") and refused.text_at("error").ends_with(why)
+      }
+    }
+  })
+}
+
 test "a study's sweeps share one area and concentration, even if they arrive at once" {
   with_server(() => {
     ann = new_lead("ann")
