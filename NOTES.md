@@ -89,8 +89,10 @@
   `{}`. A correction that's refused changes nothing.
 - A retried upload's reply has the area and the concentration that were sent, even if they've been
   corrected since.
-- A sweep or a blank that doesn't turn back once gets 422 `not_one_turn`. One with another area than
-  the study's sweeps or blanks gets 409 `different_setup`, as does a sweep of another concentration.
+- A sweep or a blank that doesn't turn back once gets 422 `not_one_turn`. Its `error` gives the indexes
+  of the first two turning points, or says that the potential never turns back.
+- A sweep or a blank with another area than the study's sweeps or blanks gets 409 `different_setup`, as
+  does a sweep of another concentration.
 - A study has at most one blank for a scan rate (409 `blank_exists`). A blank with several faults
   gets the first of `not_one_turn`, `blank_exists`, `study_full` and `different_setup`.
 - A sweep or a blank has at most 100,000 points in 10 MiB, a study at most 1,000 sweeps and 1,000

@@ -8,6 +8,9 @@ couple, all or none of them have blanks, and the result is of a possible size. O
 tests failed. NOTES.md has their limits, and the other choices that SPEC.md left open.
 
 ## Recording sweeps
+- **Send one cycle, and the applied potential** rather than the measured one. Any step back is a turn,
+  so noise or a second cycle gets 422 `not_one_turn`. Its `error` gives the indexes of the first two
+  turning points. Each is the last point before the potential moves back, counting from 0.
 - **Sweep at least 150/n mV past the forward peak before you turn back,** for n electrons at room
   temperature. A peak is the largest current in its half, so after an early turn the forward wave's
   tail is taken for the return peak. Even an ideal couple fails if it's turned back 90/n mV or less
@@ -119,7 +122,8 @@ their answers, is only tested. So is correcting an area or a concentration.
 
 Sweeps and blanks:
 - A sweep or a blank passes the check of its shape exactly when its potential turns back once. The
-  check doesn't change its points.
+  check doesn't change its points. For a curve that fails, it finds the first two turning points, or
+  that there are none. Putting those in the reply is only tested.
 - A blank passes the check against a sweep exactly when it sets off the same way, and covers both
   halves to within 10 mV, give or take a picovolt. Finding the blank of the same study and scan rate
   is only tested.

@@ -13,14 +13,21 @@ pub type Points = List<(Volts, Amperes)>
 pub const route_limits = http.Options { max_body: 10 << 20, cpu: 2s }
 
 pub fn accept(points: Points) -> Voltammogram {
-  Voltammogram.of(points.map(point => point.0), points.map(point => point.1))
-    else fail error.new(422, "the potential has to turn back exactly once", code: "not_one_turn")
+  Voltammogram.of(points.map(point => point.0), points.map(point => point.1)) catch turns {
+    fault: error.Sentence = match turns {
+      :no_turn => "the potential never turns back"
+      :more_turns(first, second) =>
+        "the potential's first two turning points are at indexes {first} and {second}"
+    }
+
+    fail error.new(422, "there has to be exactly one turn, but {fault}", code: "not_one_turn")
+  }
 }
 
 pub data Curve is Row { potentials_v: List<Volts>, currents_a: List<Amperes> }
 
 pub fn Curve.voltammogram(self) -> Voltammogram {
-  Voltammogram.of(@potentials_v, @currents_a) else panic("a saved curve turns back once")
+  Voltammogram.of(@potentials_v, @currents_a) catch _ { panic("a saved curve turns back once") }
 }
 
 pub fn Curve.points(self) -> List<(F64, F64)> { @points_with(@currents_a) }

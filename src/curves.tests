@@ -19,7 +19,11 @@ test "any curve is accepted with its one turn, or told what's wrong with its tur
   curve = accept(levels.map(level => (F64(level) / 10.0, 0.0))) catch e {
     expect e.status == 422 and e.client_code() == "not_one_turn" and turns.size != 1
     expect e.public_message().ends_with(
-      if turns is [first, second, ..] { "indexes {first} and {second}" } else { "never turns back" }
+      if turns is [first, second, ..] {
+        "indexes {first} and {second}"
+      } else {
+        "the potential never turns back"
+      }
     )
 
     return

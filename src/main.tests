@@ -258,8 +258,8 @@ test "a sweep or a blank that's refused says where it turned, or that it never d
     paths: List<(List<F64>, Text)> = [
       ([0.0, 0.1, 0.2, 0.2, 0.19, 0.3, 0.5, 0.2, 0.0], "indexes 3 and 4"),
       ([0.0, 0.25, 0.5, 0.25, 0.0, 0.0, 0.5, 0.0], "indexes 2 and 5"),
-      ([0.0, 0.25, 0.5], "never turns back"),
-      ([], "never turns back"),
+      ([0.0, 0.25, 0.5], "the potential never turns back"),
+      ([], "the potential never turns back"),
     ]
     for (potentials, why) in paths {
       points = potentials.map(e => (e, 1e-6))

@@ -49,7 +49,7 @@ pub fn Cell.sweep(self, scan_rate_v_per_s: F64) -> Voltammogram {
     )
   }
 
-  Voltammogram.of(potentials, currents) else panic("it turns back once")
+  Voltammogram.of(potentials, currents) catch _ { panic("it turns back once") }
 }
 
 fn diffuse(edit amounts: List<F64>, surviving: F64) {

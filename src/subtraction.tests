@@ -1,6 +1,7 @@
 fn curve(points: [(F64, F64)]) -> Voltammogram {
-  Voltammogram.of(points.map(point => point.0), points.map(point => point.1))
-    else panic("it turns back once")
+  Voltammogram.of(points.map(point => point.0), points.map(point => point.1)) catch _ {
+    panic("it turns back once")
+  }
 }
 
 // This tries them both ways up, with a sweep from 0 to 0.5 V and back to 0.1 V.

@@ -18,21 +18,23 @@ pub type Voltammogram {
 }
   claim @currents.size == @potentials.size and turns_back_only_at(@potentials, @turn)
 
-// Returns none unless the potential turns back exactly once.
-pub fn Voltammogram.of(
-  take potentials: List<Volts>,
-  take currents: List<Amperes>,
-) -> Voltammogram? {
+// A turning point is the last one before the potential moves back.
+pub type NotOneTurn = no_turn | more_turns(first: Size, second: Size)
+
+// Fails unless the potential turns back exactly once.
+pub fn Voltammogram.of(take potentials: List<Volts>, take currents: List<Amperes>) -> Voltammogram
+    fails NotOneTurn {
   require potentials.size == currents.size
 
   claim never panics
-  claim (result is none)
-    == every at in 0..potentials.size { not turns_back_only_at(potentials, at) }
-  claim if result is some(sweep) {
-    identical(sweep.potentials, potentials) and identical(sweep.currents, currents)
+  claim fails == every at in 0..potentials.size { not turns_back_only_at(potentials, at) }
+  claim if fails :no_turn { goes_one_way(potentials) }
+  claim if fails :more_turns(first, second) { turns_first_at(potentials, first, second) }
+  claim if succeeds {
+    identical(result.potentials, potentials) and identical(result.currents, currents)
   }
 
-  turn = try find_turn(potentials)
+  turn = find_turn(potentials)
   Voltammogram { potentials, currents, turn }
 }
 
@@ -51,23 +53,44 @@ spec fn turns_back_only_at(potentials: [Volts], at: Int) -> Bool {
   is_top or is_bottom
 }
 
-fn find_turn(potentials: [Volts]) -> Size? {
-  claim if result is some(turn) { turns_back_only_at(potentials, turn) }
-  claim if result is none {
+spec fn goes_one_way(potentials: [Volts]) -> Bool {
+  (every i in 0..potentials.size - 1 { potentials[i] <= potentials[i + 1] })
+    or (every i in 0..potentials.size - 1 { potentials[i] >= potentials[i + 1] })
+}
+
+// As far as `second`, the potential turns back only at `first`. Its next step is a turn too.
+spec fn turns_first_at(potentials: [Volts], first: Int, second: Int) -> Bool {
+  0 < first < second < potentials.size - 1
+    and turns_back_only_at(potentials[..second + 1], first)
+    and if potentials[first] > potentials[first + 1] {
+      potentials[second] < potentials[second + 1]
+    } else {
+      potentials[second] > potentials[second + 1]
+    }
+}
+
+fn find_turn(potentials: [Volts]) -> Size fails NotOneTurn {
+  claim if succeeds { turns_back_only_at(potentials, result) }
+  claim if fails {
     every at in 0..potentials.size { not turns_back_only_at(potentials, at) }
   }
 
-  if potentials.is_empty() { return none }
+  claim if fails :no_turn { goes_one_way(potentials) }
+  claim if fails :more_turns(first, second) { turns_first_at(potentials, first, second) }
+
+  if potentials.is_empty() { fail :no_turn }
 
   // Only one of these can get further than the points that repeat the first potential.
   top = end_of_run(potentials, 0, :rising)
   bottom = end_of_run(potentials, 0, :falling)
   turn = max(top, bottom)
   last = potentials.size - 1
-  if turn == last { return none }
+  if turn == last { fail :no_turn }
 
   back: Direction = if top > bottom { :falling } else { :rising }
-  if end_of_run(potentials, turn, back) == last { turn } else { none }
+  end = end_of_run(potentials, turn, back)
+  if end != last { fail :more_turns(first: turn, second: end) }
+  turn
 }
 
 pub type Direction = rising | falling

@@ -1,16 +1,16 @@
 test find_turn {
-  [0.0, 0.1, 0.0]                          => some(1)
-  [0.0, -0.1, -0.2, -0.1]                  => some(2)
-  [0.0, 0.1, -0.5]                         => some(1)
-  [0.0, 0.0, 0.1, 0.1, 0.2, 0.2, 0.1, 0.1] => some(5)
-  []                                       => none
-  [0.1]                                    => none
-  [0.1, 0.1, 0.1]                          => none
-  [0.0, 0.1, 0.2]                          => none
-  [0.0, 0.1, 0.1]                          => none
-  [0.1, 0.1, 0.0]                          => none
-  [0.0, 0.1, -0.1, 0.0]                    => none
-  [0.0, 0.2, 0.0, 0.2, 0.0]                => none
+  [0.0, 0.1, 0.0]                          => 1
+  [0.0, -0.1, -0.2, -0.1]                  => 2
+  [0.0, 0.1, -0.5]                         => 1
+  [0.0, 0.0, 0.1, 0.1, 0.2, 0.2, 0.1, 0.1] => 5
+  []                                       => fails :no_turn
+  [0.1]                                    => fails :no_turn
+  [0.1, 0.1, 0.1]                          => fails :no_turn
+  [0.0, 0.1, 0.2]                          => fails :no_turn
+  [0.0, 0.1, 0.1]                          => fails :no_turn
+  [0.1, 0.1, 0.0]                          => fails :no_turn
+  [0.0, 0.1, -0.1, 0.0]                    => fails :more_turns(1, 2)
+  [0.0, 0.2, 0.0, 0.2, 0.0]                => fails :more_turns(1, 2)
 }
 
 type Step = up | down | pause
@@ -29,11 +29,18 @@ test "a sweep is accepted just when its direction changes once" (steps: List<Ste
 
   var directions = steps.filter(step => step is not :pause)
   directions.dedup()
-  expect (find_turn(potentials) is not none) == (directions.size == 2)
+  if directions.size == 2 {
+    expect find_turn(potentials) succeeds
+  } else {
+    expect find_turn(potentials) fails _
+  }
 }
 
 fn peak_indexes(take currents: List<Amperes>) -> (Int, Int) {
-  sweep = Voltammogram.of([0.0, 0.1, 0.2, 0.1, 0.0], currents) else panic("it turns back once")
+  sweep = Voltammogram.of([0.0, 0.1, 0.2, 0.1, 0.0], currents) catch _ {
+    panic("it turns back once")
+  }
+
   peaks = sweep.peaks()
   (peaks.forward.index, peaks.reverse.index)
 }
