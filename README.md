@@ -80,9 +80,13 @@ study is `pending` until it has been judged again.
 ## Routes
 Each takes a bearer token, apart from `GET /healthz`. A list returns `items`, up to `limit` of them
 (at most 100), and a `next` to pass as `after`. It refuses a query parameter that it doesn't take,
-with a 400 that names it. A member's write that repeats an `Idempotency-Key` header within a day is
-saved once. A repeated correction of a study or its sweeps shows the study as it is now, and any other
-repeat gets its first reply.
+with a 400 that names it.
+
+A member's write that repeats an `Idempotency-Key` header within a day is saved once. A repeated
+correction of a study or its sweeps shows the study as it is now, and any other repeat gets its first
+reply. But if the study, sweep or blank that it added or corrected has since been deleted, it gets 409
+`already_done`, and nothing is added. Use a new key to add it again. A write that was refused is tried
+afresh, and a different request with a used key gets 409 `key_reused`.
 
 | Route | Who | Body or query |
 |-|-|-|

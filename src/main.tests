@@ -997,6 +997,44 @@ test "a retry of a blank gets its first reply, even if that was lost" {
   })
 }
 
+test "a retry gets 409 once what it added has been deleted, and adds nothing" {
+  with_server(() => {
+    ann = new_lead("ann")
+    study = add_study(ann)
+    for (path, body) in [
+      ("{study}/blanks", json.encode(base_blank(1.0))),
+      ("{study}/sweeps", json.encode(wave(0.1))),
+      ("/studies", `{"compound":"Fc","solvent":"DMF","date":"2027-01-07"}`),
+    ] {
+      (count, retrying) =
+        (ann.get(path).int_at("items.size"), ann.with_header("idempotency-key", path))
+      first = retrying.post(path, body)
+      expect first.status() == 201 and retrying.post(path, body).body == first.body
+
+      expect ann.delete("{path}/{first.text_at("id")}").status() == 204
+      expect is_refused(retrying.post(path, body), 409, "already_done")
+      expect ann.get(path).int_at("items.size") == count
+      expect ann.post(path, body).status() == 201
+    }
+  })
+}
+
+test "a retried deletion gets its first reply, and a write that was refused is tried again" {
+  with_server(() => {
+    ann = new_lead("ann")
+    study = add_study(ann)
+    blank = add_blank(ann, study, base_blank(1.0))
+    (adding, deleting) =
+      (ann.with_header("idempotency-key", "a"), ann.with_header("idempotency-key", "d"))
+    expect is_refused(upload_blank(adding, study, base_blank(1.0)), 409, "blank_exists")
+    for _ in 0..2 { expect deleting.delete(blank).status() == 204 }
+    expect upload_blank(adding, study, base_blank(1.0)).status() == 201
+
+    expect ann.delete(study).status() == 204
+    expect is_refused(upload_blank(adding, study, base_blank(1.0)), 409, "already_done")
+  })
+}
+
 // ## Subtracting blanks
 
 test "blanks are subtracted, whether they come before their sweeps or after" {
