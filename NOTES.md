@@ -1,10 +1,7 @@
 # Notes
 
 ## Open questions
-- **Should correcting the sweeps' area correct the study's blanks too?** The ticket for
-  `PATCH /studies/:id/sweeps` doesn't mention blanks, but rule 7 gives them the sweeps' area. For now
-  they get the new one, since it's the same electrode, and a blank's area is in no calculation. The
-  other way to keep rule 7 is to refuse a new area until the study's blanks have been deleted.
+None.
 
 ## Rules that must always hold
 1. Nobody outside my group can see, count or change our studies, or see, change or use our blanks.

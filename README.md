@@ -22,6 +22,8 @@ tests failed. NOTES.md has their limits, and the other choices that SPEC.md left
 - **Run the blank as you ran the sweep.** It needs exactly the same scan rate and area, has to set
   off the same way, and has to cover each half to within 10 mV. Once a study has any blank, it fails
   `blanks` until every sweep has one that fits. Look for the sweeps whose `blank_id` is null.
+- **A blank needs its sweeps' sign convention, and none of the compound.** Neither is checked. The
+  other sign doubles the charging current, and any compound in a blank lowers the coefficient.
 - **If a study fails `proportionality`, look for the sweep whose peak over the root of its rate stands
   out.** Each forward peak has to be within 10% of the fit's `slope` times the square root of its scan
   rate. If that quotient climbs steadily with the rate, suspect charging current or adsorption. An
