@@ -86,12 +86,16 @@ def add_study(token):
     return "/studies/" + must(201, call(token, "POST", "/studies", details))["id"]
 
 
-def check_coefficient(token, study, expected=DIFFUSION):
+def result_of(token, study):
     def settled():
         shown = must(200, call(token, "GET", study))
         return shown["status"] != "pending" and shown
 
-    result = wait_for("a result", settled)
+    return wait_for("a result", settled)
+
+
+def check_coefficient(token, study, expected=DIFFUSION):
+    result = result_of(token, study)
     assert result["status"] == "reported", result
     assert abs(result["diffusion_cm2_per_s"] / expected - 1) < 0.001, result
 
@@ -114,6 +118,11 @@ def check_largest_sweeps(token):
     assert (kept["peaks"]["forward"]["index"], kept["peaks"]["reverse"]["index"]) == (27_999, 77_999)
     must(400, call(token, "POST", f"{study}/sweeps", sweep(1.0, MAX_POINTS + 1)))
 
+    for kind, curve in [("sweeps", sent), ("blanks", blank(1.0, MAX_POINTS))]:
+        curve["points"][-1][0] = 0.1
+        refusal = must(422, call(token, "POST", f"{study}/{kind}", curve))
+        assert refusal["error"].endswith("indexes 49999 and 99998"), refusal
+
 
 def check_largest_study(token):
     study = add_study(token)
@@ -125,6 +134,12 @@ def check_largest_study(token):
         statuses = sorted(pool.map(upload, range(MAX_SWEEPS + 5)))
     assert statuses == [201] * MAX_SWEEPS + [409] * 5, set(statuses)
     check_coefficient(token, study)
+
+    # The slowest sweep is swapped for one whose currents are 11% too large.
+    slowest = must(200, call(token, "GET", f"{study}/sweeps?limit=1"))["items"][0]
+    must(204, call(token, "DELETE", f"{study}/sweeps/{slowest['id']}"))
+    must(201, call(token, "POST", f"{study}/sweeps", {**sweep(0.01 * 1.11**2, 100), "scan_rate_v_per_s": 0.01}))
+    assert result_of(token, study)["failed_tests"] == ["proportionality"]
     must(204, call(token, "DELETE", study))
 
 
