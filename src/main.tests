@@ -146,6 +146,20 @@ test "a date in the year 0 is refused by name, as one that doesn't exist is" {
   })
 }
 
+test "a name may have 500 characters, however many bytes they take" {
+  with_server(() => {
+    ann = new_lead("ann")
+    for size in [500, 501] {
+      body = json.object()
+        .put("compound", "é".repeat(size))
+        .put("solvent", "DMF")
+        .put("date", "2027-01-07")
+      reply = ann.post("/studies", body.finish())
+      expect if size == 500 { reply.status() == 201 } else { refuses_field(reply, "compound") }
+    }
+  })
+}
+
 // Dates at the ends of the calendar and of its rules, and names with each sort of odd character.
 fn odd_texts() -> List<Text> {
   var texts = List<Text>()
@@ -974,6 +988,64 @@ test "a blank is refused as a sweep is, or if its scan rate has one already" {
   })
 }
 
+test "a sweep or a blank of another area is told which of the study's curves it differs from" {
+  with_server(() => {
+    ann = new_lead("ann")
+    (study, without_blanks) = (add_corrected_study(ann).study, add_study_of(ann, charged_sweeps()))
+    sweep = Sweep { ..charged_sweep(1.0), area_cm2: 0.08 }
+    blank = Blank { ..base_blank(1.0), scan_rate_v_per_s: 2.0, area_cm2: 0.08 }
+    for (refused, why) in [
+      (
+        upload(ann, study, sweep),
+        "the study's other sweeps have a different electrode area or concentration",
+      ),
+      (upload_blank(ann, study, blank), "the study's blanks have a different electrode area"),
+      (
+        upload_blank(ann, without_blanks, blank),
+        "the study's sweeps have a different electrode area",
+      ),
+    ] {
+      expect is_refused(refused, 409, "different_setup") and refused.text_at("error") == why
+    }
+  })
+}
+
+test "a curve that doesn't turn back is refused for that, even if it has another area too" {
+  with_server(() => {
+    ann = new_lead("ann")
+    study = add_corrected_study(ann).study
+    _ = settled(ann, study)
+    points: List<(F64, F64)> = [(0.0, 0.0), (0.5, 0.0)]
+    for refused in [
+      upload(ann, study, Sweep { scan_rate_v_per_s: 0.1, area_cm2: 0.08, points }),
+      upload_blank(ann, study, Blank { scan_rate_v_per_s: 0.1, area_cm2: 0.08, points }),
+    ] {
+      expect is_refused(refused, 422, "not_one_turn")
+    }
+
+    expect has_coefficient(ann.get(study), 2.378e-5)
+  })
+}
+
+test "a study's blanks hold it to their area, but to no concentration, until they're deleted" {
+  with_server(() => {
+    ann = new_lead("ann")
+    Paths { study, sweeps, blanks } = add_corrected_study(ann)
+    for sweep in sweeps { expect ann.delete(sweep).status() == 204 }
+    wider = Sweep { ..charged_sweep(1.0), area_cm2: 0.08 }
+    refused = upload(ann, study, wider)
+    expect is_refused(refused, 409, "different_setup")
+    expect refused.text_at("error") == "the study's blanks have a different electrode area"
+
+    stronger = upload(ann, study, Sweep { ..charged_sweep(1.0), concentration_mmol_per_l: 2.0 })
+    expect stronger.status() == 201 and has_blank(stronger, blanks[0])
+
+    expect ann.delete("{study}/sweeps/{stronger.text_at("id")}").status() == 204
+    for blank in blanks { expect ann.delete(blank).status() == 204 }
+    expect upload(ann, study, wider).status() == 201
+  })
+}
+
 test "blanks and sweeps that arrive at once share one area, and a scan rate gets one blank" {
   with_server(() => {
     ann = new_lead("ann")
@@ -1235,6 +1307,23 @@ test "a blank may fit one repeat and not another, and never fits another study's
       _ = add_blank(by, study, Blank { ..base_blank(1.0), scan_rate_v_per_s: 5.0 })
       expect upload(by, study, charged_sweep(1.0)).json_at("blank_id") == "null"
     }
+  })
+}
+
+test "a sweep that's its own blank is left with no current, and has no ratio" {
+  with_server(() => {
+    ann = new_lead("ann")
+    sweep = charged_sweep(1.0)
+    added =
+      add_corrected_study(ann, [sweep], [Blank { scan_rate_v_per_s: 0.1, points: sweep.points }])
+    judged = settled(ann, added.study)
+    expect has_failed(judged, ["scan_rates", "peak_separation", "peak_current_ratio"])
+
+    shown = ann.get(added.sweeps[0])
+    expect shown.json_at("corrected_points") == "[[0,0],[0.28,0],[0.5,0],[0.22,0],[0,0]]"
+    expect shown.int_at("peaks.forward.index") == 0 and shown.int_at("peaks.reverse.index") == 3
+    expect shown.int_at("peaks.separation_mv") == -220
+    expect shown.json_at("peaks.current_ratio") == "null"
   })
 }
 
@@ -1644,6 +1733,21 @@ test "a retried correction of the sweeps is saved once, and shows the study as i
 
     expect ann.delete(study).status() == 204
     expect is_refused(correct_sweeps(retrying, study, first), 409, "already_done")
+  })
+}
+
+test "a retried sweep gets its first reply, even if its area has been corrected since" {
+  with_server(() => {
+    ann = new_lead("ann")
+    (study, retrying) = (add_study(ann), ann.with_header("idempotency-key", "k"))
+    first = upload(retrying, study, charged_sweep(1.0))
+    expect correct_sweeps(ann, study, `{"area_cm2":0.0707}`).status() == 200
+
+    retried = upload(retrying, study, charged_sweep(1.0))
+    expect retried.status() == 201 and retried.body == first.body
+    expect retried.json_at("area_cm2") == "0.07"
+    listed = ann.get("{study}/sweeps")
+    expect listed.int_at("items.size") == 1 and listed.json_at("items.0.area_cm2") == "0.0707"
   })
 }
 
@@ -2287,6 +2391,21 @@ test "a space at the end of a search's text counts" {
   })
 }
 
+test "spaces are ignored around a whole name, on either side of a comparison, but not in a pattern" {
+  with_server(() => {
+    ann = new_lead("ann")
+    for name in ["first", "second", "third"] { _ = add_study(ann, name) }
+    for (filter, compounds) in [
+      (`compound >= " second "`, "second, third"),
+      (`" First " = compound`, "first"),
+      (`compound like "SEC%"`, "second"),
+      (`compound like " sec%"`, ""),
+    ] {
+      expect found(ann, filter, "compound") == compounds
+    }
+  })
+}
+
 // Every text of up to three of these characters.
 fn short_texts() -> List<Text> {
   parts: List<Text> = ["", "a", "É", " "]
@@ -2359,6 +2478,25 @@ test "a search for a misspelt status or test is refused, and told the right word
       (`solvent = "mecn" or not failed_tests contains "corelation"`, "corelation"),
     ] {
       expect refuses_word(ann, filter, word, test_names)
+    }
+  })
+}
+
+test "a filter that has two mistakes is refused for the earlier one" {
+  with_server(() => {
+    ann = new_lead("ann")
+    for (filter, why) in [
+      (
+        `status = "faild" and failed_tests = "blanks"`,
+        `"faild" isn't a status, so use one of pending, reported, failed`,
+      ),
+      (
+        `failed_tests = "blanks" and status = "faild"`,
+        `failed_tests is a list, so write failed_tests contains "correlation"`,
+      ),
+    ] {
+      refused = ann.get(search_path(filter, ""))
+      expect refused.status() == 400 and refused.text_at("error") == why
     }
   })
 }
@@ -2524,6 +2662,16 @@ test "a search by a query parameter that the list doesn't take is refused" {
     study = add_study(ann)
     expect refuses_field(ann.get("/studies?compound=nothing"), "compound")
     expect refuses_field(ann.get("{study}/sweeps?filter=x"), "filter")
+  })
+}
+
+test "a page's limit is from 1 to 100" {
+  with_server(() => {
+    ann = new_lead("ann")
+    expect ann.get("/studies?limit=100").status() == 200
+    for limit in [0, 101] {
+      expect refuses_field(ann.get("/studies?limit={limit}"), "limit")
+    }
   })
 }
 
