@@ -1,4 +1,4 @@
-import ./simulated_cell { Cell }
+import ./testing/simulated_cell { Cell }
 import ./subtraction
 import ./voltammogram { Amperes, Peak }
 

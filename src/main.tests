@@ -14,14 +14,21 @@ import server/scenarios {
 }
 import server/test_db
 import server/two_worlds
-import ./clients {
-  Blank, Paths, Sweep, add_corrected_study, base_blanks, charged_sweep, charged_sweeps, has_blank,
-  has_corrected_points, micro, add_blank, base_blank, is_refused, upload_blank, add_group,
-  add_member, add_study, add_study_of, add_sweep, admin, admin_token, base_sweep, base_sweeps,
-  has_coefficient, has_failed, is_near, is_pending, new_lead, refuses_field, settled, shaped_wave,
-  upload, wave, with_token, correct_sweeps, waves_with_peaks,
-}
 import ./analysis
+import ./testing/checks {
+  has_blank, has_coefficient, has_corrected_points, has_failed, has_setup, is_near, is_pending,
+  is_refused, refuses_field, with_new_area,
+}
+import ./testing/clients { add_group, add_member, admin, admin_token, new_lead, with_token }
+import ./testing/requests {
+  Paths, add_blank, add_corrected_study, add_judged_study, add_scattered_study, add_study,
+  add_study_of, add_sweep, blank_areas, correct_sweeps, found, pages, peak_fields, result_of,
+  search_path, settled, upload, upload_blank, with_third,
+}
+import ./testing/samples {
+  Blank, Sweep, base_blank, base_blanks, base_sweep, base_sweeps, charged_sweep, charged_sweeps,
+  micro, reduction, shaped_wave, wave, waves_with_peaks,
+}
 
 with scenarios
 
@@ -455,11 +462,6 @@ test "a sweep shows its setup, and is tested under its study's conditions as the
   })
 }
 
-// Its correlation is 0.9934, and its slope is that of the plain waves.
-fn add_scattered_study(by: TestClient) -> Text {
-  add_study_of(by, [wave(0.1, gain: 0.94), wave(0.4, gain: 1.07), wave(0.9, gain: 0.98)])
-}
-
 test "a new threshold applies to all of the group's studies, and to nobody else's" {
   with_server(() => {
     (ann, bo) = (new_lead("ann"), new_lead("bo"))
@@ -572,12 +574,6 @@ test "a coefficient that an earlier release gave for two scan rates is withdrawn
 
 // ## Coefficients that the sweeps don't support
 
-// Returns a field of each sweep's peaks, from the slowest sweep to the fastest.
-fn peak_fields(by: TestClient, study: Str, field: Str) -> List<Text> {
-  listed = by.get("{study}/sweeps")
-  List.filled_by(listed.int_at("items.size"), i => listed.json_at("items.{i}.peaks.{field}"))
-}
-
 test "a return peak on the wrong side fails, whichever way the sweep sets off" {
   with_server(() => {
     ann = new_lead("ann")
@@ -601,11 +597,6 @@ test "a return peak on the wrong side fails, whichever way the sweep sets off" {
   })
 }
 
-// Returns the base study's result, with this in place of its third sweep.
-fn with_third(by: TestClient, third: Sweep) -> Reply {
-  settled(by, add_study_of(by, base_sweeps()[..2] + [third]))
-}
-
 test "sweeps whose midpoints span more than 100 mV aren't fitted as one couple" {
   with_server(() => {
     ann = new_lead("ann")
@@ -624,13 +615,6 @@ test "sweeps whose midpoints span more than 100 mV aren't fitted as one couple" 
 
     expect found(ann, `failed_tests contains "same_couple"`) == "ferrocene, ferrocene"
   })
-}
-
-fn reduction() -> Sweep {
-  Sweep {
-    scan_rate_v_per_s: 0.9,
-    points: [(0.5, 0.0), (0.22, -87e-6), (0.0, -36e-6), (0.28, 63e-6), (0.5, 0.0)],
-  }
 }
 
 test "a reduction isn't fitted with oxidations, but the sign of the currents doesn't matter" {
@@ -778,8 +762,6 @@ test "stored studies are judged by all six tests, and show no wrong coefficient 
 }
 
 // ## Peaks out of proportion
-
-fn result_of(by: TestClient, sweeps: [Sweep]) -> Reply { settled(by, add_study_of(by, sweeps)) }
 
 test "peaks that grow with the scan rate itself fail `proportionality`, and still show their fit" {
   with_server(() => {
@@ -1547,38 +1529,6 @@ test "a study that was stored before there were blanks gets the same result, and
 
 // ## Correcting the area and the concentration
 
-// Whether the study has sweeps, and each shows this area and concentration.
-fn has_setup(by: TestClient, study: Str, area_cm2: F64, concentration_mmol_per_l: F64) -> Bool {
-  page = by.get("{study}/sweeps")
-  count = page.int_at("items.size")
-  setups = List.filled_by(
-    count,
-    i => (
-      page.json_at("items.{i}.area_cm2").to_float(),
-      page.json_at("items.{i}.concentration_mmol_per_l").to_float(),
-    ),
-  )
-
-  count > 0 and setups.all(setup => setup == (some(area_cm2), some(concentration_mmol_per_l)))
-}
-
-fn blank_areas(by: TestClient, study: Str) -> List<F64> {
-  page = by.get("{study}/blanks")
-  List.filled_by(
-    page.int_at("items.size"),
-    i => json.decode<F64>(page.json_at("items.{i}.area_cm2")),
-  )
-}
-
-// All that the sweeps and the blanks show, including their points.
-fn Paths.curves_shown(self, by: TestClient) -> List<Text> {
-  (@sweeps + @blanks).map(path => by.get(path).body)
-}
-
-fn with_new_area(shown: [Text]) -> List<Text> {
-  shown.map(body => body.replace(`"area_cm2":0.07,`, `"area_cm2":0.0707,`))
-}
-
 test "a student corrects the area of a study's sweeps, and nothing else changes" {
   with_server(() => {
     group = add_group("Volta")
@@ -2330,20 +2280,6 @@ test "the database refuses a fit while a sweep lacks a blank" {
 
 // ## Search
 
-fn search_path(filter: Str, sort: Str) -> Text {
-  "/studies?filter={filter.percent_encode()}&sort={sort.percent_encode()}"
-}
-
-// Returns the compounds that a search finds, reading two to a page.
-fn found(by: TestClient, filter: Str, sort: Str = "") -> Text {
-  var compounds = List<Text>(), after = ""
-  loop {
-    page = by.get("{search_path(filter, sort)}&limit=2&after={after}")
-    for i in 0..page.int_at("items.size") { compounds.push(page.text_at("items.{i}.compound")) }
-    after = json.parse(page.body).at("next").opt_text() else return compounds.join(", ")
-  }
-}
-
 test "members search and sort by compound, solvent, date and result" {
   with_server(() => {
     (ann, bo) = (new_lead("ann"), new_lead("bo"))
@@ -2754,24 +2690,6 @@ test "no route's reply depends on whether another group has a study" {
     worlds.also_get(["/studies?limit=1"])
     postpone_new_jobs()
   })
-}
-
-fn add_judged_study(by: TestClient, compound: Str, date: Str, gain: F64) -> Text {
-  study = add_study(by, compound, date: date)
-  for rate in [0.1, 0.4, 0.9] { _ = add_sweep(by, study, wave(rate, gain)) }
-  _ = settled(by, study)
-  study
-}
-
-// Returns each page of a list, with one item to a page, so that every `next` is in it.
-fn pages(by: TestClient, path: Str) -> List<Reply> {
-  var replies = List<Reply>(), after = ""
-  loop {
-    page = by.get("{path}&limit=1&after={after}")
-    next = json.parse(page.body).at("next").opt_text()
-    replies.push(page)
-    after = next else return replies
-  }
 }
 
 // Returns what Bo can learn from searches and refusals. `hers` is the path of Ann's sweep.

@@ -1,4 +1,4 @@
-import ./simulated_cell { Cell }
+import ./testing/simulated_cell { Cell }
 import ./voltammogram { Amperes, Direction, Peak, Volts }
 
 fn passes_separation(

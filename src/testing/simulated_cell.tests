@@ -1,6 +1,6 @@
 // Simulates diffusion to a flat electrode by finite differences. It knows Fick's laws and the
 // Nernst equation, and nothing of the formulas that the archive uses, so it can check them.
-import ./voltammogram { Amperes, Voltammogram, Volts }
+import ../voltammogram { Amperes, Voltammogram, Volts }
 
 pub data Cell {
   diffusion_cm2_per_s: F64 = 2.4e-5,

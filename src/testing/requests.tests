@@ -1,0 +1,133 @@
+// The requests that a group's members make.
+import json
+import server/scenarios { Reply, TestClient, becomes_true }
+import ./samples { Blank, Sweep, base_blanks, base_sweeps, charged_sweeps, wave }
+
+// ## Writing
+
+// Returns the study's path.
+pub fn add_study(
+  by: TestClient,
+  compound: Str = "ferrocene",
+  solvent: Str = "acetonitrile",
+  date: Str = "2027-02-26",
+) -> Text {
+  body = json.object().put("compound", compound).put("solvent", solvent).put("date", date).finish()
+  "/studies/{by.post("/studies", body).text_at("id")}"
+}
+
+pub fn upload(by: TestClient, study: Str, sweep: Sweep) -> Reply {
+  by.post("{study}/sweeps", json.encode(sweep))
+}
+
+// Returns the sweep's path.
+pub fn add_sweep(by: TestClient, study: Str, sweep: Sweep) -> Text {
+  "{study}/sweeps/{upload(by, study, sweep).text_at("id")}"
+}
+
+pub fn upload_blank(by: TestClient, study: Str, blank: Blank) -> Reply {
+  by.post("{study}/blanks", json.encode(blank))
+}
+
+// Returns the blank's path.
+pub fn add_blank(by: TestClient, study: Str, blank: Blank) -> Text {
+  "{study}/blanks/{upload_blank(by, study, blank).text_at("id")}"
+}
+
+// Returns the study's path.
+pub fn add_study_of(by: TestClient, sweeps: [Sweep], compound: Str = "ferrocene") -> Text {
+  study = add_study(by, compound)
+  for sweep in sweeps { _ = add_sweep(by, study, sweep) }
+  study
+}
+
+// Its correlation is 0.9934, and its slope is that of the plain waves.
+pub fn add_scattered_study(by: TestClient) -> Text {
+  add_study_of(by, [wave(0.1, gain: 0.94), wave(0.4, gain: 1.07), wave(0.9, gain: 0.98)])
+}
+
+pub fn add_judged_study(by: TestClient, compound: Str, date: Str, gain: F64) -> Text {
+  study = add_study(by, compound, date: date)
+  for rate in [0.1, 0.4, 0.9] { _ = add_sweep(by, study, wave(rate, gain)) }
+  _ = settled(by, study)
+  study
+}
+
+// The paths of a study, and of its sweeps and blanks.
+pub data Paths { study: Text, sweeps: List<Text>, blanks: List<Text> }
+
+pub fn add_corrected_study(
+  by: TestClient,
+  sweeps: [Sweep] = charged_sweeps(),
+  blanks: [Blank] = base_blanks(),
+) -> Paths {
+  study = add_study(by)
+  Paths {
+    sweeps: sweeps.map(sweep => add_sweep(by, study, sweep)),
+    blanks: blanks.map(blank => add_blank(by, study, blank)),
+    study,
+  }
+}
+
+pub fn correct_sweeps(by: TestClient, study: Str, body: Str) -> Reply {
+  by.patch("{study}/sweeps", body)
+}
+
+// ## Reading
+
+// Waits for the study's result.
+pub fn settled(by: TestClient, study: Str) -> Reply {
+  expect becomes_true(2m, () => by.get(study).text_at("status") != "pending")
+  by.get(study)
+}
+
+pub fn result_of(by: TestClient, sweeps: [Sweep]) -> Reply { settled(by, add_study_of(by, sweeps)) }
+
+// Returns the base study's result, with this in place of its third sweep.
+pub fn with_third(by: TestClient, third: Sweep) -> Reply {
+  settled(by, add_study_of(by, base_sweeps()[..2] + [third]))
+}
+
+// Returns a field of each sweep's peaks, from the slowest sweep to the fastest.
+pub fn peak_fields(by: TestClient, study: Str, field: Str) -> List<Text> {
+  listed = by.get("{study}/sweeps")
+  List.filled_by(listed.int_at("items.size"), i => listed.json_at("items.{i}.peaks.{field}"))
+}
+
+pub fn blank_areas(by: TestClient, study: Str) -> List<F64> {
+  page = by.get("{study}/blanks")
+  List.filled_by(
+    page.int_at("items.size"),
+    i => json.decode<F64>(page.json_at("items.{i}.area_cm2")),
+  )
+}
+
+// All that the sweeps and the blanks show, including their points.
+pub fn Paths.curves_shown(self, by: TestClient) -> List<Text> {
+  (@sweeps + @blanks).map(path => by.get(path).body)
+}
+
+// Returns each page of a list, with one item to a page, so that every `next` is in it.
+pub fn pages(by: TestClient, path: Str) -> List<Reply> {
+  var replies = List<Reply>(), after = ""
+  loop {
+    page = by.get("{path}&limit=1&after={after}")
+    next = json.parse(page.body).at("next").opt_text()
+    replies.push(page)
+    after = next else return replies
+  }
+}
+
+pub fn search_path(filter: Str, sort: Str) -> Text {
+  "/studies?filter={filter.percent_encode()}&sort={sort.percent_encode()}"
+}
+
+// Returns the compounds that a search finds, reading two to a page.
+pub fn found(by: TestClient, filter: Str, sort: Str = "") -> Text {
+  var compounds = List<Text>(), after = ""
+  loop {
+    page = by.get("{search_path(filter, sort)}&limit=2&after={after}")
+    for i in 0..page.int_at("items.size") { compounds.push(page.text_at("items.{i}.compound")) }
+    after = json.parse(page.body).at("next").opt_text() else return compounds.join(", ")
+  }
+}
