@@ -20,6 +20,10 @@ import ./testing/checks {
   is_refused, refuses_field, with_new_area,
 }
 import ./testing/clients { add_group, add_member, admin, admin_token, new_lead, with_token }
+import ./testing/direct_sql {
+  broken_rule, during_slow_change, postpone_new_jobs, release_postponed_jobs, resume_jobs,
+  stop_postponing,
+}
 import ./testing/requests {
   Paths, add_blank, add_corrected_study, add_judged_study, add_scattered_study, add_study,
   add_study_of, add_sweep, blank_areas, correct_sweeps, found, pages, peak_fields, result_of,
@@ -1372,11 +1376,6 @@ test "a change of blanks withdraws the result at once, and the peaks of just the
   })
 }
 
-// Ends `postpone_new_jobs`, and makes the jobs that it held back due.
-fn resume_jobs() {
-  expect broken_rule(["drop function postpone cascade", "update st_call set next = 0"]) == ""
-}
-
 test "a result isn't withdrawn again by a job that had nothing left to do" {
   with_server(() => {
     ann = new_lead("ann")
@@ -1409,13 +1408,13 @@ test "a job drops the peaks that it found if its sweep's blank has changed meanw
     _ = (settled(ann, study), settled(ann, other))
     postpone_new_jobs()
     (sweep, since) = (add_sweep(ann, study, charged_sweep(1.0)), checkpoint())
-    expect broken_rule(["drop function postpone cascade"]) == ""
+    stop_postponing()
     during_slow_change(ann, other, () => {
       _ = tasks.all(
         () => add_blank(ann, study, base_blank(1.0)),
         () => {
           wait(1s)
-          expect broken_rule(["update st_call set next = 0"]) == ""
+          release_postponed_jobs()
         },
       )
     })
@@ -1863,43 +1862,6 @@ test "whatever fails during an upload and its jobs, the study ends with the righ
 
 // ## Requests that wait
 
-// A statement takes none of a test's time, so this has a trigger wait for a lock that it holds.
-fn make_change_slow(time: Duration) {
-  with db.Pool = db.new_pool(), db.Db = test_db.of_scene() {
-    _ = db.execute("""
-      create function be_slow() returns trigger language plpgsql as $$
-      begin perform pg_advisory_xact_lock(1); return new; end $$
-      """)
-    _ = db.execute("""
-      create trigger be_slow before update on study for each row when (new.solvent = 'slow')
-      execute function be_slow()
-      """)
-
-    // A transaction's function can't wait, so the lock is the session's. This pool has only one.
-    _ = db.execute("create view take_lock as select 1 as n from pg_advisory_lock(1)")
-    _ = db.all<Int?>("select n from take_lock")
-    wait(time)
-    expect db.one<Bool>("select pg_advisory_unlock(1)") == some(true)
-  }
-}
-
-// Runs `meanwhile` as a change to the study begins to keep its group locked for ten seconds.
-fn during_slow_change(by: TestClient, study: Str, meanwhile: fn()) {
-  _ = tasks.all(
-    () => {
-      wait(1s)
-      meanwhile()
-    },
-    () => make_change_slow(10.5s),
-    () => {
-      wait(500ms)
-      began = Clock.monotonic()
-      expect by.patch(study, `{"solvent":"slow"}`).status() == 200
-      expect Clock.monotonic() - began > 9s
-    },
-  )
-}
-
 // The method and path of each route that's for members, including any that's added later.
 fn member_routes(id: Text) -> List<(Text, Text)> {
   others = ["/groups", "/members", "/healthz"]
@@ -1967,17 +1929,6 @@ test "another group doesn't wait for a whole class's uploads" {
 
 // ## The database's own rules
 // These send the statements that a faulty route might.
-
-// Runs the statements as one transaction. Returns the rule that they broke, or "" if they commit.
-fn broken_rule(statements: [sql.Statement]) -> Text {
-  with db.Pool = db.new_pool(), db.Db = test_db.of_scene() {
-    db.transaction(tx => for statement in statements { tx.execute(statement) }) catch e {
-      return "{e.detail()}".trim_prefix("it broke the rule ")
-    }
-  }
-
-  ""
-}
 
 fn withdraw() -> sql.Statement {
   """
@@ -2657,28 +2608,6 @@ fn add_small_study(by: TestClient, area_cm2: F64) -> Reply {
   by.get(sweep)
 }
 
-// Jobs are looked for at random moments, so one of Bo's could end before a request of his in one
-// world, and after it in the other. How long a study is pending isn't hidden (NOTES.md).
-fn postpone_new_jobs() {
-  with db.Pool = db.new_pool(), db.Db = test_db.of_scene() {
-    _ = db.execute("""
-      create function postpone() returns trigger language plpgsql as $$
-      begin
-        if tg_table_name = 'study' then new.fit_due_at = new.fit_due_at + interval '1 day';
-        else new.next = new.next + 24 * 3600 * 1000;
-        end if;
-        return new;
-      end $$
-      """)
-    _ = db.execute(
-      "create trigger postpone before insert or update on study for each row execute function postpone()"
-    )
-    _ = db.execute(
-      "create trigger postpone before insert on st_call for each row execute function postpone()"
-    )
-  }
-}
-
 // This plays the scene with Ann's study and without it. Bo then tries every route, including any
 // that's added later, and has to be sent the same bytes in both worlds.
 test "no route's reply depends on whether another group has a study" {
@@ -2688,6 +2617,9 @@ test "no route's reply depends on whether another group has a study" {
     _ = (add_small_study(bo, 1.0), add_study(bo))
     _ = worlds.secretly(owner: ann, outsiders: [bo], () => add_small_study(ann, 2.0))
     worlds.also_get(["/studies?limit=1"])
+
+    // Jobs are looked for at random moments, so one of Bo's could end before a request of his in
+    // one world, and after it in the other. How long a study is pending isn't hidden (NOTES.md).
     postpone_new_jobs()
   })
 }
