@@ -27,11 +27,11 @@ import ./testing/direct_sql {
 import ./testing/requests {
   Paths, add_blank, add_corrected_study, add_judged_study, add_scattered_study, add_study,
   add_study_of, add_sweep, blank_areas, correct_sweeps, found, pages, peak_fields, result_of,
-  search_path, settled, upload, upload_blank, with_third,
+  result_with_third, search_path, settled, upload, upload_blank,
 }
 import ./testing/samples {
-  Blank, Sweep, base_blank, base_blanks, base_sweep, base_sweeps, charged_sweep, charged_sweeps,
-  micro, reduction, shaped_wave, wave, waves_with_peaks,
+  Blank, Sweep, example_blank, example_blanks, example_sweep, example_sweeps, micro, reduction,
+  shaped_wave, wave, wave_with_peak, waves_with_peaks,
 }
 
 with scenarios
@@ -578,11 +578,17 @@ test "a coefficient that an earlier release gave for two scan rates is withdrawn
 
 // ## Coefficients that the sweeps don't support
 
+// At 1 mmol/L, these are reported as 2.378e-5 cm²/s.
+fn passing_waves(concentration_mmol_per_l: F64 = 1.0) -> List<Sweep> {
+  waves_with_peaks([0.1, 0.4, 0.9], [29.0, 58.0, 87.0])
+    .map(sweep => Sweep { ..sweep, concentration_mmol_per_l })
+}
+
 test "a return peak on the wrong side fails, whichever way the sweep sets off" {
   with_server(() => {
     ann = new_lead("ann")
     for sign in [1.0, -1.0] {
-      sweeps = base_sweeps()
+      sweeps = passing_waves()
         .map(sweep => sweep.with_potentials(e => sign * e).with_currents(i => sign * i))
       right = add_study_of(ann, sweeps)
       expect has_coefficient(settled(ann, right), 2.378e-5)
@@ -604,10 +610,10 @@ test "a return peak on the wrong side fails, whichever way the sweep sets off" {
 test "sweeps whose midpoints span more than 100 mV aren't fitted as one couple" {
   with_server(() => {
     ann = new_lead("ann")
-    third = base_sweep(3.0, 0.9)
-    expect has_coefficient(with_third(ann, third.with_potentials(e => e + 0.1)), 2.378e-5)
+    third = wave_with_peak(0.9, 87.0)
+    expect has_coefficient(result_with_third(ann, third.with_potentials(e => e + 0.1)), 2.378e-5)
     for shift in [0.101, 1.0] {
-      judged = with_third(ann, third.with_potentials(e => e + shift))
+      judged = result_with_third(ann, third.with_potentials(e => e + shift))
       expect has_failed(judged, ["same_couple"])
 
       study = "/studies/{judged.text_at("id")}"
@@ -624,52 +630,56 @@ test "sweeps whose midpoints span more than 100 mV aren't fitted as one couple" 
 test "a reduction isn't fitted with oxidations, but the sign of the currents doesn't matter" {
   with_server(() => {
     ann = new_lead("ann")
-    expect has_failed(with_third(ann, reduction()), ["same_couple"])
-    expect has_coefficient(with_third(ann, base_sweep(-3.0, 0.9)), 2.378e-5)
+    expect has_failed(result_with_third(ann, reduction()), ["same_couple"])
+    expect has_coefficient(result_with_third(ann, wave_with_peak(0.9, -87.0)), 2.378e-5)
   })
 }
 
 test "a sweep that isn't reversible isn't compared with the others" {
   with_server(() => {
     ann = new_lead("ann")
-    moved = base_sweep(3.0, 0.9).with_potentials(e => e + 1.0)
+    moved = wave_with_peak(0.9, 87.0).with_potentials(e => e + 1.0)
     var weak = copy moved, wide = moved
     weak.points[3] = (1.22, -10e-6)
     wide.points[3] = (1.1, -63e-6)
-    expect has_failed(with_third(ann, weak), ["peak_current_ratio"])
-    expect has_failed(with_third(ann, wide), ["peak_separation"])
+    expect has_failed(result_with_third(ann, weak), ["peak_current_ratio"])
+    expect has_failed(result_with_third(ann, wide), ["peak_separation"])
   })
 }
 
 test "a near repeat isn't a third scan rate, but it goes into the fit" {
   with_server(() => {
     ann = new_lead("ann")
-    near = add_study_of(ann, [base_sweep(1.0, 0.1), base_sweep(1.0, 0.101), base_sweep(3.0, 0.4)])
+    near = add_study_of(ann, [
+      wave_with_peak(0.1, 29.0),
+      wave_with_peak(0.101, 29.0),
+      wave_with_peak(0.4, 87.0),
+    ])
     judged = settled(ann, near)
     expect has_failed(judged, ["scan_rates"])
     for field in ["correlation", "slope", "intercept_a"] { expect judged.json_at(field) == "null" }
 
-    apart = add_study_of(ann, [base_sweep(1.0, 0.1), base_sweep(1.0, 0.106), base_sweep(2.0, 0.4)])
+    apart = add_study_of(ann, [
+      wave_with_peak(0.1, 29.0),
+      wave_with_peak(0.106, 29.0),
+      wave_with_peak(0.4, 58.0),
+    ])
     expect has_coefficient(settled(ann, apart), 2.447e-5)
 
-    repeated = add_study_of(ann, base_sweeps() + [base_sweep(3.0, 0.101)])
+    repeated = add_study_of(ann, passing_waves() + [wave_with_peak(0.101, 87.0)])
     expect has_failed(settled(ann, repeated), ["correlation"])
   })
-}
-
-fn base_sweeps_at(concentration_mmol_per_l: F64) -> List<Sweep> {
-  base_sweeps().map(sweep => Sweep { ..sweep, concentration_mmol_per_l })
 }
 
 test "a coefficient over 1e-3 is withheld, but the study shows its fit and can be searched for" {
   with_server(() => {
     ann = new_lead("ann")
-    expect has_coefficient(settled(ann, add_study_of(ann, base_sweeps_at(0.16))), 9.289e-4)
-    expect has_coefficient(settled(ann, add_study_of(ann, base_sweeps_at(1e5))), 2.378e-15)
+    expect has_coefficient(settled(ann, add_study_of(ann, passing_waves(0.16))), 9.289e-4)
+    expect has_coefficient(settled(ann, add_study_of(ann, passing_waves(1e5))), 2.378e-15)
 
-    in_microamperes = base_sweeps().map(sweep => sweep.with_currents(i => i * 1e6))
+    in_microamperes = passing_waves().map(sweep => sweep.with_currents(i => i * 1e6))
     for (name, sweeps, slope) in [
-      ("dilute", base_sweeps_at(0.15), 9.170605e-5),
+      ("dilute", passing_waves(0.15), 9.170605e-5),
       ("microamperes", in_microamperes, 91.70605),
     ] {
       judged = settled(ann, add_study_of(ann, sweeps, name))
@@ -832,7 +842,7 @@ test "where a blank fits, it's the corrected peak that has to be in proportion" 
     expect has_failed(settled(ann, study), ["proportionality"])
 
     for rate in [0.1, 0.4, 0.9] {
-      _ = add_blank(ann, study, Blank { ..base_blank(2.0), scan_rate_v_per_s: rate })
+      _ = add_blank(ann, study, Blank { ..example_blank(2.0), scan_rate_v_per_s: rate })
     }
 
     expect has_coefficient(settled(ann, study), 2.545e-5)
@@ -907,7 +917,7 @@ test "a blank reads back exactly as it was sent, and the list has the slowest fi
     expect added.status() == 201 and added.body == "\{{fields}}"
     expect ann.get("{study}/blanks/{id}").body == "\{{fields},\"points\":{json.encode(points)}}"
 
-    for k in [3.0, 1.0, 2.0] { _ = add_blank(ann, study, base_blank(k)) }
+    for k in [3.0, 1.0, 2.0] { _ = add_blank(ann, study, example_blank(k)) }
     listed = pages(ann, "{study}/blanks?")
     expect listed.map(page => page.json_at("items.0.scan_rate_v_per_s"))
       == ["0.1", "0.25", "0.4", "0.9"]
@@ -926,9 +936,9 @@ test "a blank can only be reached by its own group, and under its own study" {
   with_server(() => {
     (ann, bo) = (new_lead("ann"), new_lead("bo"))
     study = add_study(ann)
-    blank = add_blank(ann, study, base_blank(1.0))
+    blank = add_blank(ann, study, example_blank(1.0))
     expect bo.get("{study}/blanks").status() == 404
-    expect upload_blank(bo, study, base_blank(each(1.0, 2.0))).status() == 404
+    expect upload_blank(bo, study, example_blank(each(1.0, 2.0))).status() == 404
     for (by, path) in [
       (copy bo, copy blank),
       (copy bo, blank.replace(study, add_study(bo))),
@@ -945,13 +955,13 @@ test "a blank is refused as a sweep is, or if its scan rate has one already" {
   with_server(() => {
     ann = new_lead("ann")
     study = add_study(ann)
-    _ = add_blank(ann, study, base_blank(1.0))
+    _ = add_blank(ann, study, example_blank(1.0))
     expect has_failed(settled(ann, study), ["scan_rates"])
 
-    fast = Blank { ..base_blank(1.0), scan_rate_v_per_s: 2.0 }
+    fast = Blank { ..example_blank(1.0), scan_rate_v_per_s: 2.0 }
     for (bad, status, code) in [
-      (base_blank(1.0), 409, "blank_exists"),
-      (Blank { ..base_blank(1.0), area_cm2: 0.08 }, 409, "blank_exists"),
+      (example_blank(1.0), 409, "blank_exists"),
+      (Blank { ..example_blank(1.0), area_cm2: 0.08 }, 409, "blank_exists"),
       (Blank { ..fast, area_cm2: 0.08 }, 409, "different_setup"),
       (Blank { ..fast, points: [(0.0, 0.0), (0.5, 0.0)] }, 422, "not_one_turn"),
     ] {
@@ -977,9 +987,9 @@ test "a blank is refused as a sweep is, or if its scan rate has one already" {
 test "a sweep or a blank of another area is told which of the study's curves it differs from" {
   with_server(() => {
     ann = new_lead("ann")
-    (study, without_blanks) = (add_corrected_study(ann).study, add_study_of(ann, charged_sweeps()))
-    sweep = Sweep { ..charged_sweep(1.0), area_cm2: 0.08 }
-    blank = Blank { ..base_blank(1.0), scan_rate_v_per_s: 2.0, area_cm2: 0.08 }
+    (study, without_blanks) = (add_corrected_study(ann).study, add_study_of(ann, example_sweeps()))
+    sweep = Sweep { ..example_sweep(1.0), area_cm2: 0.08 }
+    blank = Blank { ..example_blank(1.0), scan_rate_v_per_s: 2.0, area_cm2: 0.08 }
     for (refused, why) in [
       (
         upload(ann, study, sweep),
@@ -1018,12 +1028,12 @@ test "a study's blanks hold it to their area, but to no concentration, until the
     ann = new_lead("ann")
     Paths { study, sweeps, blanks } = add_corrected_study(ann)
     for sweep in sweeps { expect ann.delete(sweep).status() == 204 }
-    wider = Sweep { ..charged_sweep(1.0), area_cm2: 0.08 }
+    wider = Sweep { ..example_sweep(1.0), area_cm2: 0.08 }
     refused = upload(ann, study, wider)
     expect is_refused(refused, 409, "different_setup")
     expect refused.text_at("error") == "the study's blanks have a different electrode area"
 
-    stronger = upload(ann, study, Sweep { ..charged_sweep(1.0), concentration_mmol_per_l: 2.0 })
+    stronger = upload(ann, study, Sweep { ..example_sweep(1.0), concentration_mmol_per_l: 2.0 })
     expect stronger.status() == 201 and has_blank(stronger, blanks[0])
 
     expect ann.delete("{study}/sweeps/{stronger.text_at("id")}").status() == 204
@@ -1038,7 +1048,7 @@ test "blanks and sweeps that arrive at once share one area, and a scan rate gets
     study = add_study(ann)
     statuses = simulate(only: [], () => tasks.map_index(3, i => match i {
       0 => upload(ann, study, Sweep { ..wave(0.1), area_cm2: 0.02 }).status()
-      else => upload_blank(ann, study, base_blank(1.0)).status()
+      else => upload_blank(ann, study, example_blank(1.0)).status()
     }))
 
     expect statuses.sorted() == [201, 409, 409]
@@ -1049,8 +1059,8 @@ test "a retry of a blank gets its first reply, even if that was lost" {
   with_server(() => {
     ann = new_lead("ann")
     (study, retrying) = (add_study(ann), ann.with_header("idempotency-key", "k"))
-    _ = simulate(only: [:lost_reply], () => upload_blank(retrying, study, base_blank(1.0)))
-    expect upload_blank(retrying, study, base_blank(1.0)).status() == 201
+    _ = simulate(only: [:lost_reply], () => upload_blank(retrying, study, example_blank(1.0)))
+    expect upload_blank(retrying, study, example_blank(1.0)).status() == 201
     expect ann.get(study).int_at("blank_count") == 1
   })
 }
@@ -1060,7 +1070,7 @@ test "a retry gets 409 once what it added has been deleted, and adds nothing" {
     ann = new_lead("ann")
     study = add_study(ann)
     for (path, body) in [
-      ("{study}/blanks", json.encode(base_blank(1.0))),
+      ("{study}/blanks", json.encode(example_blank(1.0))),
       ("{study}/sweeps", json.encode(wave(0.1))),
       ("/studies", `{"compound":"Fc","solvent":"DMF","date":"2027-01-07"}`),
     ] {
@@ -1081,15 +1091,15 @@ test "a retried deletion gets its first reply, and a write that was refused is t
   with_server(() => {
     ann = new_lead("ann")
     study = add_study(ann)
-    blank = add_blank(ann, study, base_blank(1.0))
+    blank = add_blank(ann, study, example_blank(1.0))
     (adding, deleting) =
       (ann.with_header("idempotency-key", "a"), ann.with_header("idempotency-key", "d"))
-    expect is_refused(upload_blank(adding, study, base_blank(1.0)), 409, "blank_exists")
+    expect is_refused(upload_blank(adding, study, example_blank(1.0)), 409, "blank_exists")
     for _ in 0..2 { expect deleting.delete(blank).status() == 204 }
-    expect upload_blank(adding, study, base_blank(1.0)).status() == 201
+    expect upload_blank(adding, study, example_blank(1.0)).status() == 201
 
     expect ann.delete(study).status() == 204
-    expect is_refused(upload_blank(adding, study, base_blank(1.0)), 409, "already_done")
+    expect is_refused(upload_blank(adding, study, example_blank(1.0)), 409, "already_done")
   })
 }
 
@@ -1101,15 +1111,15 @@ test "blanks are subtracted, whether they come before their sweeps or after" {
     study = add_study(ann)
     var sweeps = List<Text>(), blanks = List<Text>()
     if each("blanks first", "sweeps first") == "blanks first" {
-      blanks = base_blanks().map(blank => add_blank(ann, study, blank))
-      sweeps = charged_sweeps().map(sweep => add_sweep(ann, study, sweep))
+      blanks = example_blanks().map(blank => add_blank(ann, study, blank))
+      sweeps = example_sweeps().map(sweep => add_sweep(ann, study, sweep))
     } else {
-      sweeps = charged_sweeps().map(sweep => add_sweep(ann, study, sweep))
+      sweeps = example_sweeps().map(sweep => add_sweep(ann, study, sweep))
       before = settled(ann, study)
       expect has_coefficient(before, 3.079e-5) and before.int_at("blank_count") == 0
       expect ann.get(sweeps[2]).json_at("blank_id") == "null"
       expect ann.get(sweeps[2]).json_at("corrected_points") == "null"
-      blanks = base_blanks().map(blank => add_blank(ann, study, blank))
+      blanks = example_blanks().map(blank => add_blank(ann, study, blank))
     }
 
     expect has_coefficient(settled(ann, study), 2.378e-5)
@@ -1118,7 +1128,7 @@ test "blanks are subtracted, whether they come before their sweeps or after" {
     expect is_near(third, "peaks.forward.current_a", 87e-6)
     expect is_near(third, "peaks.reverse.current_a", -63e-6)
     expect is_near(third, "peaks.current_ratio", (63.0 + 0.485 * 36.0) / 87.0 + 0.086)
-    expect third.json_at("points") == json.encode(charged_sweep(3.0).points)
+    expect third.json_at("points") == json.encode(example_sweep(3.0).points)
     expect has_corrected_points(third, [
       (0.0, 0.0),
       (0.28, 87.0),
@@ -1137,8 +1147,8 @@ test "blanks are subtracted from reductions too" {
     ann = new_lead("ann")
     added = add_corrected_study(
       ann,
-      charged_sweeps().map(sweep => Sweep { ..sweep, points: negated(sweep.points) }),
-      base_blanks().map(blank => Blank { ..blank, points: negated(blank.points) }),
+      example_sweeps().map(sweep => Sweep { ..sweep, points: negated(sweep.points) }),
+      example_blanks().map(blank => Blank { ..blank, points: negated(blank.points) }),
     )
 
     expect has_coefficient(settled(ann, added.study), 2.378e-5)
@@ -1147,11 +1157,11 @@ test "blanks are subtracted from reductions too" {
 
 // The base study's sweeps, with these points in microamperes for the slowest.
 fn with_first_sweep(points: [(F64, F64)]) -> List<Sweep> {
-  [Sweep { scan_rate_v_per_s: 0.1, points: micro(points) }, charged_sweep(2.0), charged_sweep(3.0)]
+  [Sweep { scan_rate_v_per_s: 0.1, points: micro(points) }, example_sweep(2.0), example_sweep(3.0)]
 }
 
 fn with_first_blank(points: [(F64, F64)]) -> List<Blank> {
-  [Blank { scan_rate_v_per_s: 0.1, points: micro(points) }, base_blank(2.0), base_blank(3.0)]
+  [Blank { scan_rate_v_per_s: 0.1, points: micro(points) }, example_blank(2.0), example_blank(3.0)]
 }
 
 test "a blank takes off a solvent wall that would be taken for the peak" {
@@ -1209,9 +1219,9 @@ test "a blank's repeated potential counts once, and its turning point counts in 
 test "a blank serves all of its repeats, and a spare one is only counted" {
   with_server(() => {
     ann = new_lead("ann")
-    spare = Blank { ..base_blank(1.0), scan_rate_v_per_s: 5.0 }
+    spare = Blank { ..example_blank(1.0), scan_rate_v_per_s: 5.0 }
     added =
-      add_corrected_study(ann, charged_sweeps() + [charged_sweep(2.0)], base_blanks() + [spare])
+      add_corrected_study(ann, example_sweeps() + [example_sweep(2.0)], example_blanks() + [spare])
     judged = settled(ann, added.study)
     expect has_coefficient(judged, 2.378e-5) and judged.int_at("blank_count") == 4
     expect has_blank(ann.get(added.sweeps[3]), added.blanks[1])
@@ -1239,7 +1249,7 @@ test "once a study has any blank, every sweep needs one" {
     expect peak_fields(ann, study, "failed_tests") == ["[]", `["blanks"]`, "[]"]
     expect found(ann, `failed_tests contains "blanks"`) == "ferrocene"
 
-    near = add_blank(ann, study, Blank { ..base_blank(2.0), scan_rate_v_per_s: 0.41 })
+    near = add_blank(ann, study, Blank { ..example_blank(2.0), scan_rate_v_per_s: 0.41 })
     expect has_failed(settled(ann, study), ["blanks"])
 
     for blank in [copy blanks[0], copy blanks[2]] { expect ann.delete(blank).status() == 204 }
@@ -1264,10 +1274,10 @@ test "a blank has to set off as its sweep does, and cover both halves to within 
       ([(0.5, -1.0), (0.0, -1.0), (0.1, 1.0), (0.5, 1.0)], false),
     ]
     for (points, fits) in cases {
-      study = add_study_of(ann, if are_blanks_first { List<Sweep>() } else { charged_sweeps() })
+      study = add_study_of(ann, if are_blanks_first { List<Sweep>() } else { example_sweeps() })
       for blank in with_first_blank(points) { _ = add_blank(ann, study, blank) }
       if are_blanks_first {
-        for sweep in charged_sweeps() { _ = add_sweep(ann, study, sweep) }
+        for sweep in example_sweeps() { _ = add_sweep(ann, study, sweep) }
       }
 
       judged = settled(ann, study)
@@ -1279,9 +1289,9 @@ test "a blank has to set off as its sweep does, and cover both halves to within 
 test "a blank may fit one repeat and not another, and never fits another study's sweep" {
   with_server(() => {
     (ann, bo) = (new_lead("ann"), new_lead("bo"))
-    (hers, his) = (add_study_of(ann, charged_sweeps()), add_study_of(bo, charged_sweeps()))
-    moved = charged_sweep(2.0).with_potentials(e => e + 0.05)
-    added = add_corrected_study(ann, charged_sweeps() + [moved])
+    (hers, his) = (add_study_of(ann, example_sweeps()), add_study_of(bo, example_sweeps()))
+    moved = example_sweep(2.0).with_potentials(e => e + 0.05)
+    added = add_corrected_study(ann, example_sweeps() + [moved])
     expect has_failed(settled(ann, added.study), ["blanks"])
     expect has_blank(ann.get(added.sweeps[1]), added.blanks[1])
     expect ann.get(added.sweeps[3]).json_at("blank_id") == "null"
@@ -1290,8 +1300,8 @@ test "a blank may fit one repeat and not another, and never fits another study's
 
     for (by, study) in [(ann, hers), (bo, his)] {
       expect has_coefficient(settled(by, study), 3.079e-5)
-      _ = add_blank(by, study, Blank { ..base_blank(1.0), scan_rate_v_per_s: 5.0 })
-      expect upload(by, study, charged_sweep(1.0)).json_at("blank_id") == "null"
+      _ = add_blank(by, study, Blank { ..example_blank(1.0), scan_rate_v_per_s: 5.0 })
+      expect upload(by, study, example_sweep(1.0)).json_at("blank_id") == "null"
     }
   })
 }
@@ -1299,7 +1309,7 @@ test "a blank may fit one repeat and not another, and never fits another study's
 test "a sweep that's its own blank is left with no current, and has no ratio" {
   with_server(() => {
     ann = new_lead("ann")
-    sweep = charged_sweep(1.0)
+    sweep = example_sweep(1.0)
     added =
       add_corrected_study(ann, [sweep], [Blank { scan_rate_v_per_s: 0.1, points: sweep.points }])
     judged = settled(ann, added.study)
@@ -1333,10 +1343,10 @@ test "a retried sweep gets its first reply, even if its blank has been deleted" 
   with_server(() => {
     ann = new_lead("ann")
     (study, retrying) = (add_study(ann), ann.with_header("idempotency-key", "k"))
-    blank = add_blank(ann, study, base_blank(1.0))
-    first = upload(retrying, study, charged_sweep(1.0))
+    blank = add_blank(ann, study, example_blank(1.0))
+    first = upload(retrying, study, example_sweep(1.0))
     expect has_blank(first, blank) and ann.delete(blank).status() == 204
-    retried = upload(retrying, study, charged_sweep(1.0))
+    retried = upload(retrying, study, example_sweep(1.0))
     expect retried.status() == 201 and retried.body == first.body
   })
 }
@@ -1357,7 +1367,7 @@ test "a change of blanks withdraws the result at once, and the peaks of just the
       }
       "replace" => {
         expect ann.delete(blanks[1]).status() == 204
-        weaker = add_blank(ann, study, Blank { ..base_blank(1.0), scan_rate_v_per_s: 0.4 })
+        weaker = add_blank(ann, study, Blank { ..example_blank(1.0), scan_rate_v_per_s: 0.4 })
         second = ann.get(sweeps[1])
         expect has_blank(second, weaker) and second.json_at("peaks") == "null"
         expect has_corrected_points(second, [
@@ -1368,7 +1378,7 @@ test "a change of blanks withdraws the result at once, and the peaks of just the
           (0.0, -3.0),
         ])
       }
-      else => _ = add_blank(ann, study, base_blank(4.0))
+      else => _ = add_blank(ann, study, example_blank(4.0))
     }
 
     expect is_pending(ann.get(study))
@@ -1407,11 +1417,11 @@ test "a job drops the peaks that it found if its sweep's blank has changed meanw
     (study, other) = (add_study(ann), add_study(ann))
     _ = (settled(ann, study), settled(ann, other))
     postpone_new_jobs()
-    (sweep, since) = (add_sweep(ann, study, charged_sweep(1.0)), checkpoint())
+    (sweep, since) = (add_sweep(ann, study, example_sweep(1.0)), checkpoint())
     stop_postponing()
     during_slow_change(ann, other, () => {
       _ = tasks.all(
-        () => add_blank(ann, study, base_blank(1.0)),
+        () => add_blank(ann, study, example_blank(1.0)),
         () => {
           wait(1s)
           release_postponed_jobs()
@@ -1457,12 +1467,12 @@ test "the peaks and the result don't depend on the order of uploads and deletion
         :toggle_sweep(slot) => if sweeps[slot].take() is some(path) {
           expect ann.delete(path).status() == 204
         } else {
-          sweeps[slot] = add_sweep(ann, study, charged_sweeps()[slot])
+          sweeps[slot] = add_sweep(ann, study, example_sweeps()[slot])
         }
         :toggle_blank(slot) => if blanks[slot].take() is some(path) {
           expect ann.delete(path).status() == 204
         } else {
-          blanks[slot] = add_blank(ann, study, base_blanks()[slot])
+          blanks[slot] = add_blank(ann, study, example_blanks()[slot])
         }
         :let_jobs_run => wait(1s)
       }
@@ -1471,7 +1481,7 @@ test "the peaks and the result don't depend on the order of uploads and deletion
     }
 
     for slot in 0..3 {
-      if sweeps[slot] is none { sweeps[slot] = add_sweep(ann, study, charged_sweeps()[slot]) }
+      if sweeps[slot] is none { sweeps[slot] = add_sweep(ann, study, example_sweeps()[slot]) }
     }
 
     judged = settled(ann, study)
@@ -1486,7 +1496,7 @@ test "the peaks and the result don't depend on the order of uploads and deletion
   })
 }
 
-// A study as the release before blanks left it, with `charged_sweeps`.
+// A study as the release before blanks left it, with `example_sweeps`.
 const stored_without_blanks: [Sql] = [
   "insert into research_group (name) values ('Volta')",
   """
@@ -1521,7 +1531,7 @@ test "a study that was stored before there were blanks gets the same result, and
     expect ann.get(study).int_at("blank_count") == 0
     expect peak_fields(ann, study, "failed_tests") == ["[]", "[]", "[]"]
 
-    for blank in base_blanks() { _ = add_blank(ann, study, blank) }
+    for blank in example_blanks() { _ = add_blank(ann, study, blank) }
     expect has_coefficient(settled(ann, study), 2.378e-5)
   })
 }
@@ -1532,7 +1542,7 @@ test "a student corrects the area of a study's sweeps, and nothing else changes"
   with_server(() => {
     group = add_group("Volta")
     (ann, bo) = (add_member(group, "ann", "lead").client, add_member(group, "bo", "student").client)
-    (paths, twin) = (add_corrected_study(ann, blanks: []), add_study_of(ann, charged_sweeps()))
+    (paths, twin) = (add_corrected_study(ann, blanks: []), add_study_of(ann, example_sweeps()))
     (study, before) = (paths.study, settled(ann, paths.study))
     expect has_coefficient(before, 3.079e-5) and has_coefficient(settled(ann, twin), 3.079e-5)
     expected = with_new_area(paths.curves_shown(ann))
@@ -1549,15 +1559,15 @@ test "a student corrects the area of a study's sweeps, and nothing else changes"
     expect paths.curves_shown(ann) == expected
 
     // A later upload has to match the new area.
-    expect is_refused(upload(ann, study, charged_sweep(1.0)), 409, "different_setup")
-    expect upload(ann, study, Sweep { ..charged_sweep(1.0), area_cm2: 0.0707 }).status() == 201
+    expect is_refused(upload(ann, study, example_sweep(1.0)), 409, "different_setup")
+    expect upload(ann, study, Sweep { ..example_sweep(1.0), area_cm2: 0.0707 }).status() == 201
   })
 }
 
 test "a corrected area goes to all of the study's blanks, which still fit the same sweeps" {
   with_server(() => {
     ann = new_lead("ann")
-    paths = add_corrected_study(ann, blanks: base_blanks() + [base_blank(4.0)])
+    paths = add_corrected_study(ann, blanks: example_blanks() + [example_blank(4.0)])
     (study, twin) = (paths.study, add_corrected_study(ann))
     _ = (settled(ann, study), settled(ann, twin.study))
     (expected, twin_before) = (with_new_area(paths.curves_shown(ann)), twin.curves_shown(ann))
@@ -1570,15 +1580,16 @@ test "a corrected area goes to all of the study's blanks, which still fit the sa
     expect is_pending(correct_sweeps(ann, study, `{"concentration_mmol_per_l":2}`))
     expect has_coefficient(settled(ann, study), 5.828e-6)
 
-    expect is_refused(upload_blank(ann, study, base_blank(5.0)), 409, "different_setup")
-    expect upload_blank(ann, study, Blank { ..base_blank(5.0), area_cm2: 0.0707 }).status() == 201
+    expect is_refused(upload_blank(ann, study, example_blank(5.0)), 409, "different_setup")
+    expect upload_blank(ann, study, Blank { ..example_blank(5.0), area_cm2: 0.0707 }).status()
+      == 201
   })
 }
 
 test "a correction of the sweeps gives the concentration, or both values, or the area" {
   with_server(() => {
     ann = new_lead("ann")
-    study = add_study_of(ann, charged_sweeps())
+    study = add_study_of(ann, example_sweeps())
     _ = settled(ann, study)
     for (body, area, concentration, coefficient) in [
       (`{"concentration_mmol_per_l":2}`, 0.07, 2.0, 7.698e-6),
@@ -1595,7 +1606,7 @@ test "a correction of the sweeps gives the concentration, or both values, or the
 test "a corrected concentration can make a study pass `coefficient_size`, or fail it" {
   with_server(() => {
     ann = new_lead("ann")
-    molar = charged_sweeps().map(sweep => Sweep { ..sweep, concentration_mmol_per_l: 0.001 })
+    molar = example_sweeps().map(sweep => Sweep { ..sweep, concentration_mmol_per_l: 0.001 })
     study = add_study_of(ann, molar)
     expect has_failed(settled(ann, study), ["coefficient_size"])
     expect is_pending(correct_sweeps(ann, study, `{"concentration_mmol_per_l":1}`))
@@ -1608,7 +1619,7 @@ test "a corrected concentration can make a study pass `coefficient_size`, or fai
 test "a correction of the sweeps that changes neither value keeps the result" {
   with_server(() => {
     ann = new_lead("ann")
-    study = add_study_of(ann, charged_sweeps())
+    study = add_study_of(ann, example_sweeps())
     before = settled(ann, study)
     expect has_coefficient(before, 3.079e-5)
     postpone_new_jobs()
@@ -1622,7 +1633,7 @@ test "a correction of the sweeps that changes neither value keeps the result" {
 test "a correction of the sweeps has an upload's ranges, and one that's refused changes nothing" {
   with_server(() => {
     (ann, outsider) = (new_lead("ann"), new_lead("bo"))
-    study = add_study_of(ann, charged_sweeps())
+    study = add_study_of(ann, example_sweeps())
     before = settled(ann, study)
     for (body, field) in [
       (`{"area_cm2":0.0707,"concentration_mmol_per_l":0}`, "concentration_mmol_per_l"),
@@ -1659,7 +1670,7 @@ test "a study that has no sweeps can't have them corrected" {
 
     expect refuses_field(correct_sweeps(ann, study, `{"area_cm2":0}`), "area_cm2")
 
-    blank = add_blank(ann, study, base_blank(1.0))
+    blank = add_blank(ann, study, example_blank(1.0))
     expect is_refused(correct_sweeps(ann, study, `{"area_cm2":0.0707}`), 409, "no_sweeps")
     expect ann.get(blank).json_at("area_cm2") == "0.07"
   })
@@ -1668,7 +1679,7 @@ test "a study that has no sweeps can't have them corrected" {
 test "a retried correction of the sweeps is saved once, and shows the study as it is now" {
   with_server(() => {
     ann = new_lead("ann")
-    study = add_study_of(ann, charged_sweeps())
+    study = add_study_of(ann, example_sweeps())
     (retrying, first) = (ann.with_header("idempotency-key", "k"), `{"concentration_mmol_per_l":2}`)
     expect correct_sweeps(retrying, study, first).status() == 200
     expect has_coefficient(settled(ann, study), 7.698e-6)
@@ -1689,10 +1700,10 @@ test "a retried sweep gets its first reply, even if its area has been corrected 
   with_server(() => {
     ann = new_lead("ann")
     (study, retrying) = (add_study(ann), ann.with_header("idempotency-key", "k"))
-    first = upload(retrying, study, charged_sweep(1.0))
+    first = upload(retrying, study, example_sweep(1.0))
     expect correct_sweeps(ann, study, `{"area_cm2":0.0707}`).status() == 200
 
-    retried = upload(retrying, study, charged_sweep(1.0))
+    retried = upload(retrying, study, example_sweep(1.0))
     expect retried.status() == 201 and retried.body == first.body
     expect retried.json_at("area_cm2") == "0.07"
     listed = ann.get("{study}/sweeps")
@@ -1707,16 +1718,16 @@ test "a result is right after sweeps and changes of blanks race with each other 
   with_server(() => {
     group = add_group("Volta")
     (ann, bo) = (add_member(group, "ann", "lead").client, add_member(group, "bo", "student").client)
-    wrong = Blank { ..base_blank(3.0), scan_rate_v_per_s: 0.1 }
-    Paths { study, blanks, .. } = add_corrected_study(ann, charged_sweeps()[..2], [wrong])
+    wrong = Blank { ..example_blank(3.0), scan_rate_v_per_s: 0.1 }
+    Paths { study, blanks, .. } = add_corrected_study(ann, example_sweeps()[..2], [wrong])
     since = checkpoint()
     statuses = simulate(only: [], () => tasks.map_index(4, i => match i {
-      0 => upload(ann, study, charged_sweep(3.0)).status()
-      1 => upload_blank(bo, study, base_blank(3.0)).status()
-      2 => upload_blank(ann, study, base_blank(2.0)).status()
+      0 => upload(ann, study, example_sweep(3.0)).status()
+      1 => upload_blank(bo, study, example_blank(3.0)).status()
+      2 => upload_blank(ann, study, example_blank(2.0)).status()
       else => {
         expect bo.delete(blanks[0]).status() == 204
-        upload_blank(bo, study, base_blank(1.0)).status()
+        upload_blank(bo, study, example_blank(1.0)).status()
       }
     }))
 
@@ -1730,17 +1741,17 @@ test "whatever fails as a blank is added and subtracted, the study ends with the
   set_time_limit(5m)
   with_server(() => {
     ann = new_lead("ann")
-    study = add_corrected_study(ann, blanks: base_blanks()[..2]).study
+    study = add_corrected_study(ann, blanks: example_blanks()[..2]).study
     retrying = ann.with_header("idempotency-key", "k")
     expect has_failed(settled(ann, study), ["blanks"])
     simulate(() => {
-      _ = upload_blank(retrying, study, base_blank(3.0))
+      _ = upload_blank(retrying, study, example_blank(3.0))
       wait(1s)
     })
 
     expect becomes_true(
       2m,
-      () => upload_blank(retrying, study, base_blank(3.0)).end is :status(201),
+      () => upload_blank(retrying, study, example_blank(3.0)).end is :status(201),
     )
     expect has_coefficient(settled(ann, study), 2.378e-5)
   })
@@ -1753,10 +1764,10 @@ test "corrections that race with each other, uploads and the jobs reach every sw
     (ann, bo) = (add_member(group, "ann", "lead").client, add_member(group, "bo", "student").client)
     (study, since) = (add_corrected_study(ann).study, checkpoint())
     statuses = simulate(only: [], () => tasks.map_index(4, i => match i {
-      0 => upload(ann, study, charged_sweep(3.0)).status()
+      0 => upload(ann, study, example_sweep(3.0)).status()
       1 => correct_sweeps(bo, study, `{"area_cm2":0.14}`).status()
       2 => correct_sweeps(ann, study, `{"concentration_mmol_per_l":2}`).status()
-      else => upload_blank(bo, study, base_blank(4.0)).status()
+      else => upload_blank(bo, study, example_blank(4.0)).status()
     }))
 
     // An upload has the old values, so it's corrected with the rest or refused, as it comes.
@@ -2063,20 +2074,20 @@ test "the database refuses a coefficient that the sweeps don't support" {
     ann = new_lead("ann")
     for third in [
       shaped_wave(0.9, -60.0, 1.0),
-      base_sweep(3.0, 0.9).with_potentials(e => e + 0.1000001),
+      wave_with_peak(0.9, 87.0).with_potentials(e => e + 0.1000001),
       reduction(),
-      base_sweep(2.0, 0.4199),
-      base_sweep(1.0, 0.1049),
+      wave_with_peak(0.4199, 58.0),
+      wave_with_peak(0.1049, 29.0),
     ] {
-      judged = with_third(ann, third)
+      judged = result_with_third(ann, third)
       expect judged.text_at("status") == "failed"
       expect broken_rule([report(0.999)]) == "sweeps_support_coefficient"
       expect ann.delete("/studies/{judged.text_at("id")}").status() == 204
     }
 
     // This is as far out as the slack allows, and the study would stay pending if they disagreed.
-    at_limits = base_sweep(2.04939, 0.42000000001).with_potentials(e => e + 0.1 + 1.4e-9)
-    expect has_coefficient(with_third(ann, at_limits), 2.378e-5)
+    at_limits = wave_with_peak(0.42000000001, 59.43231).with_potentials(e => e + 0.1 + 1.4e-9)
+    expect has_coefficient(result_with_third(ann, at_limits), 2.378e-5)
     expect broken_rule([report(0.999, 1e-3)]) == ""
     expect broken_rule([report(0.999, 1.0000001e-3)]) == "sweeps_support_coefficient"
   })
@@ -2160,7 +2171,7 @@ test "the database keeps a study's blanks counted, at its area, and no newer tha
   with_server(() => {
     ann = new_lead("ann")
     study = add_study(ann)
-    for k in [1.0, 2.0] { _ = add_blank(ann, study, base_blank(k)) }
+    for k in [1.0, 2.0] { _ = add_blank(ann, study, example_blank(k)) }
     _ = settled(ann, study)
     expect broken_rule(["delete from blank", "update study set blank_count = 0"])
       == "blanks_withdraw_result"
@@ -2179,7 +2190,7 @@ test "the database refuses a sweep's peaks for another blank, or a blank that is
   with_server(() => {
     ann = new_lead("ann")
     added = add_corrected_study(ann)
-    _ = add_corrected_study(new_lead("bo"), [], [base_blank(1.0)])
+    _ = add_corrected_study(new_lead("bo"), [], [example_blank(1.0)])
     expect has_coefficient(settled(ann, added.study), 2.378e-5)
 
     slips: List<(sql.Statement, Text)> = [
@@ -2218,12 +2229,12 @@ test "the database refuses a sweep's peaks for another blank, or a blank that is
 test "the database refuses a fit while a sweep lacks a blank" {
   with_server(() => {
     ann = new_lead("ann")
-    added = add_corrected_study(ann, blanks: base_blanks()[..2])
+    added = add_corrected_study(ann, blanks: example_blanks()[..2])
     expect has_failed(settled(ann, added.study), ["blanks"])
     expect broken_rule([report(0.999)]) == "fit_lacks_no_blank"
     expect broken_rule(["update study set slope = 1e-4"]) == "fit_lacks_no_blank"
 
-    _ = add_blank(ann, added.study, base_blank(3.0))
+    _ = add_blank(ann, added.study, example_blank(3.0))
     expect has_coefficient(settled(ann, added.study), 2.378e-5)
     expect broken_rule([report(0.999)]) == ""
   })
@@ -2656,7 +2667,7 @@ fn snoop(bo: TestClient, his: Str, hers: Str, her_blank: Str) -> List<Text> {
   replies.append([bo.get("{her_study}/sweeps"), bo.patch(her_study, `{"electrons":0}`)])
   replies.push(bo.get("{her_study}/blanks"))
   for study in [her_study, his] {
-    replies.push(upload_blank(bo, study, Blank { ..base_blank(1.0), area_cm2: 0.02 }))
+    replies.push(upload_blank(bo, study, Blank { ..example_blank(1.0), area_cm2: 0.02 }))
     replies.push(upload(bo, study, Sweep { ..wave(0.2), area_cm2: 0.02 }))
     replies.push(upload(bo, study, Sweep { ..wave(0.2), points: [] }))
     for body in [`{}`, `{"area_cm2":0}`] { replies.push(correct_sweeps(bo, study, body)) }
@@ -2672,7 +2683,7 @@ test "Bo's lists, pages and refusals stay the same, whatever another group does"
     _ = add_judged_study(bo, "benzoquinone", "2027-01-10", 0.5)
     hers = add_study(ann, "viologen")
     her_sweep = add_sweep(ann, hers, Sweep { ..wave(0.2), area_cm2: 0.02 })
-    her_blank = add_blank(ann, hers, Blank { ..base_blank(1.0), area_cm2: 0.02 })
+    her_blank = add_blank(ann, hers, Blank { ..example_blank(1.0), area_cm2: 0.02 })
     before = snoop(bo, his, her_sweep, her_blank)
 
     // These sort before, between and after his, by name, by date and by coefficient.
@@ -2739,7 +2750,7 @@ fn set_up_group(name: Str) -> Customer {
   }
 
   corrected = add_study_of(student, [wave(0.1)], "{name} corrected")
-  for k in [1.0, 2.0] { _ = add_blank(student, corrected, base_blank(k)) }
+  for k in [1.0, 2.0] { _ = add_blank(student, corrected, example_blank(k)) }
 
   expect found(student, `solvent contains "solvent"`, "-compound").contains(name)
   Customer {

@@ -1,7 +1,7 @@
 // The requests that a group's members make.
 import json
 import server/scenarios { Reply, TestClient, becomes_true }
-import ./samples { Blank, Sweep, base_blanks, base_sweeps, charged_sweeps, wave }
+import ./samples { Blank, Sweep, example_blanks, example_sweeps, wave, waves_with_peaks }
 
 // ## Writing
 
@@ -58,8 +58,8 @@ pub data Paths { study: Text, sweeps: List<Text>, blanks: List<Text> }
 
 pub fn add_corrected_study(
   by: TestClient,
-  sweeps: [Sweep] = charged_sweeps(),
-  blanks: [Blank] = base_blanks(),
+  sweeps: [Sweep] = example_sweeps(),
+  blanks: [Blank] = example_blanks(),
 ) -> Paths {
   study = add_study(by)
   Paths {
@@ -83,9 +83,9 @@ pub fn settled(by: TestClient, study: Str) -> Reply {
 
 pub fn result_of(by: TestClient, sweeps: [Sweep]) -> Reply { settled(by, add_study_of(by, sweeps)) }
 
-// Returns the base study's result, with this in place of its third sweep.
-pub fn with_third(by: TestClient, third: Sweep) -> Reply {
-  settled(by, add_study_of(by, base_sweeps()[..2] + [third]))
+// The result of two waves and this sweep. With 87 µA at 0.9 V/s, that's 2.378e-5 cm²/s.
+pub fn result_with_third(by: TestClient, third: Sweep) -> Reply {
+  result_of(by, waves_with_peaks([0.1, 0.4], [29.0, 58.0]) + [third])
 }
 
 // Returns a field of each sweep's peaks, from the slowest sweep to the fastest.
