@@ -25,13 +25,13 @@ import ./testing/direct_sql {
   stop_postponing,
 }
 import ./testing/requests {
-  Paths, add_blank, add_corrected_study, add_judged_study, add_scattered_study, add_study,
-  add_study_of, add_sweep, blank_areas, correct_sweeps, found, pages, peak_fields, result_of,
+  Paths, add_blank, add_blanks, add_scattered_study, add_study, add_study_of, add_study_with_blanks,
+  add_sweep, add_sweeps, blank_areas, correct_sweeps, found, pages, peak_fields, result_of,
   result_with_third, search_path, settled, upload, upload_blank,
 }
 import ./testing/samples {
   Blank, Sweep, example_blank, example_blanks, example_sweep, example_sweeps, micro, reduction,
-  shaped_wave, wave, wave_with_peak, waves_with_peaks,
+  shaped_wave, wave, wave_with_peak, waves, waves_with_peaks,
 }
 
 with scenarios
@@ -360,7 +360,7 @@ test "a study's result follows its sweeps, and an old one is never shown" {
     ann = new_lead("ann")
     study = add_study(ann)
     expect has_failed(settled(ann, study), ["scan_rates"])
-    for rate in [0.1, 0.4, 0.1] { _ = add_sweep(ann, study, wave(rate)) }
+    _ = add_sweeps(ann, study, [wave(0.1), wave(0.4), wave(0.1)])
     expect has_failed(settled(ann, study), ["scan_rates"])
     _ = add_sweep(ann, study, wave(0.9))
     expect has_coefficient(settled(ann, study), 2.4e-5)
@@ -378,8 +378,7 @@ test "a study's result follows its sweeps, and an old one is never shown" {
 test "a study is judged again when its conditions change, but not when it's renamed" {
   with_server(() => {
     ann = new_lead("ann")
-    study = add_study(ann)
-    for rate in [0.1, 0.4, 0.9] { _ = add_sweep(ann, study, wave(rate)) }
+    study = add_study_of(ann, waves())
     expect has_coefficient(settled(ann, study), 2.4e-5)
     expect has_coefficient(ann.patch(study, `{"compound":"Fc"}`), 2.4e-5)
 
@@ -917,7 +916,7 @@ test "a blank reads back exactly as it was sent, and the list has the slowest fi
     expect added.status() == 201 and added.body == "\{{fields}}"
     expect ann.get("{study}/blanks/{id}").body == "\{{fields},\"points\":{json.encode(points)}}"
 
-    for k in [3.0, 1.0, 2.0] { _ = add_blank(ann, study, example_blank(k)) }
+    _ = add_blanks(ann, study, [3.0, 1.0, 2.0].map(example_blank))
     listed = pages(ann, "{study}/blanks?")
     expect listed.map(page => page.json_at("items.0.scan_rate_v_per_s"))
       == ["0.1", "0.25", "0.4", "0.9"]
@@ -987,7 +986,8 @@ test "a blank is refused as a sweep is, or if its scan rate has one already" {
 test "a sweep or a blank of another area is told which of the study's curves it differs from" {
   with_server(() => {
     ann = new_lead("ann")
-    (study, without_blanks) = (add_corrected_study(ann).study, add_study_of(ann, example_sweeps()))
+    (study, without_blanks) =
+      (add_study_with_blanks(ann).study, add_study_of(ann, example_sweeps()))
     sweep = Sweep { ..example_sweep(1.0), area_cm2: 0.08 }
     blank = Blank { ..example_blank(1.0), scan_rate_v_per_s: 2.0, area_cm2: 0.08 }
     for (refused, why) in [
@@ -1009,7 +1009,7 @@ test "a sweep or a blank of another area is told which of the study's curves it 
 test "a curve that doesn't turn back is refused for that, even if it has another area too" {
   with_server(() => {
     ann = new_lead("ann")
-    study = add_corrected_study(ann).study
+    study = add_study_with_blanks(ann).study
     _ = settled(ann, study)
     points: List<(F64, F64)> = [(0.0, 0.0), (0.5, 0.0)]
     for refused in [
@@ -1026,7 +1026,7 @@ test "a curve that doesn't turn back is refused for that, even if it has another
 test "a study's blanks hold it to their area, but to no concentration, until they're deleted" {
   with_server(() => {
     ann = new_lead("ann")
-    Paths { study, sweeps, blanks } = add_corrected_study(ann)
+    Paths { study, sweeps, blanks } = add_study_with_blanks(ann)
     for sweep in sweeps { expect ann.delete(sweep).status() == 204 }
     wider = Sweep { ..example_sweep(1.0), area_cm2: 0.08 }
     refused = upload(ann, study, wider)
@@ -1111,15 +1111,15 @@ test "blanks are subtracted, whether they come before their sweeps or after" {
     study = add_study(ann)
     var sweeps = List<Text>(), blanks = List<Text>()
     if each("blanks first", "sweeps first") == "blanks first" {
-      blanks = example_blanks().map(blank => add_blank(ann, study, blank))
-      sweeps = example_sweeps().map(sweep => add_sweep(ann, study, sweep))
+      blanks = add_blanks(ann, study, example_blanks())
+      sweeps = add_sweeps(ann, study, example_sweeps())
     } else {
-      sweeps = example_sweeps().map(sweep => add_sweep(ann, study, sweep))
+      sweeps = add_sweeps(ann, study, example_sweeps())
       before = settled(ann, study)
       expect has_coefficient(before, 3.079e-5) and before.int_at("blank_count") == 0
       expect ann.get(sweeps[2]).json_at("blank_id") == "null"
       expect ann.get(sweeps[2]).json_at("corrected_points") == "null"
-      blanks = example_blanks().map(blank => add_blank(ann, study, blank))
+      blanks = add_blanks(ann, study, example_blanks())
     }
 
     expect has_coefficient(settled(ann, study), 2.378e-5)
@@ -1145,7 +1145,7 @@ fn negated(points: [(F64, F64)]) -> List<(F64, F64)> { points.map(((e, i)) => (-
 test "blanks are subtracted from reductions too" {
   with_server(() => {
     ann = new_lead("ann")
-    added = add_corrected_study(
+    added = add_study_with_blanks(
       ann,
       example_sweeps().map(sweep => Sweep { ..sweep, points: negated(sweep.points) }),
       example_blanks().map(blank => Blank { ..blank, points: negated(blank.points) }),
@@ -1168,14 +1168,15 @@ test "a blank takes off a solvent wall that would be taken for the peak" {
   with_server(() => {
     ann = new_lead("ann")
     sweeps = with_first_sweep([(0.0, 0.0), (0.28, 35.0), (0.5, 52.0), (0.22, -24.6), (0.0, 0.0)])
-    added = add_corrected_study(ann, sweeps, [])
-    expect has_failed(settled(ann, added.study), ["correlation", "peak_separation"])
-    expect ann.get(added.sweeps[0]).int_at("peaks.forward.index") == 2
+    study = add_study(ann)
+    paths = add_sweeps(ann, study, sweeps)
+    expect has_failed(settled(ann, study), ["correlation", "peak_separation"])
+    expect ann.get(paths[0]).int_at("peaks.forward.index") == 2
 
     wall = [(0.0, 0.0), (0.2, 2.0), (0.4, 12.0), (0.5, 40.0), (0.3, -2.0), (0.1, -6.0), (0.0, 0.0)]
-    for blank in with_first_blank(wall) { _ = add_blank(ann, added.study, blank) }
-    expect has_coefficient(settled(ann, added.study), 2.378e-5)
-    first = ann.get(added.sweeps[0])
+    _ = add_blanks(ann, study, with_first_blank(wall))
+    expect has_coefficient(settled(ann, study), 2.378e-5)
+    first = ann.get(paths[0])
     expect first.int_at("peaks.forward.index") == 1
     expect is_near(first, "peaks.forward.current_a", 29e-6)
     expect is_near(first, "peaks.reverse.current_a", -21e-6)
@@ -1185,7 +1186,7 @@ test "a blank takes off a solvent wall that would be taken for the peak" {
 test "a blank's repeated potential counts once, and its turning point counts in both halves" {
   with_server(() => {
     ann = new_lead("ann")
-    added = add_corrected_study(
+    added = add_study_with_blanks(
       ann,
       with_first_sweep([
         (0.0, 1.0),
@@ -1220,8 +1221,11 @@ test "a blank serves all of its repeats, and a spare one is only counted" {
   with_server(() => {
     ann = new_lead("ann")
     spare = Blank { ..example_blank(1.0), scan_rate_v_per_s: 5.0 }
-    added =
-      add_corrected_study(ann, example_sweeps() + [example_sweep(2.0)], example_blanks() + [spare])
+    added = add_study_with_blanks(
+      ann,
+      example_sweeps() + [example_sweep(2.0)],
+      example_blanks() + [spare],
+    )
     judged = settled(ann, added.study)
     expect has_coefficient(judged, 2.378e-5) and judged.int_at("blank_count") == 4
     expect has_blank(ann.get(added.sweeps[3]), added.blanks[1])
@@ -1236,7 +1240,7 @@ test "a blank serves all of its repeats, and a spare one is only counted" {
 test "once a study has any blank, every sweep needs one" {
   with_server(() => {
     ann = new_lead("ann")
-    Paths { study, sweeps, blanks } = add_corrected_study(ann)
+    Paths { study, sweeps, blanks } = add_study_with_blanks(ann)
     expect has_coefficient(settled(ann, study), 2.378e-5)
 
     expect ann.delete(blanks[1]).status() == 204
@@ -1275,10 +1279,8 @@ test "a blank has to set off as its sweep does, and cover both halves to within 
     ]
     for (points, fits) in cases {
       study = add_study_of(ann, if are_blanks_first { List<Sweep>() } else { example_sweeps() })
-      for blank in with_first_blank(points) { _ = add_blank(ann, study, blank) }
-      if are_blanks_first {
-        for sweep in example_sweeps() { _ = add_sweep(ann, study, sweep) }
-      }
+      _ = add_blanks(ann, study, with_first_blank(points))
+      if are_blanks_first { _ = add_sweeps(ann, study, example_sweeps()) }
 
       judged = settled(ann, study)
       expect if fits { has_coefficient(judged, 2.378e-5) } else { has_failed(judged, ["blanks"]) }
@@ -1291,7 +1293,7 @@ test "a blank may fit one repeat and not another, and never fits another study's
     (ann, bo) = (new_lead("ann"), new_lead("bo"))
     (hers, his) = (add_study_of(ann, example_sweeps()), add_study_of(bo, example_sweeps()))
     moved = example_sweep(2.0).with_potentials(e => e + 0.05)
-    added = add_corrected_study(ann, example_sweeps() + [moved])
+    added = add_study_with_blanks(ann, example_sweeps() + [moved])
     expect has_failed(settled(ann, added.study), ["blanks"])
     expect has_blank(ann.get(added.sweeps[1]), added.blanks[1])
     expect ann.get(added.sweeps[3]).json_at("blank_id") == "null"
@@ -1311,7 +1313,7 @@ test "a sweep that's its own blank is left with no current, and has no ratio" {
     ann = new_lead("ann")
     sweep = example_sweep(1.0)
     added =
-      add_corrected_study(ann, [sweep], [Blank { scan_rate_v_per_s: 0.1, points: sweep.points }])
+      add_study_with_blanks(ann, [sweep], [Blank { scan_rate_v_per_s: 0.1, points: sweep.points }])
     judged = settled(ann, added.study)
     expect has_failed(judged, ["scan_rates", "peak_separation", "peak_current_ratio"])
 
@@ -1327,7 +1329,7 @@ test "a corrected peak may be larger than any current that can be sent" {
   with_server(() => {
     ann = new_lead("ann")
     points: List<(F64, F64)> = [(0.0, 1000.0), (0.5, 1000.0), (0.0, -1000.0)]
-    added = add_corrected_study(
+    added = add_study_with_blanks(
       ann,
       [Sweep { scan_rate_v_per_s: 0.1, points }],
       [Blank { scan_rate_v_per_s: 0.1, points: points.map(((e, i)) => (e, -i)) }],
@@ -1356,7 +1358,7 @@ test "a retried sweep gets its first reply, even if its blank has been deleted" 
 test "a change of blanks withdraws the result at once, and the peaks of just the sweeps that it fits" {
   with_server(() => {
     ann = new_lead("ann")
-    Paths { study, sweeps, blanks } = add_corrected_study(ann)
+    Paths { study, sweeps, blanks } = add_study_with_blanks(ann)
     expect has_coefficient(settled(ann, study), 2.378e-5)
     postpone_new_jobs()
     match each("delete", "replace", "add a spare") {
@@ -1402,7 +1404,7 @@ test "a result isn't withdrawn again by a job that had nothing left to do" {
 
     // Each sweep has two jobs, one of its own and one of its blank's.
     postpone_new_jobs()
-    (study, since) = (add_corrected_study(ann).study, checkpoint())
+    (study, since) = (add_study_with_blanks(ann).study, checkpoint())
     resume_jobs()
     expect has_coefficient(settled(ann, study), 2.378e-5)
     expect becomes_true(1m, () => test_db.rows("select id from st_jobs").is_empty())
@@ -1531,7 +1533,7 @@ test "a study that was stored before there were blanks gets the same result, and
     expect ann.get(study).int_at("blank_count") == 0
     expect peak_fields(ann, study, "failed_tests") == ["[]", "[]", "[]"]
 
-    for blank in example_blanks() { _ = add_blank(ann, study, blank) }
+    _ = add_blanks(ann, study, example_blanks())
     expect has_coefficient(settled(ann, study), 2.378e-5)
   })
 }
@@ -1542,8 +1544,9 @@ test "a student corrects the area of a study's sweeps, and nothing else changes"
   with_server(() => {
     group = add_group("Volta")
     (ann, bo) = (add_member(group, "ann", "lead").client, add_member(group, "bo", "student").client)
-    (paths, twin) = (add_corrected_study(ann, blanks: []), add_study_of(ann, example_sweeps()))
-    (study, before) = (paths.study, settled(ann, paths.study))
+    study = add_study(ann)
+    paths = Paths { study, sweeps: add_sweeps(ann, study, example_sweeps()), blanks: [] }
+    (twin, before) = (add_study_of(ann, example_sweeps()), settled(ann, study))
     expect has_coefficient(before, 3.079e-5) and has_coefficient(settled(ann, twin), 3.079e-5)
     expected = with_new_area(paths.curves_shown(ann))
 
@@ -1567,8 +1570,8 @@ test "a student corrects the area of a study's sweeps, and nothing else changes"
 test "a corrected area goes to all of the study's blanks, which still fit the same sweeps" {
   with_server(() => {
     ann = new_lead("ann")
-    paths = add_corrected_study(ann, blanks: example_blanks() + [example_blank(4.0)])
-    (study, twin) = (paths.study, add_corrected_study(ann))
+    paths = add_study_with_blanks(ann, blanks: example_blanks() + [example_blank(4.0)])
+    (study, twin) = (paths.study, add_study_with_blanks(ann))
     _ = (settled(ann, study), settled(ann, twin.study))
     (expected, twin_before) = (with_new_area(paths.curves_shown(ann)), twin.curves_shown(ann))
 
@@ -1719,7 +1722,7 @@ test "a result is right after sweeps and changes of blanks race with each other 
     group = add_group("Volta")
     (ann, bo) = (add_member(group, "ann", "lead").client, add_member(group, "bo", "student").client)
     wrong = Blank { ..example_blank(3.0), scan_rate_v_per_s: 0.1 }
-    Paths { study, blanks, .. } = add_corrected_study(ann, example_sweeps()[..2], [wrong])
+    Paths { study, blanks, .. } = add_study_with_blanks(ann, example_sweeps()[..2], [wrong])
     since = checkpoint()
     statuses = simulate(only: [], () => tasks.map_index(4, i => match i {
       0 => upload(ann, study, example_sweep(3.0)).status()
@@ -1741,7 +1744,7 @@ test "whatever fails as a blank is added and subtracted, the study ends with the
   set_time_limit(5m)
   with_server(() => {
     ann = new_lead("ann")
-    study = add_corrected_study(ann, blanks: example_blanks()[..2]).study
+    study = add_study_with_blanks(ann, blanks: example_blanks()[..2]).study
     retrying = ann.with_header("idempotency-key", "k")
     expect has_failed(settled(ann, study), ["blanks"])
     simulate(() => {
@@ -1762,7 +1765,7 @@ test "corrections that race with each other, uploads and the jobs reach every sw
   with_server(() => {
     group = add_group("Volta")
     (ann, bo) = (add_member(group, "ann", "lead").client, add_member(group, "bo", "student").client)
-    (study, since) = (add_corrected_study(ann).study, checkpoint())
+    (study, since) = (add_study_with_blanks(ann).study, checkpoint())
     statuses = simulate(only: [], () => tasks.map_index(4, i => match i {
       0 => upload(ann, study, example_sweep(3.0)).status()
       1 => correct_sweeps(bo, study, `{"area_cm2":0.14}`).status()
@@ -1784,7 +1787,7 @@ test "whatever fails during a correction, it reaches all of the sweeps and blank
   set_time_limit(5m)
   with_server(() => {
     ann = new_lead("ann")
-    paths = add_corrected_study(ann)
+    paths = add_study_with_blanks(ann)
     (study, retrying) = (paths.study, ann.with_header("idempotency-key", "k"))
     expect has_coefficient(settled(ann, study), 2.378e-5)
     before = paths.curves_shown(ann)
@@ -1836,8 +1839,7 @@ test "a result is right after uploads, a deletion and a new threshold race with 
 test "an accepted sweep is analyzed after a crash, or an outage of the database" {
   with_server(() => {
     ann = new_lead("ann")
-    study = add_study(ann)
-    for rate in [0.1, 0.4, 0.9] { _ = add_sweep(ann, study, wave(rate)) }
+    study = add_study_of(ann, waves())
     expect is_pending(ann.get(study))
     if each(true, false) {
       kill()
@@ -1857,8 +1859,8 @@ test "whatever fails during an upload and its jobs, the study ends with the righ
   set_time_limit(5m)
   with_server(() => {
     ann = new_lead("ann")
-    (study, retrying) = (add_study(ann), ann.with_header("idempotency-key", "k"))
-    for rate in [0.1, 0.4] { _ = add_sweep(ann, study, wave(rate)) }
+    study = add_study_of(ann, [wave(0.1), wave(0.4)])
+    retrying = ann.with_header("idempotency-key", "k")
     expect has_failed(settled(ann, study), ["scan_rates"])
     simulate(() => {
       _ = upload(retrying, study, wave(0.9))
@@ -2012,7 +2014,7 @@ test "the database refuses to change what a result depends on, unless it's withd
         expect ann.patch("/group", `{"correlation_threshold":0.99}`).status() == 200
         study = add_study(ann)
         expect ann.patch(study, `{"electrons":10}`).status() == 200
-        for rate in [0.1, 0.4, 0.9] { _ = add_sweep(ann, study, shaped_wave(rate, 6.0, 1.0)) }
+        _ = add_sweeps(ann, study, [0.1, 0.4, 0.9].map(rate => shaped_wave(rate, 6.0, 1.0)))
         _ = add_sweep(ann, study, Sweep {
           ..shaped_wave(0.2 * gain, 6.0, 1.0),
           scan_rate_v_per_s: 0.2,
@@ -2171,7 +2173,7 @@ test "the database keeps a study's blanks counted, at its area, and no newer tha
   with_server(() => {
     ann = new_lead("ann")
     study = add_study(ann)
-    for k in [1.0, 2.0] { _ = add_blank(ann, study, example_blank(k)) }
+    _ = add_blanks(ann, study, example_blanks()[..2])
     _ = settled(ann, study)
     expect broken_rule(["delete from blank", "update study set blank_count = 0"])
       == "blanks_withdraw_result"
@@ -2189,8 +2191,8 @@ test "the database keeps a study's blanks counted, at its area, and no newer tha
 test "the database refuses a sweep's peaks for another blank, or a blank that isn't its own" {
   with_server(() => {
     ann = new_lead("ann")
-    added = add_corrected_study(ann)
-    _ = add_corrected_study(new_lead("bo"), [], [example_blank(1.0)])
+    added = add_study_with_blanks(ann)
+    _ = add_study_with_blanks(new_lead("bo"), [], [example_blank(1.0)])
     expect has_coefficient(settled(ann, added.study), 2.378e-5)
 
     slips: List<(sql.Statement, Text)> = [
@@ -2229,7 +2231,7 @@ test "the database refuses a sweep's peaks for another blank, or a blank that is
 test "the database refuses a fit while a sweep lacks a blank" {
   with_server(() => {
     ann = new_lead("ann")
-    added = add_corrected_study(ann, blanks: example_blanks()[..2])
+    added = add_study_with_blanks(ann, blanks: example_blanks()[..2])
     expect has_failed(settled(ann, added.study), ["blanks"])
     expect broken_rule([report(0.999)]) == "fit_lacks_no_blank"
     expect broken_rule(["update study set slope = 1e-4"]) == "fit_lacks_no_blank"
@@ -2252,9 +2254,7 @@ test "members search and sort by compound, solvent, date and result" {
       ("α-Tocopherol", "mecn", "2027-02-01", 0.8),
       ("Quinone", "DMF", "2026-12-24", 0.0),
     ] {
-      study = add_study(ann, compound, solvent, date)
-      for rate in [0.1, 0.4, 0.9] { _ = add_sweep(ann, study, wave(rate, gain)) }
-      _ = settled(ann, study)
+      _ = settled(ann, add_study_of(ann, waves(gain), compound, solvent, date))
     }
 
     for (filter, sort, compounds) in [
@@ -2508,7 +2508,8 @@ test "no test's name is part of another's" {
 test "a search by any value that a study shows either finds it or is refused" {
   with_server(() => {
     ann = new_lead("ann")
-    _ = (add_study(ann, "empty"), add_judged_study(ann, "reported", "2027-01-10", 1.0))
+    _ = add_study(ann, "empty")
+    _ = settled(ann, add_study_of(ann, waves(), "reported", date: "2027-01-10"))
     for study in json.parse(ann.get("/studies").body).at("items").items() {
       name = study.at("compound").text()
       this = "compound = {json.quote(name)}"
@@ -2635,7 +2636,8 @@ test "no route's reply depends on whether another group has a study" {
   })
 }
 
-// Returns what Bo can learn from searches and refusals. `hers` is the path of Ann's sweep.
+// Returns what Bo can learn from searches and refusals. `hers` is the path of Ann's sweep. Each
+// page has one item, so that he sees every `next`.
 fn snoop(bo: TestClient, his: Str, hers: Str, her_blank: Str) -> List<Text> {
   var replies = [bo.get("/group")] + pages(bo, "{his}/sweeps?") + pages(bo, "{his}/blanks?")
   for sort in ["", "compound", "status,solvent", "-diffusion_cm2_per_s", "-blank_count"] {
@@ -2680,16 +2682,16 @@ test "Bo's lists, pages and refusals stay the same, whatever another group does"
   with_server(() => {
     (ann, bo) = (new_lead("ann"), new_lead("bo"))
     his = add_scattered_study(bo)
-    _ = add_judged_study(bo, "benzoquinone", "2027-01-10", 0.5)
+    _ = settled(bo, add_study_of(bo, waves(0.5), "benzoquinone", date: "2027-01-10"))
     hers = add_study(ann, "viologen")
     her_sweep = add_sweep(ann, hers, Sweep { ..wave(0.2), area_cm2: 0.02 })
     her_blank = add_blank(ann, hers, Blank { ..example_blank(1.0), area_cm2: 0.02 })
     before = snoop(bo, his, her_sweep, her_blank)
 
     // These sort before, between and after his, by name, by date and by coefficient.
-    _ = add_judged_study(ann, "anthracene", "2027-01-01", 0.1)
-    _ = add_judged_study(ann, "cobaltocene", "2027-01-15", 0.7)
-    _ = add_judged_study(ann, "TEMPO", "2027-02-28", 2.0)
+    _ = settled(ann, add_study_of(ann, waves(0.1), "anthracene", date: "2027-01-01"))
+    _ = settled(ann, add_study_of(ann, waves(0.7), "cobaltocene", date: "2027-01-15"))
+    _ = settled(ann, add_study_of(ann, waves(2.0), "TEMPO", date: "2027-02-28"))
     expect snoop(bo, his, her_sweep, her_blank) == before
 
     // He's still judged by his own threshold, when it's done again.
@@ -2745,12 +2747,12 @@ fn set_up_group(name: Str) -> Customer {
   student = add_member(group, "{name} student", "student").client
   leaver = add_member(group, "{name} leaver", "lead")
   for _ in 0..2 {
-    study = add_study(student, "{name} compound", "{name} solvent")
-    for rate in [0.1, 0.2, 0.5] { _ = add_sweep(student, study, wave(rate)) }
+    sweeps = [wave(0.1), wave(0.2), wave(0.5)]
+    _ = add_study_of(student, sweeps, "{name} compound", "{name} solvent")
   }
 
-  corrected = add_study_of(student, [wave(0.1)], "{name} corrected")
-  for k in [1.0, 2.0] { _ = add_blank(student, corrected, example_blank(k)) }
+  with_blanks = add_study_of(student, [wave(0.1)], "{name} corrected")
+  _ = add_blanks(student, with_blanks, example_blanks()[..2])
 
   expect found(student, `solvent contains "solvent"`, "-compound").contains(name)
   Customer {

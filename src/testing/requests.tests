@@ -5,12 +5,16 @@ import ./samples { Blank, Sweep, example_blanks, example_sweeps, wave, waves_wit
 
 // ## Writing
 
+const usual_compound: Str = "ferrocene"
+const usual_solvent: Str = "acetonitrile"
+const usual_date: Str = "2027-02-26"
+
 // Returns the study's path.
 pub fn add_study(
   by: TestClient,
-  compound: Str = "ferrocene",
-  solvent: Str = "acetonitrile",
-  date: Str = "2027-02-26",
+  compound: Str = usual_compound,
+  solvent: Str = usual_solvent,
+  date: Str = usual_date,
 ) -> Text {
   body = json.object().put("compound", compound).put("solvent", solvent).put("date", date).finish()
   "/studies/{by.post("/studies", body).text_at("id")}"
@@ -25,6 +29,10 @@ pub fn add_sweep(by: TestClient, study: Str, sweep: Sweep) -> Text {
   "{study}/sweeps/{upload(by, study, sweep).text_at("id")}"
 }
 
+pub fn add_sweeps(by: TestClient, study: Str, sweeps: [Sweep]) -> List<Text> {
+  sweeps.map(sweep => add_sweep(by, study, sweep))
+}
+
 pub fn upload_blank(by: TestClient, study: Str, blank: Blank) -> Reply {
   by.post("{study}/blanks", json.encode(blank))
 }
@@ -34,39 +42,41 @@ pub fn add_blank(by: TestClient, study: Str, blank: Blank) -> Text {
   "{study}/blanks/{upload_blank(by, study, blank).text_at("id")}"
 }
 
-// Returns the study's path.
-pub fn add_study_of(by: TestClient, sweeps: [Sweep], compound: Str = "ferrocene") -> Text {
-  study = add_study(by, compound)
-  for sweep in sweeps { _ = add_sweep(by, study, sweep) }
+pub fn add_blanks(by: TestClient, study: Str, blanks: [Blank]) -> List<Text> {
+  blanks.map(blank => add_blank(by, study, blank))
+}
+
+// Adds a study that has these sweeps and no blanks, and returns its path.
+pub fn add_study_of(
+  by: TestClient,
+  sweeps: [Sweep],
+  compound: Str = usual_compound,
+  solvent: Str = usual_solvent,
+  date: Str = usual_date,
+) -> Text {
+  study = add_study(by, compound, solvent, date)
+  _ = add_sweeps(by, study, sweeps)
   study
 }
 
-// Its correlation is 0.9934, and its slope is that of the plain waves.
+// Its correlation is 0.9934, and its slope is that of `waves()`.
 pub fn add_scattered_study(by: TestClient) -> Text {
   add_study_of(by, [wave(0.1, gain: 0.94), wave(0.4, gain: 1.07), wave(0.9, gain: 0.98)])
-}
-
-pub fn add_judged_study(by: TestClient, compound: Str, date: Str, gain: F64) -> Text {
-  study = add_study(by, compound, date: date)
-  for rate in [0.1, 0.4, 0.9] { _ = add_sweep(by, study, wave(rate, gain)) }
-  _ = settled(by, study)
-  study
 }
 
 // The paths of a study, and of its sweeps and blanks.
 pub data Paths { study: Text, sweeps: List<Text>, blanks: List<Text> }
 
-pub fn add_corrected_study(
+// The sweeps go first. With no curves given, this is README.md's example.
+pub fn add_study_with_blanks(
   by: TestClient,
   sweeps: [Sweep] = example_sweeps(),
   blanks: [Blank] = example_blanks(),
 ) -> Paths {
+  require not blanks.is_empty()
+
   study = add_study(by)
-  Paths {
-    sweeps: sweeps.map(sweep => add_sweep(by, study, sweep)),
-    blanks: blanks.map(blank => add_blank(by, study, blank)),
-    study,
-  }
+  Paths { sweeps: add_sweeps(by, study, sweeps), blanks: add_blanks(by, study, blanks), study }
 }
 
 pub fn correct_sweeps(by: TestClient, study: Str, body: Str) -> Reply {
@@ -107,11 +117,11 @@ pub fn Paths.curves_shown(self, by: TestClient) -> List<Text> {
   (@sweeps + @blanks).map(path => by.get(path).body)
 }
 
-// Returns each page of a list, with one item to a page, so that every `next` is in it.
-pub fn pages(by: TestClient, path: Str) -> List<Reply> {
+// Returns each page of a list. `path` has to have its `?` already.
+pub fn pages(by: TestClient, path: Str, limit: Int = 1) -> List<Reply> {
   var replies = List<Reply>(), after = ""
   loop {
-    page = by.get("{path}&limit=1&after={after}")
+    page = by.get("{path}&limit={limit}&after={after}")
     next = json.parse(page.body).at("next").opt_text()
     replies.push(page)
     after = next else return replies
@@ -124,10 +134,9 @@ pub fn search_path(filter: Str, sort: Str) -> Text {
 
 // Returns the compounds that a search finds, reading two to a page.
 pub fn found(by: TestClient, filter: Str, sort: Str = "") -> Text {
-  var compounds = List<Text>(), after = ""
-  loop {
-    page = by.get("{search_path(filter, sort)}&limit=2&after={after}")
-    for i in 0..page.int_at("items.size") { compounds.push(page.text_at("items.{i}.compound")) }
-    after = json.parse(page.body).at("next").opt_text() else return compounds.join(", ")
-  }
+  pages(by, search_path(filter, sort), limit: 2).flat_map(compounds_on).join(", ")
+}
+
+fn compounds_on(page: Reply) -> List<Text> {
+  List.filled_by(page.int_at("items.size"), i => page.text_at("items.{i}.compound"))
 }

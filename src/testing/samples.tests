@@ -47,6 +47,9 @@ pub fn wave(scan_rate_v_per_s: F64, gain: F64 = 1.0) -> Sweep {
   wave_with_peak(scan_rate_v_per_s, gain * 92.12 * scan_rate_v_per_s.sqrt())
 }
 
+// Enough for a coefficient, which is 2.4e-5 cm²/s times the square of `gain`.
+pub fn waves(gain: F64 = 1.0) -> List<Sweep> { [0.1, 0.4, 0.9].map(rate => wave(rate, gain)) }
+
 // Like `wave`, but with this separation, and this ratio after Nicholson's correction.
 pub fn shaped_wave(scan_rate_v_per_s: F64, separation_mv: F64, ratio: F64) -> Sweep {
   var sweep = wave(scan_rate_v_per_s)
