@@ -1,8 +1,7 @@
 // The people who call the server: the archive's admin, and the members of groups.
 import json
 import server/scenarios { TestClient, as_user }
-
-pub const admin_token: Str = "the admin's token for tests"
+import ../main { admin_token }
 
 pub fn with_token(name: Str, token: Str) -> TestClient {
   as_user(name).with_header("authorization", "Bearer {token}")
