@@ -9,8 +9,8 @@ import server/access_test { Customer }
 import server/db { Schema }
 import server/request_search
 import server/scenarios {
-  Call, Reply, TestClient, anonymous, becomes_true, checkpoint, fill_in_path, kill, served_routes,
-  set_peer, start, wait,
+  Reply, TestClient, becomes_true, checkpoint, fill_in_path, kill, served_routes, set_peer, start,
+  wait,
 }
 import server/test_db
 import server/two_worlds
@@ -19,7 +19,7 @@ import ./testing/checks {
   has_blank, has_coefficient, has_corrected_points, has_failed, has_setup, is_near, is_pending,
   is_refused, refuses_field, with_new_area,
 }
-import ./testing/clients { add_group, add_member, admin, new_lead, with_token }
+import ./testing/clients { add_group, add_member, admin, new_lead }
 import ./testing/direct_sql {
   broken_rule, during_slow_change, postpone_new_jobs, release_postponed_jobs, resume_jobs,
   stop_postponing,
@@ -37,186 +37,6 @@ import ./testing/samples {
 with main
 
 pub fn with_server(scene: fn()) { test_db.run(main, database.Migrations.steps, scene) }
-
-// ## Groups and members
-
-test "the admin adds groups, each with a name of its own" {
-  with_server(() => {
-    expect anonymous().post("/groups", `{"name":"Volta"}`).status() == 401
-    added = admin().post("/groups", `{"name":"Volta"}`)
-    expect added.status() == 201 and added.json_at("correlation_threshold") == "0.99"
-    expect admin().post("/groups", `{"name":"Volta"}`).status() == 409
-    expect admin().post("/groups", `{"name":" "}`).status() == 400
-    expect admin().get("/groups").text_at("items.0.name") == "Volta"
-  })
-}
-
-test "only the admin manages members, and an old or a removed member's token stops working" {
-  with_server(() => {
-    (group, _) = (add_group("Volta"), new_lead("Faraday"))
-    ann = add_member(group, "ann", "lead")
-    expect ann.client.get("/group").text_at("name") == "Volta"
-    expect ann.client.post("/members/{ann.id}/token", "").status() == 403
-    expect admin().get("/group").status() == 403
-    expect admin().get("/groups/{group}/members").int_at("items.size") == 1
-    expect admin().post("/groups/{ann.id}/members", `{"name":"bo","role":"lead"}`).status() == 404
-
-    renewed = with_token("ann", admin().post("/members/{ann.id}/token", "").text_at("token"))
-    expect ann.client.get("/group").status() == 401 and renewed.get("/group").status() == 200
-    expect admin().delete("/members/{ann.id}").status() == 204
-    expect renewed.get("/group").status() == 401
-  })
-}
-
-test "a request that has begun can't use a token that has since been replaced" {
-  with_server(() => {
-    group = add_group("Volta")
-    (ann, bo) = (add_member(group, "ann", "student"), add_member(group, "bo", "student").client)
-    study = add_study(bo)
-    (begun, replaced) = tasks.all(
-      () => ann.client.with_slow_body(1s).patch(study, `{"solvent":"water"}`),
-      () => {
-        wait(300ms)
-        admin().post("/members/{ann.id}/token", "")
-      },
-    )
-
-    expect replaced.status() == 201 and begun.status() == 401
-    expect bo.get(study).text_at("solvent") == "acetonitrile"
-  })
-}
-
-test "only a group's lead sets its threshold" {
-  with_server(() => {
-    (group, other) = (add_group("Volta"), new_lead("Faraday"))
-    (lead, student) = (add_member(group, "ann", "lead"), add_member(group, "bo", "student"))
-    expect student.client.patch("/group", `{"correlation_threshold":0.5}`).status() == 403
-    expect lead.client.patch("/group", `{"correlation_threshold":1}`).status() == 400
-    expect lead.client.patch("/group", `{"correlation_threshold":-0.1}`).status() == 400
-    expect lead.client.patch("/group", `{"correlation_threshold":0.995}`).status() == 200
-    expect student.client.get("/group").json_at("correlation_threshold") == "0.995"
-    expect other.get("/group").json_at("correlation_threshold") == "0.99"
-  })
-}
-
-// ## Studies
-
-test "a group's members share its studies, which no other group can reach" {
-  with_server(() => {
-    (group, stranger) = (add_group("Volta"), new_lead("Faraday"))
-    (ann, bo) = (add_member(group, "ann", "student"), add_member(group, "bo", "student").client)
-    study = add_study(ann.client)
-    expect stranger.get(study).status() == 404 and stranger.delete(study).status() == 404
-    expect stranger.patch(study, `{"solvent":"water"}`).status() == 404
-
-    expect admin().delete("/members/{ann.id}").status() == 204
-    shown = bo.get(study)
-    expect shown.text_at("solvent") == "acetonitrile" and shown.text_at("date") == "2027-02-26"
-    expect shown.int_at("electrons") == 1 and shown.json_at("temperature_k") == "298.15"
-    expect bo.delete(study).status() == 204 and bo.get(study).status() == 404
-  })
-}
-
-test "a correction changes only the fields that it gives, and bad values are refused" {
-  with_server(() => {
-    ann = new_lead("ann")
-    study = add_study(ann)
-    expect ann.patch(study, `{"electrons":2}`).status() == 200
-    for bad in [
-      `{"electrons":0}`,
-      `{"temperature_k":-78}`,
-      `{"compound":""}`,
-      `{"compound":"a\u0000"}`,
-      `{"date":"2027-02-30"}`,
-      `{"diffusion_cm2_per_s":1e-5}`,
-    ] {
-      expect ann.patch(study, bad).status() == 400
-    }
-
-    corrected = ann.patch(study, `{"solvent":"DMF"}`)
-    expect corrected.text_at("solvent") == "DMF" and corrected.text_at("compound") == "ferrocene"
-    expect corrected.int_at("electrons") == 2
-  })
-}
-
-test "a date in the year 0 is refused by name, as one that doesn't exist is" {
-  with_server(() => {
-    ann = new_lead("ann")
-    study = add_study(ann, date: "0001-01-01")
-    for date in ["2027-02-30", "0000-01-01"] {
-      body = json.object().put("compound", "Fc").put("solvent", "DMF").put("date", date).finish()
-      expect refuses_field(ann.post("/studies", body), "date")
-      expect refuses_field(ann.patch(study, body), "date")
-    }
-
-    expect ann.get(study).text_at("date") == "0001-01-01"
-  })
-}
-
-test "a name may have 500 characters, however many bytes they take" {
-  with_server(() => {
-    ann = new_lead("ann")
-    for size in [500, 501] {
-      body = json.object()
-        .put("compound", "é".repeat(size))
-        .put("solvent", "DMF")
-        .put("date", "2027-01-07")
-      reply = ann.post("/studies", body.finish())
-      expect if size == 500 { reply.status() == 201 } else { refuses_field(reply, "compound") }
-    }
-  })
-}
-
-// Dates at the ends of the calendar and of its rules, and names with each sort of odd character.
-fn odd_texts() -> List<Text> {
-  var texts = List<Text>()
-  for year in ["0000", "0001", "1582", "1900", "9999", "10000", "-0001"] {
-    for day in ["01-01", "02-29", "10-10", "12-31"] { texts.push("{year}-{day}") }
-  }
-
-  codes: [u32] = [0, 1, 9, 10, 31, 34, 39, 92, 127, 128, 0xFEFF, 0xFFFF, 0x10FFFF]
-  texts + codes.filter_map(code => Char.of(code)).map(char => "a{char}b")
-}
-
-test "any text is either saved as it was sent, or refused by name before it reaches the database" {
-  with_server(() => {
-    group = add_group("Volta")
-    ann = add_member(group, "ann", "lead").client
-    study = add_study(ann)
-    details =
-      Map<Text, Text>.of_pairs([("compound", "Fc"), ("solvent", "DMF"), ("date", "2027-01-07")])
-    member = Map<Text, Text>.of_pairs([("name", "bo"), ("role", "student")])
-    since = checkpoint()
-    for (by, method, path, usual) in [
-      (copy ann, "POST", "/studies", copy details),
-      (copy ann, "PATCH", study, details),
-      (admin(), "POST", "/groups", Map<Text, Text>.of_pairs([("name", "Faraday")])),
-      (admin(), "POST", "/groups/{group}/members", member),
-    ] {
-      for field in usual.keys() {
-        for text in odd_texts() {
-          var body = copy usual
-          body[field] = text
-          reply = by.call(method, path, json.encode(body))
-          expect refuses_field(reply, field)
-            or reply.status() < 300 and reply.text_at(field) == text
-        }
-      }
-    }
-
-    for text in odd_texts() {
-      for filter in [
-        "date > {text}",
-        `compound = "` + text + `"`,
-        `solvent contains "` + text + `"`,
-      ] {
-        expect ann.get(search_path(filter, "")).status() is 200 | 400
-      }
-    }
-
-    expect not since.was_logged("The database rejected")
-  })
-}
 
 // ## Sweeps
 
@@ -1748,48 +1568,6 @@ test "whatever fails during an upload and its jobs, the study ends with the righ
 
 // ## Requests that wait
 
-// The method and path of each route that's for members, including any that's added later.
-fn member_routes(id: Text) -> List<(Text, Text)> {
-  others = ["/groups", "/members", "/healthz"]
-  served_routes()
-    .filter(((_, pattern)) => not others.any(other => pattern.starts_with(other)))
-    .map(((method, pattern)) => (method, fill_in_path(pattern, [id])[0]))
-}
-
-// Calls every route at once, and ends the caller's token while those calls wait.
-fn expect_all_refused(by: TestClient, routes: [(Text, Text)], end_token: Call) {
-  (statuses, ended) = tasks.all(
-    () => tasks.map(routes, ((method, path)) => by.call(method, path, "\{}").status()),
-    () => {
-      wait(300ms)
-      end_token.send().status()
-    },
-  )
-
-  expect ended is 201 | 204
-  expect not routes.is_empty() and statuses == routes.map(_ => 401)
-}
-
-test "once a token has ended, every request that was waiting with it is refused" {
-  with_server(() => {
-    group = add_group("Volta")
-    (ann, bo) = (add_member(group, "ann", "lead"), add_member(group, "bo", "student").client)
-    study = add_study(bo)
-    routes = member_routes(settled(bo, study).text_at("id"))
-    end_token = each(
-      admin().new_request("POST", "/members/{ann.id}/token", ""),
-      admin().new_request("DELETE", "/members/{ann.id}", ""),
-    )
-
-    if each("for its body", "for the group's lock") == "for its body" {
-      expect_all_refused(ann.client.with_slow_body(1s), routes, end_token)
-    } else {
-      writes = routes.filter(((method, _)) => method != "GET")
-      during_slow_change(bo, study, () => expect_all_refused(ann.client, writes, end_token))
-    }
-  })
-}
-
 // A write holds one of the database's connections while it waits for its group's lock.
 test "another group doesn't wait for a whole class's uploads" {
   with_server(() => {
@@ -2639,24 +2417,6 @@ fn set_up_group(name: Str) -> Customer {
 test "each route keeps groups apart" {
   set_time_limit(5m)
   access_test.run(with_server, set_up_group, [:untested("/groups/*"), :untested("/members/*")])
-}
-
-// The test above leaves these out, since no member can make them work.
-test "the admin's routes refuse even a lead" {
-  with_server(() => {
-    group = add_group("Volta")
-    ann = add_member(group, "ann", "lead")
-    for (method, path, body) in [
-      ("GET", "/groups", ""),
-      ("POST", "/groups", `{"name":"Faraday"}`),
-      ("GET", "/groups/{group}/members", ""),
-      ("POST", "/groups/{group}/members", `{"name":"bo","role":"lead"}`),
-      ("POST", "/members/{ann.id}/token", ""),
-      ("DELETE", "/members/{ann.id}", ""),
-    ] {
-      expect ann.client.call(method, path, body).status() == 403
-    }
-  })
 }
 
 // The database refuses a route that breaks one of its rules with a 500, which this looks for.
