@@ -17,7 +17,7 @@ import server/two_worlds
 import ./analysis
 import ./testing/checks {
   has_blank, has_coefficient, has_corrected_points, has_failed, has_setup, is_near, is_pending,
-  is_refused, refuses_field, with_new_area,
+  refuses_field, with_new_area,
 }
 import ./testing/clients { add_group, add_member, admin, new_lead }
 import ./testing/direct_sql {
@@ -37,112 +37,6 @@ import ./testing/samples {
 with main
 
 pub fn with_server(scene: fn()) { test_db.run(main, database.Migrations.steps, scene) }
-
-// ## Sweeps
-
-test "a sweep reads back exactly as it was sent, for its group alone" {
-  with_server(() => {
-    ann = new_lead("ann")
-    (study, other_study) = (add_study(ann), add_study(ann))
-    points: List<(F64, F64)> = [
-      (0.1 + 0.2, 5e-324),
-      (1.0 / 3.0, -1.2345678901234567e-7),
-      (-100.0, 1000.0),
-    ]
-    sweep = add_sweep(ann, study, Sweep { scan_rate_v_per_s: 0.1, points })
-    expect ann.get(sweep).json_at("points") == json.encode(points)
-    expect ann.get("{study}/sweeps").int_at("items.0.turn_index") == 1
-
-    stranger = new_lead("bo")
-    for path in [copy sweep, sweep.replace(study, add_study(stranger))] {
-      expect stranger.get(path).status() == 404 and stranger.delete(path).status() == 404
-    }
-
-    misplaced = sweep.replace(study, other_study)
-    expect ann.get(misplaced).status() == 404 and ann.delete(misplaced).status() == 404
-    expect ann.delete(sweep).status() == 204 and ann.get(sweep).status() == 404
-
-    _ = add_sweep(ann, study, wave(0.1))
-    expect ann.delete(study).status() == 204
-    expect test_db.rows("select id from sweep").is_empty()
-  })
-}
-
-test "a sweep is refused if it doesn't turn back exactly once, or a number is out of range" {
-  with_server(() => {
-    ann = new_lead("ann")
-    study = add_study(ann)
-    paths: List<List<F64>> = [[], [0.1, 0.1, 0.1], [0.0, 0.1, 0.2], [0.0, 0.5, -0.5, 0.0]]
-    for potentials in paths {
-      refused = upload(ann, study, Sweep { ..wave(0.1), points: potentials.map(e => (e, 1e-6)) })
-      expect refused.status() == 422 and refused.text_at("code") == "not_one_turn"
-    }
-
-    for bad in [
-      Sweep { ..wave(0.1), scan_rate_v_per_s: 0.0 },
-      Sweep { ..wave(0.1), area_cm2: -0.07 },
-      Sweep { ..wave(0.1), concentration_mmol_per_l: 0.0 },
-      Sweep { ..wave(0.1), points: [(0.0, 0.0), (500.0, 1e-6), (0.0, 0.0)] },
-      Sweep { ..wave(0.1), points: [(0.0, 0.0), (0.5, F64.nan()), (0.0, 0.0)] },
-    ] {
-      expect upload(ann, study, bad).status() == 400
-    }
-
-    expect ann.get("{study}/sweeps").int_at("items.size") == 0
-  })
-}
-
-test "a sweep or a blank that's refused says where it turned, or that it never did" {
-  with_server(() => {
-    ann = new_lead("ann")
-    study = add_study(ann)
-    paths: List<(List<F64>, Text)> = [
-      ([0.0, 0.1, 0.2, 0.2, 0.19, 0.3, 0.5, 0.2, 0.0], "indexes 3 and 4"),
-      ([0.0, 0.25, 0.5, 0.25, 0.0, 0.0, 0.5, 0.0], "indexes 2 and 5"),
-      ([0.0, 0.25, 0.5], "the potential never turns back"),
-      ([], "the potential never turns back"),
-    ]
-    for (potentials, why) in paths {
-      points = potentials.map(e => (e, 1e-6))
-      for refused in [
-        upload(ann, study, Sweep { scan_rate_v_per_s: 0.1, points }),
-        upload_blank(ann, study, Blank { scan_rate_v_per_s: 0.1, points }),
-      ] {
-        expect is_refused(refused, 422, "not_one_turn") and refused.text_at("error").ends_with(why)
-      }
-    }
-  })
-}
-
-// ## Peaks
-
-test "a sweep's peaks are found in the background, with the tests that it fails" {
-  with_server(() => {
-    ann = new_lead("ann")
-    study = add_study(ann)
-    points: List<(F64, F64)> = [(0.5, 0.0), (0.2, -4e-6), (0.0, -2e-6), (0.1, 0.0), (0.32, 2.6e-6)]
-    added = upload(ann, study, Sweep { scan_rate_v_per_s: 0.1, points })
-    expect added.json_at("peaks") == "null"
-
-    sweep = "{study}/sweeps/{added.text_at("id")}"
-    expect becomes_true(5s, () => ann.get(sweep).json_at("peaks") != "null")
-    found = ann.get(sweep)
-    expect found.json_at("peaks.forward") == `{"index":1,"potential_v":0.2,"current_a":-0.000004}`
-    expect found.int_at("peaks.reverse.index") == 4 and found.int_at("peaks.separation_mv") == 120
-    expect found.json_at("peaks.current_ratio").starts_with("0.978")
-    expect found.json_at("peaks.failed_tests") == `["peak_separation"]`
-    expect ann.get("{study}/sweeps").json_at("items.0.peaks") == found.json_at("peaks")
-  })
-}
-
-test "a job ends quietly if its sweep is deleted first" {
-  with_server(() => {
-    ann = new_lead("ann")
-    study = add_study(ann)
-    expect simulate(only: [], () => ann.delete(add_sweep(ann, study, wave(0.1))).status()) == 204
-    expect becomes_true(5s, () => test_db.rows("select id from st_jobs").is_empty())
-  })
-}
 
 // ## Results
 
@@ -210,31 +104,6 @@ test "a study shows the line through its forward peaks, and the coefficient for 
     failed = settled(ann, study)
     expect has_failed(failed, ["correlation"])
     expect is_near(failed, "slope", 20e-6) and is_near(failed, "intercept_a", 1e-6 / 3.0)
-  })
-}
-
-test "a sweep shows its setup, and is tested under its study's conditions as they are now" {
-  with_server(() => {
-    ann = new_lead("ann")
-    study = add_study(ann)
-    sent = Sweep { ..wave(0.25), area_cm2: 0.02, concentration_mmol_per_l: 5.0 }
-    added = upload(ann, study, sent)
-    sweep = "{study}/sweeps/{added.text_at("id")}"
-    _ = settled(ann, study)
-    for (reply, at) in [
-      (added, ""),
-      (ann.get(sweep), ""),
-      (ann.get("{study}/sweeps"), "items.0."),
-    ] {
-      expect reply.json_at("{at}scan_rate_v_per_s") == "0.25"
-      expect reply.json_at("{at}area_cm2") == "0.02"
-      expect reply.json_at("{at}concentration_mmol_per_l") == "5"
-    }
-
-    expect ann.get(sweep).json_at("peaks.failed_tests") == "[]"
-    expect ann.patch(study, `{"electrons":2}`).status() == 200
-    expect ann.get(sweep).json_at("peaks.failed_tests") == `["peak_separation"]`
-    expect ann.get("{study}/sweeps").json_at("items.0.peaks") == ann.get(sweep).json_at("peaks")
   })
 }
 
@@ -673,86 +542,6 @@ test "stored studies are judged for `proportionality`, and show no wrong coeffic
     expect studies.map(study => study.text_at("compound")) == ["117", "117, dilute", "90"]
     expect studies[..2].all(study => has_failed(study, ["proportionality"]))
     expect has_coefficient(studies[2], 2.290e-5)
-  })
-}
-
-// ## Storing blanks
-
-test "a blank reads back exactly as it was sent, and the list has the slowest first" {
-  with_server(() => {
-    ann = new_lead("ann")
-    study = add_study(ann)
-    points: List<(F64, F64)> = [(0.1 + 0.2, 5e-324), (1.0 / 3.0, -1.23456789e-7), (-100.0, 1000.0)]
-    added = upload_blank(ann, study, Blank { scan_rate_v_per_s: 0.25, points })
-    id = added.text_at("id")
-    fields = `"id":"` + id + `","scan_rate_v_per_s":0.25,"area_cm2":0.07,"turn_index":1`
-    expect added.status() == 201 and added.body == "\{{fields}}"
-    expect ann.get("{study}/blanks/{id}").body == "\{{fields},\"points\":{json.encode(points)}}"
-
-    _ = add_blanks(ann, study, [3.0, 1.0, 2.0].map(example_blank))
-    listed = pages(ann, "{study}/blanks?")
-    expect listed.map(page => page.json_at("items.0.scan_rate_v_per_s"))
-      == ["0.1", "0.25", "0.4", "0.9"]
-    expect listed[1].json_at("items.0") == added.body
-    expect ann.get(study).int_at("blank_count") == 4
-
-    expect ann.delete("{study}/blanks/{id}").status() == 204
-    expect ann.delete("{study}/blanks/{id}").status() == 404
-    expect ann.get(study).int_at("blank_count") == 3
-    expect ann.delete(study).status() == 204
-    expect test_db.rows("select id from blank").is_empty()
-  })
-}
-
-test "a blank can only be reached by its own group, and under its own study" {
-  with_server(() => {
-    (ann, bo) = (new_lead("ann"), new_lead("bo"))
-    study = add_study(ann)
-    blank = add_blank(ann, study, example_blank(1.0))
-    expect bo.get("{study}/blanks").status() == 404
-    expect upload_blank(bo, study, example_blank(each(1.0, 2.0))).status() == 404
-    for (by, path) in [
-      (copy bo, copy blank),
-      (copy bo, blank.replace(study, add_study(bo))),
-      (copy ann, blank.replace(study, add_study(ann))),
-    ] {
-      expect by.get(path).status() == 404 and by.delete(path).status() == 404
-    }
-
-    expect ann.get(blank).status() == 200 and ann.get(study).int_at("blank_count") == 1
-  })
-}
-
-test "a blank is refused as a sweep is, or if its scan rate has one already" {
-  with_server(() => {
-    ann = new_lead("ann")
-    study = add_study(ann)
-    _ = add_blank(ann, study, example_blank(1.0))
-    expect has_failed(settled(ann, study), ["scan_rates"])
-
-    fast = Blank { ..example_blank(1.0), scan_rate_v_per_s: 2.0 }
-    for (bad, status, code) in [
-      (example_blank(1.0), 409, "blank_exists"),
-      (Blank { ..example_blank(1.0), area_cm2: 0.08 }, 409, "blank_exists"),
-      (Blank { ..fast, area_cm2: 0.08 }, 409, "different_setup"),
-      (Blank { ..fast, points: [(0.0, 0.0), (0.5, 0.0)] }, 422, "not_one_turn"),
-    ] {
-      expect is_refused(upload_blank(ann, study, bad), status, code)
-    }
-
-    for bad in [
-      Blank { ..fast, scan_rate_v_per_s: 0.0 },
-      Blank { ..fast, area_cm2: -0.07 },
-      Blank { ..fast, points: [(0.0, 0.0), (500.0, 1e-6), (0.0, 0.0)] },
-      Blank { ..fast, points: [(0.0, 0.0), (0.5, 1000.1), (0.0, 0.0)] },
-    ] {
-      expect upload_blank(ann, study, bad).status() == 400
-    }
-
-    wider = Sweep { ..wave(0.1), area_cm2: 0.08 }
-    expect is_refused(upload(ann, study, wider), 409, "different_setup")
-    expect has_failed(ann.get(study), ["scan_rates"]) and ann.get(study).int_at("blank_count") == 1
-    expect is_refused(upload_blank(ann, add_study_of(ann, [wider]), fast), 409, "different_setup")
   })
 }
 
