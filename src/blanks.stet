@@ -1,5 +1,5 @@
 // Uploading a study's blanks, which are sweeps of the electrolyte alone, and reading them back.
-// A blank can be deleted. Only its area can change, when that of its study's sweeps is corrected.
+// A blank can be deleted. Only its area can be changed, which setups.stet does.
 //
 // A sweep's `blank_id` is always the blank that fits it. Whichever of the two comes second sets it.
 import error
@@ -17,11 +17,10 @@ import ./curves { Curve, Points }
 import ./fitting
 import ./lists { Paging }
 import ./peak_finding
+import ./setups
 import ./studies { Study }
 import ./subtraction { Extent }
 import ./voltammogram { Voltammogram }
-
-const max_blanks_per_study = 1000
 
 pub fn add_routes(edit router: http.Router<Bearer>) {
   router.with(curves.route_limits, large => {
@@ -43,7 +42,10 @@ const summary_columns: Sql = "id, scan_rate_v_per_s, area_cm2, turn_index"
 fn upload(me: Member, edit tx: Tx, study_id: Id<Studies>, new: Upload) -> Created<Summary> {
   study = studies.find(edit tx, me, study_id)
   curve = curves.accept(new.points)
-  require_fit_with_others(edit tx, me, study, new)
+  require_unused_scan_rate(edit tx, me, study, new.scan_rate_v_per_s)
+  curves.require_room_for_another("blanks", study.blank_count)
+  setups.require_matching_blank(edit tx, me, study, new.area_cm2)
+
   added = row.required(tx.execute_one<Summary>("""
     insert into {access.blanks(me.group)} (
       study_id, scan_rate_v_per_s, area_cm2, potentials_v, currents_a, turn_index)
@@ -59,49 +61,15 @@ fn upload(me: Member, edit tx: Tx, study_id: Id<Studies>, new: Upload) -> Create
   Created(added)
 }
 
-fn require_fit_with_others(edit tx: Tx, me: Member, study: Study, new: Upload) {
+fn require_unused_scan_rate(edit tx: Tx, me: Member, study: Study, scan_rate_v_per_s: ScanRate) {
   same_rate = tx.one<Id<Blanks>>("""
     select id from {access.blanks_of(me.group, study.id)}
-    where scan_rate_v_per_s = {new.scan_rate_v_per_s}
+    where scan_rate_v_per_s = {scan_rate_v_per_s}
     """)
 
   if same_rate is not none {
     fail error.conflict("the study already has a blank for that scan rate", code: "blank_exists")
   }
-
-  if study.blank_count >= max_blanks_per_study {
-    fail error.conflict(
-      "a study can have at most {max_blanks_per_study} blanks",
-      code: "study_full",
-    )
-  }
-
-  require_their_area(edit tx, me, study, new.area_cm2)
-  sweeps = access.sweeps_of(me.group, study.id)
-  if tx.one<F64>("select area_cm2 from {sweeps} limit 1") is some(area) and area != new.area_cm2 {
-    fail error.conflict(
-      "the study's sweeps have a different electrode area",
-      code: "different_setup",
-    )
-  }
-}
-
-// Refuses a sweep or a blank whose area isn't that of the study's blanks.
-pub fn require_their_area(edit tx: Tx, me: Member, study: Study, area_cm2: Area) {
-  if study.blank_count == 0 { return }
-
-  blanks = access.blanks_of(me.group, study.id)
-  if row.required(tx.one<F64>("select area_cm2 from {blanks} limit 1")) != area_cm2 {
-    fail error.conflict(
-      "the study's blanks have a different electrode area",
-      code: "different_setup",
-    )
-  }
-}
-
-// The blanks were run on the sweeps' electrode, so they follow a correction of its area.
-pub fn correct_area(edit tx: Tx, me: Member, study: Study, area_cm2: F64) {
-  tx.execute("update {access.blanks_of(me.group, study.id)} set area_cm2 = {area_cm2}")
 }
 
 fn list_blanks(

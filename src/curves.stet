@@ -1,4 +1,4 @@
-// A curve's points, as they're sent and as they're stored.
+// What sweeps and blanks have in common: their limits, and their points as they're sent and stored.
 import error
 import sql { Row }
 import server/http
@@ -21,6 +21,16 @@ pub fn accept(points: Points) -> Voltammogram {
     }
 
     fail error.new(422, "there has to be exactly one turn, but {fault}", code: "not_one_turn")
+  }
+}
+
+// A study may have this many sweeps, and as many blanks.
+const max_per_study = 1000
+
+// `count` is how many of this kind the study has already.
+pub fn require_room_for_another(kind: error.Sentence, count: Int) {
+  if count >= max_per_study {
+    fail error.conflict("a study can have at most {max_per_study} {kind}", code: "study_full")
   }
 }
 

@@ -18,6 +18,7 @@ import ./groups
 import ./members
 import ./peak_finding
 import ./search
+import ./setups
 import ./studies
 import ./sweeps
 
@@ -27,6 +28,7 @@ fn add_routes(edit router: http.Router<Bearer>) {
   studies.add_routes(edit router)
   search.add_routes(edit router)
   sweeps.add_routes(edit router)
+  setups.add_routes(edit router)
   blanks.add_routes(edit router)
   router.background(peak_finding.run)
   router.background(fitting.run)

@@ -1,5 +1,5 @@
 // Uploading a study's sweeps, and reading them back. A sweep can be deleted. Only its area and its
-// concentration can be changed, and only for all of a study's sweeps at once.
+// concentration can be changed, which setups.stet does.
 import error
 import format
 import json { Json }
@@ -17,11 +17,10 @@ import ./fitting
 import ./lists { Paging }
 import ./peak_finding
 import ./reversibility
+import ./setups { Setup }
 import ./studies { Study }
 import ./subtraction
 import ./voltammogram { Direction, Peak, Peaks }
-
-const max_sweeps_per_study = 1000
 
 pub fn add_routes(edit router: http.Router<Bearer>) {
   router.with(curves.route_limits, large => {
@@ -31,7 +30,6 @@ pub fn add_routes(edit router: http.Router<Bearer>) {
 
   router.query("GET /studies/:study_id/sweeps", list_sweeps)
   router.change("DELETE /studies/:study_id/sweeps/:id", delete_sweep)
-  router.change_then("PATCH /studies/:study_id/sweeps", correct_setup, studies.show_corrected)
 }
 
 data Upload is Json {
@@ -39,6 +37,10 @@ data Upload is Json {
   area_cm2: Area,
   concentration_mmol_per_l: Concentration,
   points: Points,
+}
+
+fn Upload.setup(self) -> Setup {
+  Setup { area_cm2: @area_cm2, concentration_mmol_per_l: @concentration_mmol_per_l }
 }
 
 // A sweep without its points, which are large, so only `show_sweep` reads them.
@@ -113,8 +115,10 @@ fn Summary.view_peaks(self, peaks: Peaks, study: Study) -> PeaksView {
 fn upload(me: Member, edit tx: Tx, study_id: Id<Studies>, new: Upload) -> Created<SweepView> {
   study = studies.find(edit tx, me, study_id)
   curve = curves.accept(new.points)
-  require_fit_with_others(edit tx, access.sweeps_of(me.group, study.id), new)
-  blanks.require_their_area(edit tx, me, study, new.area_cm2)
+  others = tally(edit tx, access.sweeps_of(me.group, study.id))
+  curves.require_room_for_another("sweeps", others?.count else 0)
+  setups.require_matching_sweep(edit tx, me, study, new.setup(), others?.setup)
+
   blank_id = blanks.blank_that_fits(edit tx, me, study, new.scan_rate_v_per_s, curve)
   added = row.required(tx.execute_one<Summary>("""
     insert into {access.sweeps(me.group)} (
@@ -132,32 +136,14 @@ fn upload(me: Member, edit tx: Tx, study_id: Id<Studies>, new: Upload) -> Create
   Created(added.view(study))
 }
 
-data Setup is Row { area_cm2: F64, concentration_mmol_per_l: F64, sweeps: Int }
+data Tally is Row { count: Int, setup: Setup }
 
-// What a study's sweeps share. Returns none if it has no sweeps.
-fn setup_of(edit tx: Tx, sweeps: sql.Writable<Sweeps>) -> Setup? {
-  tx.one<Setup>("""
-    select area_cm2, concentration_mmol_per_l, count(*) as sweeps from {sweeps}
+// Counts a study's sweeps and reads their setup, in one statement. Returns none if it has none.
+fn tally(edit tx: Tx, sweeps: sql.Writable<Sweeps>) -> Tally? {
+  tx.one<Tally>("""
+    select count(*), area_cm2, concentration_mmol_per_l from {sweeps}
     group by area_cm2, concentration_mmol_per_l
     """)
-}
-
-fn require_fit_with_others(edit tx: Tx, others: sql.Writable<Sweeps>, new: Upload) {
-  setup = setup_of(edit tx, others) else return
-  if setup.sweeps >= max_sweeps_per_study {
-    fail error.conflict(
-      "a study can have at most {max_sweeps_per_study} sweeps",
-      code: "study_full",
-    )
-  }
-
-  if new.area_cm2 != setup.area_cm2
-      or new.concentration_mmol_per_l != setup.concentration_mmol_per_l {
-    fail error.conflict(
-      "the study's other sweeps have a different electrode area or concentration",
-      code: "different_setup",
-    )
-  }
 }
 
 fn list_sweeps(
@@ -201,33 +187,6 @@ fn show_sweep(me: Member, edit tx: Tx, study_id: Id<Studies>, id: Id<Sweeps>) ->
   })
 
   Whole { sweep: format.Flat(summary.view(study)), points: curve.points(), corrected_points }
-}
-
-data Correction { area_cm2: Area?, concentration_mmol_per_l: Concentration? }
-Correction is Json { null_is_none = false }
-
-// Peaks don't depend on the area or the concentration, so they're kept.
-fn correct_setup(
-  me: Member,
-  edit tx: Tx,
-  study_id: Id<Studies>,
-  body: http.Later<Correction>,
-) -> http.Noted<(), Id<Studies>> {
-  study = studies.find(edit tx, me, study_id)
-  correction = body.read()
-  sweeps = access.sweeps_of(me.group, study.id)
-  before = setup_of(edit tx, sweeps)
-    else fail error.conflict("the study has no sweeps to correct", code: "no_sweeps")
-
-  area = correction.area_cm2 else before.area_cm2
-  concentration = correction.concentration_mmol_per_l else before.concentration_mmol_per_l
-  if area != before.area_cm2 or concentration != before.concentration_mmol_per_l {
-    tx.execute("update {sweeps} set area_cm2 = {area}, concentration_mmol_per_l = {concentration}")
-    if area != before.area_cm2 { blanks.correct_area(edit tx, me, study, area) }
-    fitting.start_over(edit tx, access.study(me.group, study.id))
-  }
-
-  http.Noted { note: (), reply: study.id }
 }
 
 fn delete_sweep(me: Member, edit tx: Tx, study_id: Id<Studies>, id: Id<Sweeps>) {
