@@ -2,7 +2,10 @@
 import error
 import sql { Row }
 import server/http
-import ./voltammogram { Amperes, Voltammogram, Volts }
+import server/row_ids { Id }
+import ./access { Blanks, GroupAccess }
+import ./subtraction
+import ./voltammogram { Amperes, NetAmperes, Voltammogram, Volts }
 
 const max_points = 100_000
 
@@ -44,4 +47,17 @@ pub fn Curve.points(self) -> List<(F64, F64)> { @points_with(@currents_a) }
 
 pub fn Curve.points_with(self, currents_a: [F64]) -> List<(F64, F64)> {
   List.filled_by(@potentials_v.size, i => (@potentials_v[i], currents_a[i]))
+}
+
+// Returns the sweep's currents less this stored blank's, or none if the blank has been deleted.
+// The caller says how to `fetch` a row, since a route reads in a transaction and a job doesn't.
+pub fn subtract_stored_blank(
+  sweep: Voltammogram,
+  group: GroupAccess,
+  blank_id: Id<Blanks>,
+  fetch: fn(sql.Statement<Curve>) -> Curve? fails error.Error,
+) -> List<NetAmperes>? {
+  blank =
+    try fetch("select potentials_v, currents_a from {access.blanks(group)} where id = {blank_id}")
+  subtraction.subtract(sweep, blank.voltammogram())
 }

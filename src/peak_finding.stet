@@ -9,7 +9,6 @@ import server/row_ids { Id }
 import ./access { Blanks, GroupAccess, Studies, Sweeps, Worker }
 import ./curves { Curve }
 import ./fitting
-import ./subtraction
 import ./voltammogram { Peaks }
 
 // A job holds its sweep's id.
@@ -37,11 +36,8 @@ fn find(worker: Worker, job: Job<Text>) -> Found? {
 
   sweep = curve.voltammogram()
   id = blank_id else return Found { peaks: sweep.peaks(), blank_id }
-  blank = try db.one<Curve>(
-    "select potentials_v, currents_a from {access.blanks(worker.group)} where id = {id}"
-  )
-
-  Found { peaks: sweep.peaks_of(subtraction.subtract(sweep, blank.voltammogram())), blank_id }
+  net_currents = try curves.subtract_stored_blank(sweep, worker.group, id, query => db.one(query))
+  Found { peaks: sweep.peaks_of(net_currents), blank_id }
 }
 
 // The group wasn't locked during `find`. If the sweep's blank has changed since, these peaks are

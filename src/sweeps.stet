@@ -19,7 +19,6 @@ import ./peak_finding
 import ./reversibility
 import ./setups { Setup }
 import ./studies { Study }
-import ./subtraction
 import ./voltammogram { Direction, Peak, Peaks }
 
 pub fn add_routes(edit router: http.Router<Bearer>) {
@@ -178,12 +177,9 @@ fn show_sweep(me: Member, edit tx: Tx, study_id: Id<Studies>, id: Id<Sweeps>) ->
     """))
 
   corrected_points = summary.blank_id.map(blank_id => {
-    blank = row.required(
-      tx.one<Curve>(
-        "select potentials_v, currents_a from {access.blanks(me.group)} where id = {blank_id}"
-      )
-    )
-    curve.points_with(subtraction.subtract(curve.voltammogram(), blank.voltammogram()))
+    net_currents =
+      curves.subtract_stored_blank(curve.voltammogram(), me.group, blank_id, query => tx.one(query))
+    curve.points_with(row.required(net_currents))
   })
 
   Whole { sweep: format.Flat(summary.view(study)), points: curve.points(), corrected_points }
