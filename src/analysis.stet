@@ -22,7 +22,7 @@ pub data Measurement {
   concentration_mmol_per_l: Concentration,
   sets_off: Direction,
   peaks: Peaks,
-  is_corrected: Bool,  // whether a blank was subtracted
+  is_subtracted: Bool,  // whether a blank was taken off its currents
 }
 
 pub type Test =
@@ -55,14 +55,14 @@ pub fn judge(
   threshold: Threshold,
   has_blanks: Bool,
 ) -> Outcome {
-  require has_blanks or every sweep in sweeps { not sweep.is_corrected }
+  require has_blanks or every sweep in sweeps { not sweep.is_subtracted }
   require every sweep in sweeps {
     sweep.area_cm2 == sweeps[0].area_cm2
       and sweep.concentration_mmol_per_l == sweeps[0].concentration_mmol_per_l
   }
 
   spec has_three = any_three_differ(sweeps)
-  spec lacks_none = not has_blanks or every sweep in sweeps { sweep.is_corrected }
+  spec lacks_none = not has_blanks or every sweep in sweeps { sweep.is_subtracted }
   spec is_fitted = has_three and lacks_none
   spec is_linear = result.line is some(line) and line.correlation > threshold
   spec is_proportional = result.line is some(line)
@@ -96,10 +96,10 @@ pub fn judge(
   claim if is_fitted { identical(result.line, line_fit.fit(root_rates, heights)) }
   claim if not is_fitted { result.line is none }
 
-  // No fit or coefficient comes from a mix of corrected and uncorrected sweeps.
+  // No fit or coefficient comes from a mix of sweeps with a blank subtracted and without.
   claim if result.line is not none or result.diffusion_cm2_per_s is not none {
     every a in sweeps {
-      every b in sweeps { a.is_corrected == b.is_corrected }
+      every b in sweeps { a.is_subtracted == b.is_subtracted }
     }
   }
 
@@ -131,7 +131,7 @@ pub fn judge(
   }
 
   var failed_tests = List<Test>(), line: Line? = none
-  lacks_blanks = sweeps.any(sweep => lacks_blank(sweep.is_corrected, has_blanks))
+  lacks_blanks = sweeps.any(sweep => lacks_blank(sweep.is_subtracted, has_blanks))
   if not has_three_scan_rates(sweeps) {
     failed_tests.push(:scan_rates)
   } else if not lacks_blanks {
@@ -172,22 +172,22 @@ pub fn failed_by(
   peaks: Peaks,
   sets_off: Direction,
   conditions: Conditions,
-  is_corrected: Bool,
+  is_subtracted: Bool,
   has_blanks: Bool,
 ) -> List<Test> {
   claim result.has(:peak_separation) == not has_reversible_separation(peaks, sets_off, conditions)
   claim result.has(:peak_current_ratio) == not has_reversible_ratio(peaks)
-  claim result.has(:blanks) == (has_blanks and not is_corrected)
+  claim result.has(:blanks) == (has_blanks and not is_subtracted)
 
   var failed = List<Test>()
   if not has_reversible_separation(peaks, sets_off, conditions) { failed.push(:peak_separation) }
   if not has_reversible_ratio(peaks) { failed.push(:peak_current_ratio) }
-  if lacks_blank(is_corrected, has_blanks) { failed.push(:blanks) }
+  if lacks_blank(is_subtracted, has_blanks) { failed.push(:blanks) }
   failed
 }
 
 // Once a study has any blank, each of its sweeps needs one.
-fn lacks_blank(is_corrected: Bool, has_blanks: Bool) -> Bool { has_blanks and not is_corrected }
+fn lacks_blank(is_subtracted: Bool, has_blanks: Bool) -> Bool { has_blanks and not is_subtracted }
 
 // Each is over 5% faster than the one before.
 spec fn any_three_differ(sweeps: [Measurement]) -> Bool {

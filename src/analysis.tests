@@ -13,7 +13,7 @@ fn measure(cell: Cell, scan_rates: [F64]) -> List<Measurement> {
       concentration_mmol_per_l: cell.concentration_mmol_per_l,
       sets_off: sweep.sets_off(),
       peaks: sweep.peaks(),
-      is_corrected: false,
+      is_subtracted: false,
     }
   })
 }
@@ -49,7 +49,7 @@ test "blanks take off the charging current that makes a dilute solution's coeffi
     (sweep, blank) =
       (cell.sweep(measured.scan_rate_v_per_s), electrolyte.sweep(measured.scan_rate_v_per_s))
     peaks = sweep.peaks_of(subtraction.subtract(sweep, blank))
-    Measurement { ..measured, peaks, is_corrected: true }
+    Measurement { ..measured, peaks, is_subtracted: true }
   })
 
   expect judge(corrected, usual, 0.9999, has_blanks: true).diffusion_cm2_per_s is some(found)
@@ -78,7 +78,7 @@ fn reversible(scan_rate_v_per_s: ScanRate, current_a: Amperes) -> Measurement {
       reverse: Peak { index: 3, potential_v: 0.22, current_a: -0.72 * current_a },
       switching_current_a: 0.4 * current_a,
     },
-    is_corrected: false,
+    is_subtracted: false,
   }
 }
 
@@ -169,7 +169,7 @@ test "the reversible sweeps are still compared when another one isn't reversible
 
 test "a sweep that lacks a blank stops the fit, and is listed after the other tests" {
   corrected =
-    [1.0, 4.0, 9.0].map(rate => Measurement { ..reversible(rate, 1.0), is_corrected: true })
+    [1.0, 4.0, 9.0].map(rate => Measurement { ..reversible(rate, 1.0), is_subtracted: true })
   mixed = judge(corrected + [reversible(2.0, 1.0)], usual, 0.99, has_blanks: true)
   expect mixed.failed_tests == [:blanks] and mixed.line is none
   expect judge(corrected, usual, 0.99, has_blanks: true).failed_tests == [:correlation]

@@ -57,7 +57,7 @@ fn upload(me: Member, edit tx: Tx, study_id: Id<Studies>, new: Upload) -> Create
 
   fitted = sweeps_that_it_fits(edit tx, me, study, new.scan_rate_v_per_s, curve)
   change_blank(edit tx, me, access.sweeps(me.group).where("id = any({fitted})"), added.id)
-  recount(edit tx, access.study(me.group, study.id), 1)
+  withdraw_result_and_adjust_count(edit tx, access.study(me.group, study.id), change: 1)
   Created(added)
 }
 
@@ -99,13 +99,13 @@ fn show_blank(me: Member, edit tx: Tx, study_id: Id<Studies>, id: Id<Blanks>) ->
 fn delete_blank(me: Member, edit tx: Tx, study_id: Id<Studies>, id: Id<Blanks>) {
   change_blank(edit tx, me, access.sweeps_of(me.group, study_id).where("blank_id = {id}"), none)
   tx.must_change("delete from {access.blanks_of(me.group, study_id)} where id = {id}")
-  recount(edit tx, access.study(me.group, study_id), -1)
+  withdraw_result_and_adjust_count(edit tx, access.study(me.group, study_id), change: -1)
 }
 
 // The result goes first, since the database checks any that a study has as it's updated.
-fn recount(edit tx: Tx, study: sql.Writable<Studies>, added: Int) {
+fn withdraw_result_and_adjust_count(edit tx: Tx, study: sql.Writable<Studies>, change: Int) {
   fitting.start_over(edit tx, study)
-  tx.must_change("update {study} set blank_count = blank_count + {added}")
+  tx.must_change("update {study} set blank_count = blank_count + {change}")
 }
 
 // ## Pairing sweeps with blanks

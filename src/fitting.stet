@@ -63,7 +63,7 @@ data SavedSweep is Row {
   concentration_mmol_per_l: Concentration,
   sets_off: Direction,
   peaks: json.AsText<Peaks>?,
-  is_corrected: Bool,
+  is_subtracted: Bool,
 }
 
 // Returns none if any sweep's peaks haven't been found yet. They're in a fixed order, so that the
@@ -71,7 +71,7 @@ data SavedSweep is Row {
 fn read_measurements(edit tx: Tx, group: GroupAccess, study_id: Str) -> List<Measurement>? {
   saved = tx.all<SavedSweep>("""
     select scan_rate_v_per_s, area_cm2, concentration_mmol_per_l, sets_off, peaks,
-      blank_id is not null as is_corrected
+      blank_id is not null as is_subtracted
     from {access.sweeps(group)}
     where study_id = {study_id}::uuid order by scan_rate_v_per_s, id
     """)
@@ -84,7 +84,7 @@ fn read_measurements(edit tx: Tx, group: GroupAccess, study_id: Str) -> List<Mea
       concentration_mmol_per_l: sweep.concentration_mmol_per_l,
       sets_off: sweep.sets_off,
       peaks: (try sweep.peaks).value,
-      is_corrected: sweep.is_corrected,
+      is_subtracted: sweep.is_subtracted,
     })
   }
 

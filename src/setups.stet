@@ -14,7 +14,7 @@ import ./fitting
 import ./studies { Study }
 
 pub fn add_routes(edit router: http.Router<Bearer>) {
-  router.change_then("PATCH /studies/:study_id/sweeps", correct_setup, studies.show_corrected)
+  router.change_then("PATCH /studies/:study_id/sweeps", correct_setup, studies.show_current)
 }
 
 pub data Setup { area_cm2: F64, concentration_mmol_per_l: F64 }

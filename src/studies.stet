@@ -21,7 +21,7 @@ pub fn add_routes(edit router: http.Router<Bearer>) {
   router.change("DELETE /studies/:id", delete_study)
 
   // A retry isn't sent the first reply, whose result may have been withdrawn since.
-  router.change_then("PATCH /studies/:id", correct_study, show_corrected)
+  router.change_then("PATCH /studies/:id", correct_study, show_current)
 }
 
 pub data Study is Row {
@@ -108,7 +108,8 @@ fn correct_study(
   http.Noted { note: (), reply: id }
 }
 
-pub fn show_corrected(me: Member, edit tx: Tx, id: Id<Studies>) -> Study? {
+// The reply to a correction, or to its retry, is the study as it is now. It may have been deleted.
+pub fn show_current(me: Member, edit tx: Tx, id: Id<Studies>) -> Study? {
   tx.find<Study>(access.studies(me.group), id)
 }
 

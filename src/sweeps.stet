@@ -105,7 +105,7 @@ fn Summary.view_peaks(self, peaks: Peaks, study: Study) -> PeaksView {
       peaks,
       @sets_off,
       study.conditions(),
-      is_corrected: @blank_id is not none,
+      is_subtracted: @blank_id is not none,
       has_blanks: study.blank_count > 0,
     ),
   }
