@@ -1,20 +1,10 @@
 // Judges a study by its sweeps' peaks, and works out its diffusion coefficient if it passes.
 import json { Json }
 import ./line_fit { Line }
-import ./reversibility { Conditions, Kelvins, has_reversible_ratio, has_reversible_separation }
+import ./quantities { Area, Concentration, ScanRate, Threshold }
+import ./randles_sevcik { explains_slope }
+import ./reversibility { Conditions, has_reversible_ratio, has_reversible_separation }
 import ./voltammogram { Direction, Peaks, Volts }
-
-part proofs/analysis
-
-// These ranges are wider than any experiment's, and keep a coefficient finite and above zero.
-pub type ScanRate = F64 where 1e-9 <= it <= 1e9, "must be from 1e-9 to 1e9 volts a second"
-pub type Area = F64 where 1e-16 <= it <= 1e6, "must be from 1e-16 to 1e6 square centimeters"
-
-pub type Concentration = F64
-  where 1e-12 <= it <= 1e5, "must be from 1e-12 to 1e5 millimoles a liter"
-
-// No correlation is above 1, so that threshold would fail every study.
-pub type Threshold = F64 where 0.0 <= it < 1.0, "must be at least 0 and less than 1"
 
 pub data Measurement {
   scan_rate_v_per_s: ScanRate,
@@ -77,7 +67,7 @@ pub fn judge(
     is_fitted and is_linear and is_proportional and are_separated and are_balanced and are_alike
   spec is_possible = not sweeps.is_empty()
     and result.line is some(line)
-    and diffusion_coefficient(line.slope, sweeps[0], conditions) <= 1e-3
+    and sweeps[0].coefficient_for(line.slope, conditions) <= 1e-3
 
   claim never panics
   claim (result.diffusion_cm2_per_s is not none) == (passes_the_rest and is_possible)
@@ -105,9 +95,9 @@ pub fn judge(
 
   // The coefficient is the one that accounts for that line's slope, with any sweep's setup.
   claim if result.diffusion_cm2_per_s is some(found) {
-    result.line is some(line)
-      and line.slope >= 0.0
-      and every sweep in sweeps { explains_slope(found, line.slope, sweep, conditions) }
+    result.line is some(line) and line.slope >= 0.0 and every sweep in sweeps {
+      explains_slope(found, line.slope, sweep.area_cm2, sweep.concentration_mmol_per_l, conditions)
+    }
   }
 
   // That slope accounts for every sweep's forward peak to within 10%, with no intercept.
@@ -156,7 +146,7 @@ pub fn judge(
 
   var diffusion_cm2_per_s: F64? = none
   if failed_tests.is_empty() and line is some(fitted) {
-    found = diffusion_coefficient(fitted.slope, sweeps[0], conditions)
+    found = sweeps[0].coefficient_for(fitted.slope, conditions)
     if found <= largest_diffusion_cm2_per_s {
       diffusion_cm2_per_s = found
     } else {
@@ -290,32 +280,7 @@ fn fit_peak_currents(sweeps: [Measurement]) -> Line? {
   )
 }
 
-const faraday_c_per_mol = 96485.33212
-const gas_constant_j_per_mol_k = 8.314462618
-
-// Solves the Randles-Ševčík equation, i = 0.4463 nFAC √(nFvD/RT), for D. The slope is i/√v.
-fn diffusion_coefficient(slope: F64, sweep: Measurement, conditions: Conditions) -> F64 {
-  claim explains_slope(result, slope, sweep, conditions)
-
-  charge = F64(conditions.electrons) * faraday_c_per_mol
-  concentration_mol_per_cm3 = sweep.concentration_mmol_per_l * 1e-6
-  gain = 0.4463 * charge * sweep.area_cm2 * concentration_mol_per_cm3
-  reduced_slope = slope / gain
-  proof rounding_is_small(slope, gain, charge, conditions.temperature_k)
-  reduced_slope * reduced_slope * gas_constant_j_per_mol_k * conditions.temperature_k / charge
-}
-
-// Putting the coefficient back in the equation gives the slope, to 12 digits. This leaves out only
-// slopes that stand for a coefficient under 1e-40 or over 1e30 cm²/s. Real ones are near 1e-5.
-spec fn explains_slope(
-  diffusion: F64,
-  slope: F64,
-  sweep: Measurement,
-  conditions: Conditions,
-) -> Bool {
-  nf = F64(conditions.electrons) * 96485.33212
-  rt = 8.314462618 * conditions.temperature_k
-  gain = 0.4463 * nf * sweep.area_cm2 * (sweep.concentration_mmol_per_l * 1e-6)
-  if not (1e-20 <= slope / gain <= 1e20) { return true }
-  (gain * (nf * diffusion / rt).sqrt() - slope).abs() <= 1e-12 * slope
+// The coefficient that a fit's slope stands for, at this sweep's area and concentration.
+fn Measurement.coefficient_for(self, slope: F64, conditions: Conditions) -> F64 {
+  randles_sevcik.diffusion_coefficient(slope, @area_cm2, @concentration_mmol_per_l, conditions)
 }

@@ -1,5 +1,5 @@
-import ./testing/simulated_cell { Cell }
 import ./subtraction
+import ./testing/simulated_cell { Cell }
 import ./voltammogram { Amperes, Peak }
 
 const usual = Conditions { electrons: 1, temperature_k: 298.15 }
@@ -41,7 +41,7 @@ test "blanks take off the charging current that makes a dilute solution's coeffi
   uncorrected = judge(raw, usual, 0.99, has_blanks: false)
   expect uncorrected.failed_tests == [:proportionality]
   expect uncorrected.line is some(line)
-    and diffusion_coefficient(line.slope, raw[0], usual) > 1.2 * cell.diffusion_cm2_per_s
+    and raw[0].coefficient_for(line.slope, usual) > 1.2 * cell.diffusion_cm2_per_s
 
   // The blank goes further than the sweep, so their points are at different potentials.
   electrolyte = Cell { ..cell, concentration_mmol_per_l: 0.0, turn_at: 13.0 }

@@ -12,11 +12,11 @@ import server/row
 import server/row_ids { Id }
 import server/verbs { Verbs }
 import ./access { Bearer, Blanks, Member, Studies, Sweeps }
-import ./analysis { Area, ScanRate }
 import ./curves { Curve, Points }
 import ./fitting
 import ./lists { Paging }
 import ./peak_finding
+import ./quantities { Area, ScanRate }
 import ./setups
 import ./studies { Study }
 import ./subtraction { Extent }

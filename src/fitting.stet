@@ -9,7 +9,8 @@ import server/db { Tx }
 import server/jobs_sql
 import server/row
 import ./access { GroupAccess, Studies, Worker }
-import ./analysis { Area, Concentration, Measurement, ScanRate, Test, Threshold }
+import ./analysis { Measurement, Test }
+import ./quantities { Area, Concentration, ScanRate, Threshold }
 import ./reversibility { Conditions }
 import ./voltammogram { Direction, Peaks }
 

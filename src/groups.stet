@@ -8,10 +8,10 @@ import server/row
 import server/row_ids { Id }
 import server/verbs { Verbs }
 import ./access { Bearer, Groups, Member }
-import ./analysis { Threshold }
 import ./fitting
 import ./lists { Paging }
 import ./names { Name }
+import ./quantities { Threshold }
 
 pub fn add_routes(edit router: http.Router<Bearer>) {
   router.change("POST /groups", add_group)

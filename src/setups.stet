@@ -9,8 +9,8 @@ import server/row
 import server/row_ids { Id }
 import server/verbs { Verbs }
 import ./access { Bearer, Member, Studies }
-import ./analysis { Area, Concentration }
 import ./fitting
+import ./quantities { Area, Concentration }
 import ./studies { Study }
 
 pub fn add_routes(edit router: http.Router<Bearer>) {

@@ -10,12 +10,13 @@ import server/row
 import server/row_ids { Id }
 import server/verbs { Verbs }
 import ./access { Bearer, Blanks, Member, Studies, Sweeps }
-import ./analysis { Area, Concentration, ScanRate, Test }
+import ./analysis { Test }
 import ./blanks
 import ./curves { Curve, Points }
 import ./fitting
 import ./lists { Paging }
 import ./peak_finding
+import ./quantities { Area, Concentration, ScanRate }
 import ./reversibility
 import ./setups { Setup }
 import ./studies { Study }

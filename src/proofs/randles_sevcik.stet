@@ -1,5 +1,5 @@
 // Why rounding hardly changes a diffusion coefficient.
-part of analysis
+part of randles_sevcik
 
 // Working out the coefficient and putting it back in its equation gives nearly the same slope.
 proof fn rounding_is_small(slope: F64, gain: F64, nf: F64, t: Kelvins) {
