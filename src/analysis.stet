@@ -15,6 +15,7 @@ pub data Measurement {
   is_subtracted: Bool,  // whether a blank was taken off its currents
 }
 
+// A study lists the tests that it fails in this order.
 pub type Test =
   | scan_rates
   | correlation
@@ -120,41 +121,55 @@ pub fn judge(
     }
   }
 
-  var failed_tests = List<Test>(), line: Line? = none
-  lacks_blanks = sweeps.any(sweep => lacks_blank(sweep.is_subtracted, has_blanks))
-  if not has_three_scan_rates(sweeps) {
-    failed_tests.push(:scan_rates)
-  } else if not lacks_blanks {
+  var failed = failed_by_any(sweeps, conditions, has_blanks)
+  if not has_three_scan_rates(sweeps) { failed.push(:scan_rates) }
+  if not are_one_couple(sweeps, conditions) { failed.push(:same_couple) }
+
+  var line: Line? = none
+  if not failed.has(:scan_rates) and not failed.has(:blanks) {
     line = fit_peak_currents(sweeps)
-    if line is some(fitted) and fitted.correlation > threshold {
-      if not are_in_proportion(sweeps, fitted.slope) { failed_tests.push(:proportionality) }
-    } else {
-      failed_tests.push(:correlation)
-    }
+    if failed_by_fit(line, sweeps, threshold) is some(test) { failed.push(test) }
   }
-
-  if not sweeps.all(sweep => has_reversible_separation(sweep.peaks, sweep.sets_off, conditions)) {
-    failed_tests.push(:peak_separation)
-  }
-
-  if not sweeps.all(sweep => has_reversible_ratio(sweep.peaks)) {
-    failed_tests.push(:peak_current_ratio)
-  }
-
-  if not are_one_couple(sweeps, conditions) { failed_tests.push(:same_couple) }
-  if lacks_blanks { failed_tests.push(:blanks) }
 
   var diffusion_cm2_per_s: F64? = none
-  if failed_tests.is_empty() and line is some(fitted) {
+  if failed.is_empty() and line is some(fitted) {
     found = sweeps[0].coefficient_for(fitted.slope, conditions)
     if found <= largest_diffusion_cm2_per_s {
       diffusion_cm2_per_s = found
     } else {
-      failed_tests.push(:coefficient_size)
+      failed.push(:coefficient_size)
     }
   }
 
-  Outcome { line, failed_tests, diffusion_cm2_per_s }
+  Outcome { line, failed_tests: in_order(failed), diffusion_cm2_per_s }
+}
+
+// Lists each of them once.
+fn in_order(tests: [Test]) -> List<Test> {
+  claim every test: Test { result.has(test) == tests.has(test) }
+  claim result.is_empty() == tests.is_empty()
+
+  Test.all.filter(test => tests.has(test))
+}
+
+// A study fails whatever any of its sweeps does.
+fn failed_by_any(sweeps: [Measurement], conditions: Conditions, has_blanks: Bool) -> List<Test> {
+  claim every test in result { test is :peak_separation | :peak_current_ratio | :blanks }
+  claim result.has(:peak_separation) == any sweep in sweeps {
+    not has_reversible_separation(sweep.peaks, sweep.sets_off, conditions)
+  }
+
+  claim result.has(:peak_current_ratio)
+    == any sweep in sweeps { not has_reversible_ratio(sweep.peaks) }
+  claim result.has(:blanks) == (has_blanks and any sweep in sweeps { not sweep.is_subtracted })
+  claim result.is_empty()
+    or result.has(:peak_separation)
+    or result.has(:peak_current_ratio)
+    or result.has(:blanks)
+
+  sweeps.flat_map(sweep => {
+    failed_by(sweep.peaks, sweep.sets_off, conditions, sweep.is_subtracted, has_blanks)
+  })
 }
 
 // Returns the tests that one sweep fails.
@@ -165,19 +180,24 @@ pub fn failed_by(
   is_subtracted: Bool,
   has_blanks: Bool,
 ) -> List<Test> {
+  claim every test in result { test is :peak_separation | :peak_current_ratio | :blanks }
   claim result.has(:peak_separation) == not has_reversible_separation(peaks, sets_off, conditions)
   claim result.has(:peak_current_ratio) == not has_reversible_ratio(peaks)
   claim result.has(:blanks) == (has_blanks and not is_subtracted)
 
-  var failed = List<Test>()
-  if not has_reversible_separation(peaks, sets_off, conditions) { failed.push(:peak_separation) }
-  if not has_reversible_ratio(peaks) { failed.push(:peak_current_ratio) }
-  if lacks_blank(is_subtracted, has_blanks) { failed.push(:blanks) }
+  var failed = reversibility_failures(peaks, sets_off, conditions)
+
+  // Once a study has any blank, each of its sweeps needs one.
+  if has_blanks and not is_subtracted { failed.push(:blanks) }
   failed
 }
 
-// Once a study has any blank, each of its sweeps needs one.
-fn lacks_blank(is_subtracted: Bool, has_blanks: Bool) -> Bool { has_blanks and not is_subtracted }
+fn reversibility_failures(peaks: Peaks, sets_off: Direction, conditions: Conditions) -> List<Test> {
+  var failed = List<Test>()
+  if not has_reversible_separation(peaks, sets_off, conditions) { failed.push(:peak_separation) }
+  if not has_reversible_ratio(peaks) { failed.push(:peak_current_ratio) }
+  failed
+}
 
 // Each is over 5% faster than the one before.
 spec fn any_three_differ(sweeps: [Measurement]) -> Bool {
@@ -200,6 +220,23 @@ fn has_three_scan_rates(sweeps: [Measurement]) -> Bool {
   rates = sweeps.map(sweep => sweep.scan_rate_v_per_s)
   (slowest, fastest) = (rates.min() else return false, rates.max() else return false)
   rates.any(rate => slowest * least_rate_step < rate and rate * least_rate_step < fastest)
+}
+
+// The size of the forward peak's current, against the square root of the scan rate.
+fn fit_peak_currents(sweeps: [Measurement]) -> Line? {
+  line_fit.fit(
+    sweeps.map(sweep => sweep.scan_rate_v_per_s.sqrt()),
+    sweeps.map(sweep => sweep.peaks.forward.current_a.abs()),
+  )
+}
+
+// Only a line that passes `correlation` is tried for `proportionality`.
+fn failed_by_fit(line: Line?, sweeps: [Measurement], threshold: Threshold) -> Test? {
+  if line is some(fitted) and fitted.correlation > threshold {
+    if are_in_proportion(sweeps, fitted.slope) { none } else { :proportionality }
+  } else {
+    :correlation
+  }
 }
 
 spec fn is_as_expected(sweep: Measurement, slope: F64) -> Bool {
@@ -265,19 +302,11 @@ fn are_close(midpoints: [Volts]) -> Bool {
 }
 
 fn Measurement.is_reversible(self, conditions: Conditions) -> Bool {
-  has_reversible_separation(@peaks, @sets_off, conditions) and has_reversible_ratio(@peaks)
+  reversibility_failures(@peaks, @sets_off, conditions).is_empty()
 }
 
 fn Measurement.midpoint_v(self) -> Volts {
   (@peaks.forward.potential_v + @peaks.reverse.potential_v) / 2.0
-}
-
-// The size of the forward peak's current, against the square root of the scan rate.
-fn fit_peak_currents(sweeps: [Measurement]) -> Line? {
-  line_fit.fit(
-    sweeps.map(sweep => sweep.scan_rate_v_per_s.sqrt()),
-    sweeps.map(sweep => sweep.peaks.forward.current_a.abs()),
-  )
 }
 
 // The coefficient that a fit's slope stands for, at this sweep's area and concentration.
