@@ -1,4 +1,6 @@
 // Judges a study by its sweeps' peaks, and works out its diffusion coefficient if it passes.
+//
+// The claims and spec functions check the code, so they have their own copies of its limits.
 import json { Json }
 import ./line_fit { Line }
 import ./quantities { Area, Concentration, ScanRate, Threshold }
@@ -37,20 +39,13 @@ pub type Outcome {
   claim (@diffusion_cm2_per_s is not none) == @failed_tests.is_empty()
   claim if @diffusion_cm2_per_s is some(found) { found <= 1e-3 }
 
-// Nothing in a solution diffuses faster, so a larger coefficient usually means wrong units.
-const largest_diffusion_cm2_per_s = 1e-3
-
 pub fn judge(
   sweeps: [Measurement],
   conditions: Conditions,
   threshold: Threshold,
   has_blanks: Bool,
 ) -> Outcome {
-  require has_blanks or every sweep in sweeps { not sweep.is_subtracted }
-  require every sweep in sweeps {
-    sweep.area_cm2 == sweeps[0].area_cm2
-      and sweep.concentration_mmol_per_l == sweeps[0].concentration_mmol_per_l
-  }
+  require can_share_a_study(sweeps, has_blanks)
 
   spec has_three = any_three_differ(sweeps)
   spec lacks_none = not has_blanks or every sweep in sweeps { sweep.is_subtracted }
@@ -87,40 +82,6 @@ pub fn judge(
   claim if is_fitted { identical(result.line, line_fit.fit(root_rates, heights)) }
   claim if not is_fitted { result.line is none }
 
-  // No fit or coefficient comes from a mix of sweeps with a blank subtracted and without.
-  claim if result.line is not none or result.diffusion_cm2_per_s is not none {
-    every a in sweeps {
-      every b in sweeps { a.is_subtracted == b.is_subtracted }
-    }
-  }
-
-  // The coefficient is the one that accounts for that line's slope, with any sweep's setup.
-  claim if result.diffusion_cm2_per_s is some(found) {
-    result.line is some(line) and line.slope >= 0.0 and every sweep in sweeps {
-      explains_slope(found, line.slope, sweep.area_cm2, sweep.concentration_mmol_per_l, conditions)
-    }
-  }
-
-  // That slope accounts for every sweep's forward peak to within 10%, with no intercept.
-  claim if result.diffusion_cm2_per_s is not none { is_proportional }
-
-  // A wave that has no return peak never gets a coefficient, however well it fits.
-  claim if result.diffusion_cm2_per_s is not none {
-    every sweep in sweeps {
-      sweep.peaks.forward.current_a > 0.0 > sweep.peaks.reverse.current_a
-        or sweep.peaks.forward.current_a < 0.0 < sweep.peaks.reverse.current_a
-    }
-  }
-
-  // Nor does a study of which any two sweeps are of different couples.
-  claim if result.diffusion_cm2_per_s is not none {
-    every a in sweeps {
-      every b in sweeps {
-        a.sets_off == b.sets_off and (mean_v(a.peaks) - mean_v(b.peaks)) * 1000.0 <= 100.0 + 2e-6
-      }
-    }
-  }
-
   var failed = failed_by_any(sweeps, conditions, has_blanks)
   if not has_three_scan_rates(sweeps) { failed.push(:scan_rates) }
   if not are_one_couple(sweeps, conditions) { failed.push(:same_couple) }
@@ -144,6 +105,58 @@ pub fn judge(
   Outcome { line, failed_tests: in_order(failed), diffusion_cm2_per_s }
 }
 
+// What a member can rely on of any coefficient, whichever tests lead to it.
+pub proof fn coefficient_is_supported(
+  sweeps: [Measurement],
+  conditions: Conditions,
+  threshold: Threshold,
+  has_blanks: Bool,
+) {
+  require can_share_a_study(sweeps, has_blanks)
+
+  spec outcome = judge(sweeps, conditions, threshold, has_blanks)
+
+  // The coefficient is the one that accounts for the fit's slope, with any sweep's setup.
+  claim if outcome.diffusion_cm2_per_s is some(found) {
+    outcome.line is some(line) and line.slope >= 0.0 and every sweep in sweeps {
+      explains_slope(found, line.slope, sweep.area_cm2, sweep.concentration_mmol_per_l, conditions)
+    }
+  }
+
+  // No fit or coefficient comes from a mix of sweeps with a blank subtracted and without.
+  claim if outcome.line is not none or outcome.diffusion_cm2_per_s is not none {
+    every a in sweeps {
+      every b in sweeps { a.is_subtracted == b.is_subtracted }
+    }
+  }
+
+  // A wave that has no return peak never gets a coefficient, however well it fits.
+  claim if outcome.diffusion_cm2_per_s is not none {
+    every sweep in sweeps {
+      sweep.peaks.forward.current_a > 0.0 > sweep.peaks.reverse.current_a
+        or sweep.peaks.forward.current_a < 0.0 < sweep.peaks.reverse.current_a
+    }
+  }
+
+  // Nor does a study of which any two sweeps are of different couples.
+  claim if outcome.diffusion_cm2_per_s is not none {
+    every a in sweeps {
+      every b in sweeps {
+        a.sets_off == b.sets_off and (mean_v(a.peaks) - mean_v(b.peaks)) * 1000.0 <= 100.0 + 2e-6
+      }
+    }
+  }
+}
+
+// They have one setup, and none has had a blank subtracted unless the study has some.
+fn can_share_a_study(sweeps: [Measurement], has_blanks: Bool) -> Bool {
+  sweeps.all(sweep => {
+    sweep.area_cm2 == sweeps[0].area_cm2
+      and sweep.concentration_mmol_per_l == sweeps[0].concentration_mmol_per_l
+      and (has_blanks or not sweep.is_subtracted)
+  })
+}
+
 // Lists each of them once.
 fn in_order(tests: [Test]) -> List<Test> {
   claim every test: Test { result.has(test) == tests.has(test) }
@@ -151,6 +164,8 @@ fn in_order(tests: [Test]) -> List<Test> {
 
   Test.all.filter(test => tests.has(test))
 }
+
+// ## `peak_separation`, `peak_current_ratio` and `blanks`, which are tests of one sweep
 
 // A study fails whatever any of its sweeps does.
 fn failed_by_any(sweeps: [Measurement], conditions: Conditions, has_blanks: Bool) -> List<Test> {
@@ -199,6 +214,8 @@ fn reversibility_failures(peaks: Peaks, sets_off: Direction, conditions: Conditi
   failed
 }
 
+// ## `scan_rates`
+
 // Each is over 5% faster than the one before.
 spec fn any_three_differ(sweeps: [Measurement]) -> Bool {
   any a in sweeps {
@@ -221,6 +238,8 @@ fn has_three_scan_rates(sweeps: [Measurement]) -> Bool {
   (slowest, fastest) = (rates.min() else return false, rates.max() else return false)
   rates.any(rate => slowest * least_rate_step < rate and rate * least_rate_step < fastest)
 }
+
+// ## `correlation` and `proportionality`
 
 // The size of the forward peak's current, against the square root of the scan rate.
 fn fit_peak_currents(sweeps: [Measurement]) -> Line? {
@@ -253,6 +272,8 @@ fn are_in_proportion(sweeps: [Measurement], slope: F64) -> Bool {
     (sweep.peaks.forward.current_a.abs() - expected).abs() <= largest_peak_error * expected
   })
 }
+
+// ## `same_couple`
 
 // Any two sweeps that pass both tests of reversibility set off the same way, and have midpoints
 // within `span_mv` of each other.
@@ -293,12 +314,15 @@ spec fn spans_at_most(span_mv: F64, volts: [F64]) -> Bool {
 
 const widest_span_mv = 100.0
 
+// Midpoints that span exactly 100 mV pass, but floats can put them just outside it.
+const span_slack_mv = 1e-6
+
 fn are_close(midpoints: [Volts]) -> Bool {
   claim if spans_at_most(100.0 + 1e-7, midpoints) { result }
   claim if result { spans_at_most(100.0 + 2e-6, midpoints) }
 
   (lowest, highest) = (midpoints.min() else return true, midpoints.max() else return true)
-  reversibility.rounded_mv(highest - lowest) <= widest_span_mv + reversibility.separation_slack_mv
+  reversibility.rounded_mv(highest - lowest) <= widest_span_mv + span_slack_mv
 }
 
 fn Measurement.is_reversible(self, conditions: Conditions) -> Bool {
@@ -308,6 +332,11 @@ fn Measurement.is_reversible(self, conditions: Conditions) -> Bool {
 fn Measurement.midpoint_v(self) -> Volts {
   (@peaks.forward.potential_v + @peaks.reverse.potential_v) / 2.0
 }
+
+// ## `coefficient_size`
+
+// Nothing in a solution diffuses faster, so a larger coefficient usually means wrong units.
+const largest_diffusion_cm2_per_s = 1e-3
 
 // The coefficient that a fit's slope stands for, at this sweep's area and concentration.
 fn Measurement.coefficient_for(self, slope: F64, conditions: Conditions) -> F64 {

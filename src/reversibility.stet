@@ -12,7 +12,7 @@ pub Conditions is Row
 
 // A sweep that's exactly at a limit is within it, but floats can put it just outside. So the limits
 // have some slack, which is far less than an instrument can measure.
-pub const separation_slack_mv = 1e-6
+const separation_slack_mv = 1e-6
 const ratio_slack = 1e-9
 
 // ## Peak separation
