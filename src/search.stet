@@ -33,7 +33,9 @@ fn search(
     filters.parse(wanted.filter)
   }
 
-  prepare(edit filter)
+  // Trimming comes first, so that `status = " failed "` isn't taken for a mistake.
+  trim_whole_texts(edit filter)
+  refuse_mistakes(filter)
 
   var sort = filters.parse_sort(if wanted.sort.is_blank() { "-date" } else { wanted.sort })
 
@@ -69,33 +71,61 @@ fn searchable_studies(me: Member) -> db_query.Table {
   )
 }
 
-// Spaces at the ends of a whole name are ignored, as they are in a saved one. In a part of a name
+// The bars keep `unicode.name_key` from trimming the text.
+fn name_key(value: filters.Value) -> filters.Value {
+  :text(text) = value else return value
+  :text(unicode.name_key("|{text}|").trim_prefix("|").trim_suffix("|"))
+}
+
+// ## Trimming
+
+// Spaces at the ends of a whole text are ignored, as they are in a saved name. In a part of one
 // they count, so that " ethanol" doesn't find methanol.
-fn prepare(edit filter: filters.Filter) {
+fn trim_whole_texts(edit filter: filters.Filter) {
+  claim terminates
+
   match edit filter {
     :all_of(parts) | :any_of(parts) | :none_of(parts) => for edit part in parts {
-      prepare(edit part)
+      // allow(deep-input): `filters.parse` refuses a filter that is nested more than 100 deep.
+      trim_whole_texts(edit part)
     }
-    :compare(left, :contains, :value(value)) => refuse_unknown_test(left, value)
-    :compare(_, :contains, _) | :exists(_, _) => {}
+    :compare(left, :equal | :less | :at_most | :greater | :at_least, right) => {
+      if edit left is :value(value) { trim(edit value) }
+      if edit right is :value(value) { trim(edit value) }
+    }
+    :one_of(_, values) => for edit value in values { trim(edit value) }
+    :compare(_, :contains | :starts_with | :like, _) | :is_null(_) | :exists(_, _) => {}
+  }
+}
+
+fn trim(edit value: filters.Value) {
+  if value is :text(text) { value = :text(unicode.trim(text)) }
+}
+
+// ## Refusing mistakes
+
+// Fails at the first condition that would quietly find the wrong studies. That's one that names a
+// test or a status that doesn't exist, or compares `failed_tests` in any way but `contains`.
+fn refuse_mistakes(filter: filters.Filter) {
+  claim terminates
+
+  match filter {
+    :all_of(parts) | :any_of(parts) | :none_of(parts) => for part in parts { refuse_mistakes(part) }
+    :compare(left, :contains, right) => refuse_unknown_word(test_names, left, right)
     :compare(left, comparison, right) => {
       refuse_list(left)
       refuse_list(right)
-      if comparison is :starts_with | :like { return }
-      if edit left is :value(value) { trim(edit value) }
-      if edit right is :value(value) { trim(edit value) }
-      if comparison is not :equal { return }
-      if left is :value(value) { refuse_unknown_status(right, value) }
-      if right is :value(value) { refuse_unknown_status(left, value) }
+      if comparison is :equal {
+        refuse_unknown_word(status_names, left, right)
+        refuse_unknown_word(status_names, right, left)
+      }
     }
     :one_of(operand, values) => {
       refuse_list(operand)
-      for edit value in values {
-        trim(edit value)
-        refuse_unknown_status(operand, value)
-      }
+      for value in values { refuse_unknown_word(status_names, operand, :value(value)) }
     }
     :is_null(operand) => refuse_list(operand)
+    :exists(_, _) => {}
   }
 }
 
@@ -110,25 +140,35 @@ fn is_field(operand: filters.Operand, wanted: Str) -> Bool {
   operand is :field(name) and name.text == wanted
 }
 
-fn refuse_unknown_status(operand: filters.Operand, value: filters.Value) {
-  if is_field(operand, "status") and value is :text(word) and Status.from_name(word) is none {
-    fail unknown_word(word, "status", Status.all.map(status => status.name))
-  }
+// The only words that a field can have, and what to call one of them.
+data Vocabulary { field: Str, kind: Str, words: List<Text> }
+
+const status_names = Vocabulary {
+  field: "status",
+  kind: "status",
+  words: Status.all.map(status => "{status.name}"),
 }
 
-fn refuse_unknown_test(operand: filters.Operand, value: filters.Value) {
-  if is_field(operand, "failed_tests") and value is :text(word) and Test.from_name(word) is none {
-    fail unknown_word(word, "test", Test.all.map(test => test.name))
-  }
+const test_names = Vocabulary {
+  field: "failed_tests",
+  kind: "test",
+  words: Test.all.map(test => "{test.name}"),
 }
 
-// The word is filled in last, since it may look like a placeholder.
-fn unknown_word(word: Str, kind: Str, allowed: [Str]) -> error.Error {
-  error.with_sentence(
-    error.bad_request("a filter names a status or a test that doesn't exist"),
-    `"{word}" isn't a {kind}, so use one of {allowed}`,
-    [("kind", kind), ("allowed", allowed.join(", ")), ("word", word)],
-  )
+fn refuse_unknown_word(
+  known: Vocabulary,
+  operand: filters.Operand,
+  compared_with: filters.Operand,
+) {
+  :value(:text(word)) = compared_with else return
+  if is_field(operand, known.field) and not known.words.has(word) {
+    // The word is filled in last, since it may look like a placeholder.
+    fail error.with_sentence(
+      error.bad_request("a filter names a status or a test that doesn't exist"),
+      `"{word}" isn't a {kind}, so use one of {allowed}`,
+      [("kind", known.kind), ("allowed", known.words.join(", ")), ("word", word)],
+    )
+  }
 }
 
 // An error's own message may be logged, so what a member wrote can only be sent back in a sentence.
@@ -137,14 +177,4 @@ fn send_sentence(_: http.Request, e: error.Error) -> http.Response {
   var message = sentence
   for (name, value) in values { message = message.replace("\{{name}}", value) }
   http.json(e.status, json.object().put("error", message).finish())
-}
-
-fn trim(edit value: filters.Value) {
-  if value is :text(text) { value = :text(unicode.trim(text)) }
-}
-
-// The bars keep `unicode.name_key` from trimming the text.
-fn name_key(value: filters.Value) -> filters.Value {
-  :text(text) = value else return value
-  :text(unicode.name_key("|{text}|").trim_prefix("|").trim_suffix("|"))
 }
